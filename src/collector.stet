@@ -1,0 +1,56 @@
+// Takes the benches' datagrams, and acknowledges each record once it's on disk.
+import net
+import tasks
+import server/auth
+import server/config
+import server/rules
+import ./datagram
+import ./records { Name }
+import ./state { database }
+
+const max_datagram_size = 512
+
+data Arrival { sender: net.Peer, bytes: List<u8> }
+
+// Each datagram gets a task, so that many can share one sync of the disk. This returns when it's
+// canceled, or if the socket fails.
+pub fn serve(socket: net.Socket, keys: config.Tokens) {
+  tasks.workers<Arrival>(
+    limits: tasks.request_limits,
+    () => next_arrival(socket),
+    arrival => {
+      // Two servers that answered each other's refusals would never stop.
+      if not datagram.has_verb(arrival.bytes) { return }
+
+      // If the reply is lost, the bench sends its record again.
+      _ = Udp.reply(socket, arrival.sender, "{respond(arrival.bytes, keys)}\n")
+    },
+  )
+}
+
+fn next_arrival(socket: net.Socket) -> tasks.Next<Arrival> {
+  var bytes = List<u8>()
+  match Udp.receive(socket, edit bytes, max_datagram_size) {
+    :ok(_, sender) => :ok(Arrival { sender, bytes })
+    :refused | :timed_out => :not_yet
+    :closed | :canceled | :malformed => :done
+  }
+}
+
+// A sender's address can be forged, so every reply is about as short as its request.
+fn respond(bytes: [u8], keys: config.Tokens) -> Text {
+  sent = datagram.parse(bytes) else return "ERR syntax"
+  label = "{sent.session} {sent.number}"
+  owner = auth.verify_token_text(sent.key, keys) else return "ERR key {label}"
+  bench = Name.of(owner.subject) else panic("main has checked the benches' names")
+  key = (bench, sent.session, sent.number)
+  intake = database.change(rules.no_caller(), (state, _) => state.add(key, sent.record)) catch e {
+    Log.line("can't save a record: {e}")
+    return "ERR retry {label}"
+  }
+
+  match intake {
+    :saved => "OK {label}"
+    :conflict => "ERR conflict {label}"
+  }
+}

@@ -1,0 +1,46 @@
+// clicks --benches HOST:PORT
+//
+// Collects detector counts from a teaching lab's benches. BENCH_KEYS lists the benches, as
+// `name:key,name:key`, and DATA names the folder for their records.
+import cli
+import net
+import serving
+import system
+import tasks
+import server/config
+import server/saved_state
+import server/saved_state_disk
+import ./collector
+import ./records { Name }
+import ./state { database }
+
+data Options is cli.Cli {
+  benches: net.Address,  // where benches send their records, over UDP
+}
+
+fn read_bench_keys() -> config.Tokens {
+  keys = config.tokens_from_env("BENCH_KEYS")
+  if keys.names().any(name => Name.of(name) is none) {
+    fail config.exit_error(2, "BENCH_KEYS: a name is 1 to 64 letters, digits, - _ or .")
+  }
+
+  keys
+}
+
+fn serve(options: Options, keys: config.Tokens) {
+  _serving = serving.begin()
+  socket = net.listen_udp(options.benches.host, options.benches.port)
+  Console.line("ready")
+  tasks.cancel_when(() => collector.serve(socket, keys), () => { _ = Signal.wait_for_term() })
+}
+
+// The exit code is 2 for a bad setting, 3 if the data is in use, 4 if it's damaged, and 1 for any
+// other failure.
+fn main() {
+  system.private_file_modes()
+  options = cli.read<Options>("clicks")
+  keys = read_bench_keys()
+  with saved_state.Store = saved_state_disk.open(database) {
+    database.upkeep().run(() => serve(options, keys))
+  }
+}

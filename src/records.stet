@@ -1,0 +1,30 @@
+// What a bench reports. The limits here are generous, and keep every total within an Int.
+import ./optics { Setting }
+
+pub const max_records = 200_000  // in one session
+
+const name_characters =
+  ascii_set_where(c => c is 'a'..='z' | 'A'..='Z' | '0'..='9' | '-' | '_' | '.')
+
+// The name of a bench or a session.
+pub type Name = Text where 1 <= it.size <= 64 and it.bytes.all(c => name_characters.has(c))
+
+// A bench numbers each session's records from 1, in the order that they happened.
+pub type Number = Int where 1 <= it <= max_records
+
+// A time in milliseconds on the bench's own clock, which may start anywhere, or be Unix time.
+pub type BenchTime = Int where 0 <= it <= 100_000_000_000_000
+
+pub type CountingTime = Int where 1 <= it <= 86_400_000  // in milliseconds, up to a day
+pub type Clicks = Int where 0 <= it <= 1_000_000_000_000
+
+// How often detectors A and B clicked, from `start` until just before the end.
+pub data Count { start: BenchTime, duration: CountingTime, a: Clicks, b: Clicks }
+
+pub fn Count.end(self) -> Int { @start + @duration }
+
+pub type Record =
+  | move(BenchTime)          // The filter began to move.
+  | set(BenchTime, Setting)  // The filter came to rest.
+  | count(Count)
+  | dark(Count)  // A background check, which is a count with the beam blocked.
