@@ -52,5 +52,6 @@ fn respond(bytes: [u8], keys: config.Tokens) -> Text {
   match intake {
     :saved => "OK {label}"
     :conflict => "ERR conflict {label}"
+    :overlap => "ERR overlap {label}"
   }
 }

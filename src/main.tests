@@ -88,3 +88,13 @@ test "of two records that are sent at once with one number, just one is saved" {
     expect replies.sorted() == ["ERR conflict monday 1", "OK monday 1"]
   })
 }
+
+test "the same clicks can't be sent again under another number" {
+  with_server(() => {
+    expect send("COUNT {north} monday 1 0 1000 70 30") == "OK monday 1"
+    expect send("COUNT {north} monday 2 0 1000 70 30") == "ERR overlap monday 2"
+    expect send("DARK {north} monday 2 999 1000 3 3") == "ERR overlap monday 2"
+    expect send("COUNT {north} monday 2 1000 1000 70 30") == "OK monday 2"
+    expect send("COUNT {south} monday 2 0 1000 70 30") == "OK monday 2"
+  })
+}

@@ -28,3 +28,11 @@ pub type Record =
   | set(BenchTime, Setting)  // The filter came to rest.
   | count(Count)
   | dark(Count)  // A background check, which is a count with the beam blocked.
+
+// The count of a record that has one, whether or not the beam was blocked.
+pub fn Record.clicks(self) -> Count? {
+  match self {
+    :count(count) | :dark(count) => count
+    :move(_) | :set(_, _) => none
+  }
+}

@@ -2,12 +2,22 @@
 // that's repeated or late can't leave one wrong.
 import server/saved_state
 import server/store
-import ./records { Name, Number, Record }
+import ./records { Count, Name, Number, Record }
 
 // A bench, a session and a record's number.
 pub type RecordKey = (Name, Name, Number)
 
-pub type State { records: store.Table<RecordKey, Record, store.OnDisk> = store.Table() }
+data RecordIndexes { count_start: store.Index<(Name, Name, Int)> }
+
+RecordIndexes is store.Indexes<RecordKey, Record> {
+  fn add_keys(edit self, key: RecordKey, record: Record) {
+    if record.clicks() is some(count) { @count_start.add((key.0, key.1, count.start)) }
+  }
+}
+
+pub type State {
+  records: store.Table<RecordKey, Record, store.OnDisk, RecordIndexes> = store.Table(),
+}
 
 pub State is store.Tables
 
@@ -24,6 +34,7 @@ pub State is saved_state.Stored {
 pub type Intake =
   | saved     // It's new, or it's a repeat of one that was saved before.
   | conflict  // A different record has this number.
+  | overlap   // Another count covers some of the same time, and so some of the same clicks.
 
 pub fn State.add(edit self, key: RecordKey, record: Record) -> Intake {
   // What's acknowledged is kept under its own number, and no other record is touched.
@@ -35,6 +46,20 @@ pub fn State.add(edit self, key: RecordKey, record: Record) -> Intake {
     return if earlier == record { :saved } else { :conflict }
   }
 
+  if record.clicks() is some(count) and @has_overlap(key.0, key.1, count) { return :overlap }
   @records.insert(key, record)
   :saved
+}
+
+// The saved counts don't overlap each other, so of those that start before this one ends, only the
+// last can reach it.
+fn State.has_overlap(self, bench: Name, session: Name, count: Count) -> Bool {
+  var earlier = @records
+    .all_by(it => it.count_start)
+    .under((bench, session))
+    .before((bench, session, count.end()))
+    .reversed()
+  row = earlier.next() else return false
+  last = row.value().clicks() else panic("only counts are in the index")
+  last.end() > count.start
 }
