@@ -1,0 +1,86 @@
+fn count(start: BenchTime, duration: records.CountingTime) -> Record {
+  :count(Count { start, duration, a: 1, b: 1 })
+}
+
+fn dark(start: BenchTime, duration: records.CountingTime) -> Record {
+  :dark(Count { start, duration, a: 1, b: 1 })
+}
+
+// Numbers the records from 1, and leaves out the lost ones.
+fn fates(sent: [Record], lost: [Int] = []) -> List<Fate> {
+  rows = List.filled_by(sent.size, i => Row { number: i + 1, record: sent[i] })
+  judge(rows.filter(row => not lost.has(row.number))).map(judged => judged.fate)
+}
+
+test "a count may touch a move, but not share a millisecond with it" {
+  expect fates([:set(0, :right), count(0, 10), :move(10), :set(20, :left), count(20, 10)])
+    == [:light(:right), :light(:left)]
+  expect fates([:set(0, :right), :move(9), count(0, 10), :set(20, :left), count(19, 10)])
+    == [:moving, :moving]
+}
+
+test "a count is left out even if the filter came back to the same setting" {
+  expect fates([:set(0, :right), :move(4), :set(6, :right), count(0, 10)]) == [:moving]
+}
+
+test "a new setting is a move even without a MOVE, and a repeated one isn't" {
+  expect fates([:set(0, :right), :set(5, :left), count(0, 10)]) == [:moving]
+  expect fates([:set(0, :right), :set(5, :right), count(0, 10)]) == [:light(:right)]
+}
+
+test "a move that's reported late still spoils its count" {
+  expect fates([:set(0, :right), count(0, 10), count(10, 10), :move(15)])
+    == [:light(:right), :moving]
+}
+
+test "numbers order two events in the same millisecond" {
+  expect fates([:move(5), :set(5, :left), count(5, 10)]) == [:light(:left)]
+  expect fates([:set(5, :left), :move(5), count(5, 10)]) == [:moving]
+}
+
+test "a background check needs no setting, but is left out during a move like any count" {
+  expect fates([dark(0, 10), count(10, 10), :move(20), dark(20, 10)]) == [:dark, :unset, :moving]
+}
+
+test "a lost record holds up only the counts from there to the next setting" {
+  sent: List<Record> = [
+    :set(0, :right),
+    count(0, 10),
+    :move(10),
+    count(10, 10),
+    :set(20, :left),
+    count(20, 10),
+  ]
+  expect fates(sent, lost: [3]) == [:light(:right), :waiting, :light(:left)]
+  expect fates(sent, lost: [5]) == [:light(:right), :moving, :waiting]
+  expect fates(sent, lost: [1]) == [:waiting, :moving, :light(:left)]
+}
+
+// What a bench does in one millisecond. It turns its filter or not, and then it counts.
+type Turn = stay | stay_longer | start_moving | rest_at(Setting)
+data Tick { turn: Turn, ends_count: Bool, loses_turn: Bool, loses_count: Bool }
+
+test "whatever is lost, a count is judged by where the filter really was" (ticks: List<Tick>) {
+  var sent: List<Record> = [:move(0)], lost = List<Int>(), truths = List<Fate>()
+  var now: Fate = :moving, during: Fate = :moving, start = 0
+  for time, tick in ticks {
+    if tick.turn is :start_moving | :rest_at(_) {
+      now = if tick.turn is :rest_at(setting) { :light(setting) } else { :moving }
+      sent.push(if tick.turn is :rest_at(setting) { :set(time, setting) } else { :move(time) })
+      if tick.loses_turn { lost.push(sent.size) }
+    }
+
+    during = if time == start or during == now { now } else { :moving }
+    if tick.ends_count {
+      sent.push(count(start, time + 1 - start))
+      if tick.loses_count { lost.push(sent.size) } else { truths.push(during) }
+      start = time + 1
+    }
+  }
+
+  found = fates(sent, lost)
+  expect found.size == truths.size
+  for i, fate in found {
+    expect fate == truths[i] or (fate is :waiting and not lost.is_empty())
+  }
+}
