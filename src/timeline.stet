@@ -20,8 +20,43 @@ type Position = unset | moving | at(Setting)
 // `gaps` is how many records with lower numbers are missing.
 data Event { time: BenchTime, position: Position, gaps: Int }
 
-// Returns each count once, with its fate.
 pub fn judge(rows: [Row]) -> List<Judged> {
+  // **Once.** Each count gets one fate, and nothing else does.
+  claim result.map(judged => judged.count) == rows.filter_map(row => row.record.clicks())
+
+  // **Moving.** A count measures a setting only if the filter was set there, and stayed to its end.
+  claim every judged in result {
+    if judged.fate is :light(setting) { was_at(rows, setting, judged.count, grace: 1) }
+  }
+
+  // No move begins during a background check that's used, and neither kind is taken for the other.
+  claim every judged in result {
+    if judged.fate is :dark { rows.any(row => row.record == :dark(judged.count)) }
+  }
+
+  claim every judged in result {
+    if judged.fate is :light(_) { rows.any(row => row.record == :count(judged.count)) }
+  }
+
+  claim every judged in result {
+    every row in rows {
+      if judged.fate is :dark and row.record is :move(time) {
+        not (judged.count.start < time < judged.count.start + judged.count.duration)
+      }
+    }
+  }
+
+  // **All others.** When no record is missing, every such count is used.
+  claim if is_whole(rows) {
+    every judged in result {
+      every setting: Setting {
+        if was_at(rows, setting, judged.count, grace: 0) {
+          judged.fate == :light(setting) or judged.fate is :dark
+        }
+      }
+    }
+  }
+
   events = filter_events(rows)
   var judged = List<Judged>()
   for index, row in rows {
@@ -36,6 +71,21 @@ pub fn judge(rows: [Row]) -> List<Judged> {
 // These go by time and not by number, so a move still counts if it's reported after the count that
 // it spoiled. The sort is stable, so numbers settle a tie.
 fn filter_events(rows: [Row]) -> List<Event> {
+  claim is_in_time_order(result)
+  claim every row in rows {
+    if is_event(row.record) {
+      any event in result { tells(row.record, event) }
+    }
+  }
+
+  claim every event in result {
+    any row in rows { tells(row.record, event) }
+  }
+
+  claim if is_whole(rows) {
+    every event in result { event.gaps == 0 }
+  }
+
   var events = List<Event>()
   for index, row in rows {
     gaps = row.number - 1 - index
@@ -51,6 +101,8 @@ fn filter_events(rows: [Row]) -> List<Event> {
 }
 
 fn fate_of(events: [Event], count: Count, is_dark: Bool, gaps: Int) -> Fate {
+  proved require is_in_time_order(events)
+
   begun = events.partition_point(event => event.time <= count.start)
   ended = events.partition_point(event => event.time < count.end())
   latest = if begun == 0 { Event { time: 0, position: :unset, gaps: 0 } } else { events[begun - 1] }
@@ -66,5 +118,48 @@ fn fate_of(events: [Event], count: Count, is_dark: Bool, gaps: Int) -> Fate {
     :moving => :moving
     :at(setting) => if is_dark { :dark } else { :light(setting) }
     :unset => if is_dark { :dark } else { :unset }
+  }
+}
+
+// ## Terms for the claims
+
+spec fn is_whole(rows: [Row]) -> Bool {
+  every i in 0..rows.size { rows[i].number == i + 1 }
+}
+
+// Some SET put the filter at this setting by the count's start, and nothing moved it from then
+// until the count's end. A `grace` of 1 overlooks other events in the SET's own millisecond.
+spec fn was_at(rows: [Row], setting: Setting, count: Count, grace: Int) -> Bool {
+  any row in rows {
+    row.record is :set(time, reached)
+      and reached == setting
+      and time <= count.start
+      and stays(rows, setting, time + grace, count.start + count.duration)
+  }
+}
+
+spec fn stays(rows: [Row], setting: Setting, from: Int, until: Int) -> Bool {
+  every row in rows {
+    match row.record {
+      :move(time) => not (from <= time < until)
+      :set(time, reached) => reached == setting or not (from <= time < until)
+      :count(_) | :dark(_) => true
+    }
+  }
+}
+
+spec fn is_in_time_order(events: [Event]) -> Bool {
+  every later in 0..events.size {
+    every i in 0..later { events[i].time <= events[later].time }
+  }
+}
+
+spec fn is_event(record: Record) -> Bool { record is :move(_) | :set(_, _) }
+
+spec fn tells(record: Record, event: Event) -> Bool {
+  match record {
+    :move(time) => event.time == time and event.position is :moving
+    :set(time, setting) => event.time == time and event.position == :at(setting)
+    :count(_) | :dark(_) => false
   }
 }
