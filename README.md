@@ -9,3 +9,10 @@ Each UDP datagram is one record, as words:
     SET   key session number time setting          it came to rest at H, V, D, A, R or L
     COUNT key session number start duration a b    detectors A and B clicked this often
     DARK  key session number start duration a b    the same with the beam blocked
+
+## What students ask
+Each request is a line, over TCP:
+
+    BENCHES
+    SESSIONS bench
+    STATE bench[/session]

@@ -1,21 +1,23 @@
-// clicks --benches HOST:PORT
+// clicks --benches HOST:PORT --students HOST:PORT
 //
 // Collects detector counts from a teaching lab's benches. BENCH_KEYS lists the benches, as
 // `name:key,name:key`, and DATA names the folder for their records.
 import cli
 import net
-import serving
 import system
 import tasks
 import server/config
+import server/listener
 import server/saved_state
 import server/saved_state_disk
 import ./collector
 import ./records { Name }
 import ./state { database }
+import ./talk
 
 data Options is cli.Cli {
-  benches: net.Address,  // where benches send their records, over UDP
+  benches: net.Address,   // where benches send their records, over UDP
+  students: net.Address,  // where students read the results, over TCP
 }
 
 fn read_bench_keys() -> config.Tokens {
@@ -28,10 +30,24 @@ fn read_bench_keys() -> config.Tokens {
 }
 
 fn serve(options: Options, keys: config.Tokens) {
-  _serving = serving.begin()
   socket = net.listen_udp(options.benches.host, options.benches.port)
-  Console.line("ready")
-  tasks.cancel_when(() => collector.serve(socket, keys), () => { _ = Signal.wait_for_term() })
+  benches = keys.names()
+  has_listened = listener.serve(
+    options.students.host,
+    options.students.port,
+    talk.options,
+    _ => Console.line("ready"),
+    connection => talk.handle_connection(edit connection, benches),
+    talk.send_goodbye,
+    background: () => {
+      collector.serve(socket, keys)
+      if not tasks.is_canceled() {
+        Log.line("the benches' socket failed")
+        tasks.quit(1)
+      }
+    },
+  )
+  if not has_listened { tasks.quit(1) }
 }
 
 // The exit code is 2 for a bad setting, 3 if the data is in use, 4 if it's damaged, and 1 for any

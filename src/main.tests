@@ -1,6 +1,8 @@
 // These tests run the real main on a simulated network, disk and clock.
 import tasks
-import server/scenarios { power_loss, set_disk_fault, start, udp_connect_to, wait, write_bytes }
+import server/scenarios {
+  checkpoint, power_loss, send_sigterm, set_disk_fault, start, udp_connect_to, wait, write_bytes,
+}
 
 with scenarios
 
@@ -10,15 +12,34 @@ const south = "south-key-0123456789"
 fn with_server(scenario: fn()) {
   scenarios.run(
     main,
-    settings: ["--benches", "127.0.0.1:8090", "BENCH_KEYS=north:{north},south:{south}"],
+    settings: [
+      "--benches",
+      "127.0.0.1:8091",
+      "--students",
+      "127.0.0.1:8090",
+      "BENCH_KEYS=north:{north},south:{south}",
+    ],
     scenario,
   )
 }
 
 // Sends a datagram, and returns the reply, which is empty if there wasn't one.
 fn send(text: Str, socket: Str = "bench") -> Text {
-  udp_connect_to(socket, 8090)
+  udp_connect_to(socket, 8091)
   write_bytes(socket, text, 5s).bytes().utf8_lossy().trim_end()
+}
+
+fn send_all(datagrams: [Str]) {
+  for text in datagrams { expect send(text).starts_with("OK ") }
+}
+
+fn ask(request: Str, connection: Str = "student") -> Text {
+  write_bytes(connection, "{request}\n", 5s).bytes().utf8_lossy().trim_end()
+}
+
+// Returns the rest of the reply's line that begins with this label.
+fn field(reply: Str, label: Str) -> Text {
+  reply.lines().filter_map(line => line.strip_prefix("{label} ")).join("\n")
 }
 
 test "a record can be repeated, but not replaced" {
@@ -96,5 +117,73 @@ test "the same clicks can't be sent again under another number" {
     expect send("DARK {north} monday 2 999 1000 3 3") == "ERR overlap monday 2"
     expect send("COUNT {north} monday 2 1000 1000 70 30") == "OK monday 2"
     expect send("COUNT {south} monday 2 0 1000 70 30") == "OK monday 2"
+  })
+}
+
+test "a count waits for a lost record, and is then used or left out" {
+  with_server(() => {
+    send_all([
+      "SET {north} monday 1 0 H",
+      "COUNT {north} monday 3 0 1000 70 30",
+      "COUNT {north} monday 5 1000 1000 70 30",
+    ])
+    expect field(ask("STATE north"), "records") == "3 missing 2"
+    expect field(ask("STATE north"), "counts") == "used 0 dark 0 moving 0 unset 0 waiting 2"
+
+    send_all(["MOVE {north} monday 4 1500", "SET {north} monday 2 10 H"])
+    expect field(ask("STATE north"), "records") == "5 missing 0"
+    expect field(ask("STATE north"), "counts") == "used 1 dark 0 moving 1 unset 0 waiting 0"
+  })
+}
+
+test "students get a bench's latest session, unless they name another" {
+  with_server(() => {
+    send_all([
+      "MOVE {north} friday 1 0",
+      "MOVE {north} fri 1 0",
+      "MOVE {north} friday 2 5",
+      "MOVE {south} monday 1 0",
+    ])
+    expect ask("BENCHES") == "bench north\nbench south\nEND"
+    expect ask("SESSIONS north") == "session fri\nsession friday\nEND"
+    expect ask("STATE north").starts_with("session north/fri\nrecords 1 ")
+    expect ask("STATE north/friday").starts_with("session north/friday\nrecords 2 ")
+    expect ask("STATE north/monday") == "ERR no-data"
+    expect ask("STATE west") == "ERR no-data"
+  })
+}
+
+test "a line that isn't a request closes the connection" {
+  with_server(() => {
+    reply =
+      write_bytes("student", "{each("HELLO", "STATE north/", "x".repeat(600))}\nBENCHES\n", 1s)
+    expect reply.bytes() == "ERR syntax\n"
+    expect reply.is_closed()
+  })
+}
+
+test "a shutdown doesn't wait for an idle student" {
+  with_server(() => {
+    expect ask("SESSIONS north") == "END"
+    since = checkpoint()
+    send_sigterm()
+    expect since.exit_codes() == [0] and checkpoint().at - since.at < 1000
+  })
+}
+
+// This runs many times, with a crash, a power loss or a disk fault at each write in turn.
+test "whatever fails, an acknowledged count is kept, and a resent one is used once" {
+  with_server(() => {
+    send_all(["SET {north} monday 1 0 H"])
+    counts = ["COUNT {north} monday 2 0 1000 70 30", "COUNT {north} monday 3 1000 1000 70 30"]
+    replies = simulate(() => tasks.map_index(2, i => send(counts[i], "socket-{i}")))
+
+    for i, reply in replies {
+      if not reply.starts_with("OK ") { expect send(counts[i]) == "OK monday {i + 2}" }
+    }
+
+    power_loss()
+    start([])
+    expect field(ask("STATE north"), "counts") == "used 2 dark 0 moving 0 unset 0 waiting 0"
   })
 }

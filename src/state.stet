@@ -1,8 +1,11 @@
-// The saved data, which is just the benches' records. No totals are kept beside them, so a datagram
-// that's repeated or late can't leave one wrong.
+// The saved data, which is the benches' records and a list of their sessions. No totals are kept,
+// so a datagram that's repeated or late can't leave one wrong.
 import server/saved_state
 import server/store
 import ./records { Count, Name, Number, Record }
+import ./timeline { Row }
+
+const max_sessions_listed = 100
 
 // A bench, a session and a record's number.
 pub type RecordKey = (Name, Name, Number)
@@ -15,8 +18,13 @@ RecordIndexes is store.Indexes<RecordKey, Record> {
   }
 }
 
+data Session { name: Name }
+
 pub type State {
   records: store.Table<RecordKey, Record, store.OnDisk, RecordIndexes> = store.Table(),
+
+  // Each bench's sessions, numbered in the order that their first records arrived.
+  sessions: store.Table<(Name, Int), Session, store.OnDisk> = store.Table(),
 }
 
 pub State is store.Tables
@@ -47,6 +55,11 @@ pub fn State.add(edit self, key: RecordKey, record: Record) -> Intake {
   }
 
   if record.clicks() is some(count) and @has_overlap(key.0, key.1, count) { return :overlap }
+  if @records.all().under((key.0, key.1)).limit(1).keys().is_empty() {
+    previous = @sessions.all().under(key.0).reversed().limit(1).keys().first()?.1 else 0
+    @sessions.insert((key.0, previous + 1), Session { name: key.1 })
+  }
+
   @records.insert(key, record)
   :saved
 }
@@ -62,4 +75,15 @@ fn State.has_overlap(self, bench: Name, session: Name, count: Count) -> Bool {
   row = earlier.next() else return false
   last = row.value().clicks() else panic("only counts are in the index")
   last.end() > count.start
+}
+
+// The newest comes first.
+pub fn State.latest_sessions(self, bench: Name) -> List<Name> {
+  @sessions.all().under(bench).reversed().limit(max_sessions_listed).map(row => row.value().name)
+}
+
+pub fn State.rows(self, bench: Name, session: Name) -> List<Row> {
+  @records.all()
+    .under((bench, session))
+    .map(row => Row { number: row.key().2, record: row.value() })
 }

@@ -1,0 +1,80 @@
+// Handles one student's connection. Students only read, and see only what's on disk.
+import cores
+import error
+import net
+import server/listener
+import server/store
+import ./records { Name }
+import ./report
+import ./state { database }
+
+const max_line_size = 512
+
+pub const options: listener.Options = listener.Options { idle_timeout: 30m, shutdown_timeout: 4s }
+
+type Request =
+  | benches
+  | sessions(bench: Name)
+  | state(bench: Name, session: Name?)  // With no session, it's about the bench's latest.
+
+type Refusal = no_data | retry
+
+fn parse(line: [u8]) -> Request? {
+  match (try line.utf8()).words().list() {
+    ["BENCHES"] => :benches
+    ["SESSIONS", bench] => :sessions(try Name.of(bench))
+    ["STATE", place] => {
+      (bench, after) = place.cut('/')
+      session: Name? = if after is some(name) { try Name.of(name) } else { none }
+      :state(try Name.of(bench), session)
+    }
+    else => none
+  }
+}
+
+pub fn handle_connection(edit connection: listener.Connection, benches: [Text]) {
+  loop {
+    connection.mark_idle()  // A shutdown doesn't wait for a connection that is between requests.
+    line = connection.read_line(max_line_size)
+
+    // A bad line closes the connection, since the client may be speaking some other protocol.
+    request = parse(line) else return connection.send("ERR syntax\n")
+    lines = respond(request, benches) catch e {
+      if e is error.Error(failure) { Log.line("can't read the records: {failure}") }
+      connection.send(if e is Refusal(:no_data) { "ERR no-data\n" } else { "ERR retry\n" })
+      continue
+    }
+
+    connection.send("{(lines + ["END"]).join("\n")}\n")
+  }
+}
+
+fn respond(request: Request, benches: [Text]) -> List<Text> {
+  match request {
+    :benches => benches.sorted().map(name => "bench {name}")
+    :sessions(bench) => {
+      names = store.read_state(database.state(), state => state.latest_sessions(bench))
+      names.map(name => "session {name}")
+    }
+    :state(bench, asked) => {
+      (session, rows) = store.read_state(database.state(), state => {
+        name = asked else state.latest_sessions(bench).first() else fail Refusal.no_data
+        (name, state.rows(bench, name))
+      })
+
+      if rows.is_empty() { fail Refusal.no_data }
+
+      // This runs on another thread, so that the benches don't wait for it.
+      results = cores.compute(() => report.lines(rows)) else fail Refusal.retry
+      ["session {bench}/{session}"] + results
+    }
+  }
+}
+
+pub fn send_goodbye(socket: net.Conn, reason: listener.EndReason) {
+  match reason {
+    :full => _ = Net.write(socket, "ERR retry\n")
+    :too_long => _ = Net.write(socket, "ERR syntax\n")
+    :draining | :idle | :stopped(_) | :closed | :aborted => {}
+  }
+}
