@@ -17,3 +17,10 @@ pub table Setting | letter: Str | axis: Axis | sign: F64 {
 pub fn Setting.from_letter(letter: Str) -> Setting? {
   Setting.all.first_where(setting => setting.letter == letter)
 }
+
+// The setting for the positive end of this axis, and then the one for the negative end.
+pub table Axis.settings(self) -> (Setting, Setting) {
+  :s1 => (:horizontal, :vertical)
+  :s2 => (:diagonal, :antidiagonal)
+  :s3 => (:right, :left)
+}

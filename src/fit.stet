@@ -1,0 +1,53 @@
+// Works out the detectors' imbalance and the Stokes parameters from one sample. The answer may lie
+// outside the sphere. Nothing here takes the source's brightness to be steady.
+import arrays
+import ./optics { Axis }
+import ./sample { Noisy, Sample }
+
+// The imbalance is the logarithm of B's efficiency over A's. Before any evidence, it's 0 give or
+// take this much, which is a factor of 1.65.
+pub const imbalance_doubt = 0.5
+
+pub data Fit { imbalance: Noisy, stokes: [F64; 3] }
+
+// An axis that saw no light gets a number too, which means nothing.
+pub fn fit(sample: Sample, assumed_imbalance: F64 = 0.0) -> Fit {
+  var weight = 1.0 / imbalance_doubt.powi(2)
+  var sum = weight * assumed_imbalance
+  for axis in Axis.all {
+    evidence = imbalance_from(sample, axis) else continue
+    weight += 1.0 / evidence.variance
+    sum += evidence.value / evidence.variance
+  }
+
+  imbalance = Noisy { value: sum / weight, variance: 1.0 / weight }
+  ratio = imbalance.value.exp()
+  Fit { imbalance, stokes: arrays.map(Axis.all, axis => stokes_parameter(sample, axis, ratio)) }
+}
+
+// Opposite settings swap the detectors' roles. So the state and the brightness cancel out of
+// B·B′ / (A·A′), and what's left is the square of the ratio of efficiencies. That takes light in
+// all four, so it doesn't work along the axis of a pure state.
+pub fn imbalance_from(sample: Sample, axis: Axis) -> Noisy? {
+  (positive, negative) = axis.settings()
+  (a, b) = sample.net(sample.at(positive))
+  (swapped_a, swapped_b) = sample.net(sample.at(negative))
+  nets = [a, b, swapped_a, swapped_b]
+  if nets.any(net => net.value <= 0.0) { return none }
+  Noisy {
+    value: (b.value * swapped_b.value / (a.value * swapped_a.value)).ln() / 2.0,
+    variance: nets.sum(net => net.variance / net.value.powi(2)) / 4.0,
+  }
+}
+
+fn stokes_parameter(sample: Sample, axis: Axis, ratio: F64) -> F64 {
+  (positive, negative) = axis.settings()
+  (a, b) = sample.net(sample.at(positive))
+  (swapped_a, swapped_b) = sample.net(sample.at(negative))
+  along = a.value + swapped_b.value / ratio
+  against = swapped_a.value + b.value / ratio
+
+  // In dim light the total can be near zero, or below it. Its noise is then a safer divisor.
+  noise = sample.net_light(sample.along(axis)).error() / max(ratio, 1.0)
+  (along - against) / max(along + against, noise)
+}

@@ -1,0 +1,65 @@
+// A model of a bench for the tests, written from the physics. It shares no arithmetic with the
+// code.
+import ./optics { Setting }
+import ./records { Count }
+import ./tally { Tally }
+import ./timeline { Judged }
+
+pub data Lab {
+  stokes: [F64; 3],
+  brightness: F64 = 1_000_000.0,  // photons a second
+  efficiency: (F64, F64) = (0.6, 0.3),
+  background: (F64, F64) = (0.0, 0.0),  // clicks a second
+}
+
+// The mean clicks a second of A and B, at a setting or with the beam blocked.
+pub fn Lab.rates(self, setting: Setting?) -> (F64, F64) {
+  chosen = setting else return @background
+  passing = match chosen {
+    :horizontal => (1.0 + @stokes[0]) / 2.0
+    :vertical => (1.0 - @stokes[0]) / 2.0
+    :diagonal => (1.0 + @stokes[1]) / 2.0
+    :antidiagonal => (1.0 - @stokes[1]) / 2.0
+    :right => (1.0 + @stokes[2]) / 2.0
+    :left => (1.0 - @stokes[2]) / 2.0
+  }
+
+  (
+    @brightness * passing * @efficiency.0 + @background.0,
+    @brightness * (1.0 - passing) * @efficiency.1 + @background.1,
+  )
+}
+
+// A count with no noise, apart from rounding.
+pub fn Lab.exact(self, setting: Setting?, seconds: Int = 1) -> Judged {
+  (a, b) = @rates(setting)
+  judged(setting, 0, seconds, whole(a * F64(seconds)), whole(b * F64(seconds)))
+}
+
+pub fn Lab.tally(self, settings: [Setting?]) -> Tally {
+  Tally.of(settings.map(setting => @exact(setting)))
+}
+
+pub fn judged(setting: Setting?, second: Int, seconds: Int, a: Int, b: Int) -> Judged {
+  Judged {
+    count: Count { start: second * 1000, duration: seconds * 1000, a, b },
+    fate: if setting is some(chosen) { :light(chosen) } else { :dark },
+  }
+}
+
+// All six settings, and a background check.
+pub const everything: [Setting?; 7] = [
+  :horizontal,
+  :vertical,
+  :diagonal,
+  :antidiagonal,
+  :right,
+  :left,
+  none,
+]
+
+fn whole(clicks: F64) -> Int { clicks.round().to_int() else panic("a rate is finite") }
+
+pub fn is_near(found: [F64; 3], expected: [F64; 3], tolerance: F64) -> Bool {
+  [0, 1, 2].all(i => (found[i] - expected[i]).abs() <= tolerance)
+}

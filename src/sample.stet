@@ -1,0 +1,68 @@
+// The totals that an estimate is made from, and their correction for the background.
+import arrays
+import ./optics { Axis, Setting }
+import ./tally { Tally, Total }
+
+// The clicks of detectors A and B, and the time that they took.
+pub data Exposure { seconds: F64, a: F64, b: F64 }
+
+pub fn Exposure.of(total: Total) -> Exposure {
+  Exposure { seconds: F64(total.duration) / 1000.0, a: F64(total.a), b: F64(total.b) }
+}
+
+pub fn Exposure.plus(self, other: Exposure) -> Exposure {
+  Exposure { seconds: @seconds + other.seconds, a: @a + other.a, b: @b + other.b }
+}
+
+// A number, and the square of its standard error.
+pub data Noisy { value: F64, variance: F64 }
+
+pub fn Noisy.error(self) -> F64 { @variance.sqrt() }
+
+// Whether this is further above zero than chance would put it.
+pub fn Noisy.stands_out(self) -> Bool { @value > 3.0 * @error() }
+
+pub data Sample {
+  light: [Exposure; 6],  // in the order of Setting.all
+  dark: Exposure,
+}
+
+pub fn Sample.of(tally: Tally) -> Sample {
+  Sample {
+    light: arrays.map(tally.light, total => Exposure.of(total)),
+    dark: Exposure.of(tally.dark),
+  }
+}
+
+pub fn Sample.at(self, setting: Setting) -> Exposure { @light[Int(setting)] }
+
+// An axis's two settings together.
+pub fn Sample.along(self, axis: Axis) -> Exposure {
+  (positive, negative) = axis.settings()
+  @at(positive).plus(@at(negative))
+}
+
+// Each detector's clicks, less its own background. These may be negative by chance, and cutting
+// them off at zero would bias the estimate.
+pub fn Sample.net(self, exposure: Exposure) -> (Noisy, Noisy) {
+  share = @dark_share(exposure)
+  (less_background(exposure.a, @dark.a, share), less_background(exposure.b, @dark.b, share))
+}
+
+// The same for both detectors together.
+pub fn Sample.net_light(self, exposure: Exposure) -> Noisy {
+  less_background(exposure.a + exposure.b, @dark.a + @dark.b, @dark_share(exposure))
+}
+
+// The exposure's time, as a multiple of the background checks'. With none, nothing is subtracted.
+pub fn Sample.dark_share(self, exposure: Exposure) -> F64 {
+  if @dark.seconds > 0.0 { exposure.seconds / @dark.seconds } else { 0.0 }
+}
+
+// Clicks are Poisson. The variance has one more, since seeing none doesn't show that the rate is 0.
+fn less_background(clicks: F64, dark_clicks: F64, share: F64) -> Noisy {
+  Noisy {
+    value: clicks - share * dark_clicks,
+    variance: clicks + 1.0 + share * share * (dark_clicks + 1.0),
+  }
+}
