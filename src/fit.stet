@@ -10,6 +10,9 @@ pub const imbalance_doubt = 0.5
 
 pub data Fit { imbalance: Noisy, stokes: [F64; 3] }
 
+// Whether the counts have more weight than the assumption.
+pub fn Fit.knows_imbalance(self) -> Bool { @imbalance.variance < imbalance_doubt.powi(2) / 2.0 }
+
 // An axis that saw no light gets a number too, which means nothing.
 pub fn fit(sample: Sample, assumed_imbalance: F64 = 0.0) -> Fit {
   var weight = 1.0 / imbalance_doubt.powi(2)

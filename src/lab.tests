@@ -1,5 +1,6 @@
 // A model of a bench for the tests, written from the physics. It shares no arithmetic with the
 // code.
+import random
 import ./optics { Setting }
 import ./records { Count }
 import ./tally { Tally }
@@ -34,6 +35,22 @@ pub fn Lab.rates(self, setting: Setting?) -> (F64, F64) {
 pub fn Lab.exact(self, setting: Setting?, seconds: Int = 1) -> Judged {
   (a, b) = @rates(setting)
   judged(setting, 0, seconds, whole(a * F64(seconds)), whole(b * F64(seconds)))
+}
+
+// A count of one second, with shot noise.
+pub fn Lab.noisy(self, setting: Setting?, second: Int, edit rng: random.Rng) -> Judged {
+  (a, b) = @rates(setting)
+  judged(setting, second, 1, arrivals(a, edit rng), arrivals(b, edit rng))
+}
+
+// Counts photons one by one, with an exponential wait before each.
+fn arrivals(rate: F64, edit rng: random.Rng) -> Int {
+  var clicks = 0, time = 0.0
+  loop {
+    time -= (1.0 - rng.float()).ln()
+    if time >= rate { return clicks }
+    clicks += 1
+  }
 }
 
 pub fn Lab.tally(self, settings: [Setting?]) -> Tally {

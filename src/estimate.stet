@@ -1,0 +1,67 @@
+// The state that a session's counts point to, and its uncertainty.
+import arrays
+import ./fit
+import ./optics { Axis, Setting }
+import ./resample { spread }
+import ./sample { Sample }
+import ./sphere { Point, nearest_state }
+import ./tally { Tally }
+
+// No axis is held to be more certain than this, so that each can give way to the sphere.
+const least_error = 1e-9
+
+// In the floats, an unknown axis has 0.
+pub data Estimate {
+  point: Point,
+  stokes: [F64; 3],           // the point before it was rounded
+  resampled: List<[F64; 3]>,  // other states that the same experiment might have given
+  ratio: F64,                 // B's efficiency over A's
+  ratio_error: F64?,          // This is none until the counts say more than the assumption does.
+}
+
+pub fn Estimate.of(tally: Tally) -> Estimate {
+  // **Unknown.** A direction is unknown if neither of its settings has a count that was used.
+  claim every axis: Axis {
+    if (every setting: Setting {
+      if setting.axis == axis { tally.light[Int(setting)].counts == 0 }
+    }) {
+      result.point.along(axis) is none
+    }
+  }
+
+  sample = Sample.of(tally)
+  is_known = arrays.map(Axis.all, axis => has_light(tally, axis))
+  best = fit.fit(sample)
+  refits = resample.refits(sample)
+  errors = arrays.map(
+    [0, 1, 2],
+    i => max(spread(refits.map(refit => refit.stokes[i]), best.stokes[i]), least_error),
+  )
+  stokes = nearest_state(known_part(best.stokes, is_known), errors)
+  ratio = best.imbalance.value.exp()
+  ratio_error = ratio * spread(refits.map(refit => refit.imbalance.value), best.imbalance.value)
+  Estimate {
+    point: Point.of(stokes, is_known),
+    stokes,
+    resampled: refits.map(refit => nearest_state(known_part(refit.stokes, is_known), errors)),
+    ratio,
+    ratio_error: if best.knows_imbalance() { ratio_error } else { none },
+  }
+}
+
+// Counts that can't be told from the background, as when the source is off, measure nothing.
+fn has_light(tally: Tally, axis: Axis) -> Bool {
+  (positive, negative) = axis.settings()
+  if tally.light[Int(positive)].counts + tally.light[Int(negative)].counts == 0 { return false }
+  sample = Sample.of(tally)
+  sample.net_light(sample.along(axis)).stands_out()
+}
+
+fn known_part(stokes: [F64; 3], is_known: [Bool; 3]) -> [F64; 3] {
+  arrays.map([0, 1, 2], i => if is_known[i] { stokes[i] } else { 0.0 })
+}
+
+// The standard error of any quantity that's worked out from the state.
+pub fn Estimate.error_of(self, quantity: fn([F64; 3]) -> F64) -> F64 {
+  spread(@resampled.map(stokes => quantity(stokes)), quantity(@stokes))
+}
