@@ -187,3 +187,51 @@ test "whatever fails, an acknowledged count is kept, and a resent one is used on
     expect field(ask("STATE north"), "counts") == "used 2 dark 0 moving 0 unset 0 waiting 0"
   })
 }
+
+// The light is 0.6 along s1 and -0.8 along s3. B is half as efficient as A, and their backgrounds
+// are 1,000 and 400 clicks a second.
+fn send_experiment() {
+  send_all([
+    "DARK {north} monday 1 0 10000 10000 4000",
+    "SET {north} monday 2 10000 H",
+    "COUNT {north} monday 3 10000 1000 801000 100400",
+    "MOVE {north} monday 4 11500",
+    "COUNT {north} monday 5 11000 1000 500000 500000",
+    "SET {north} monday 6 12000 V",
+    "COUNT {north} monday 7 12000 2000 402000 800800",
+    "SET {north} monday 8 14000 R",
+    "COUNT {north} monday 9 14000 1000 101000 450400",
+  ])
+}
+
+test "a student reads the corrected state, with the unmeasured direction unknown" {
+  with_server(() => {
+    send_experiment()
+    reply = ask("STATE north")
+    expect field(reply, "counts") == "used 3 dark 1 moving 1 unset 0 waiting 0"
+    expect field(reply, "background") == "1000.00 400.00"
+    expect field(reply, "detectors").starts_with("0.5000 +- 0.001")
+    expect field(reply, "s1").starts_with("0.6000 +- 0.000")
+    expect field(reply, "s2") == "unknown"
+    expect field(reply, "s3").starts_with("-0.8000 +- 0.000")
+  })
+}
+
+test "neither the order of datagrams nor their repeats change the report" (order: List<u8>) {
+  records = [
+    "SET ? 1 0 H",
+    "COUNT ? 2 0 9 70 30",
+    "MOVE ? 3 12",
+    "COUNT ? 4 9 9 5 90",
+    "SET ? 5 20 V",
+    "COUNT ? 6 20 9 40 55",
+  ]
+  with_server(() => {
+    for record in records { send_all([record.replace("?", "{north} monday")]) }
+    for i in order.first_items(12).map(n => Int(n) % 6) + [5, 3, 1, 0, 4, 2] {
+      send_all([records[i].replace("?", "{south} monday")])
+    }
+
+    expect ask("STATE south").replace("south", "north") == ask("STATE north")
+  })
+}

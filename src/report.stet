@@ -1,10 +1,22 @@
 // Words a session's results for students. README.md explains each line.
+import ./estimate { Estimate }
+import ./optics { Axis }
+import ./sample { Exposure }
+import ./sphere { Coordinate }
 import ./tally { Tally }
 import ./timeline { Row }
 
 pub fn lines(rows: [Row]) -> List<Text> {
   tally = Tally.of(timeline.judge(rows))
-  [records_line(rows), counts_line(tally)]
+  estimate = Estimate.of(tally)
+  var report: List<Text> = [
+    records_line(rows),
+    counts_line(tally),
+    background_line(tally),
+    detectors_line(estimate),
+  ]
+  for axis in Axis.all { report.push(axis_line(estimate, axis)) }
+  report
 }
 
 // A record that's lost from the very end can't be noticed until a later one arrives.
@@ -18,3 +30,30 @@ fn counts_line(tally: Tally) -> Text {
   left_out = "moving {tally.moving.counts} unset {tally.unset.counts}"
   "counts used {used} dark {tally.dark.counts} {left_out} waiting {tally.waiting.counts}"
 }
+
+fn background_line(tally: Tally) -> Text {
+  if tally.dark.counts == 0 { return "background unknown" }
+  dark = Exposure.of(tally.dark)
+  "background {(dark.a / dark.seconds).to_fixed(2)} {(dark.b / dark.seconds).to_fixed(2)}"
+}
+
+fn detectors_line(estimate: Estimate) -> Text {
+  error = estimate.ratio_error else return "detectors unknown"
+  "detectors {value_text(estimate.ratio)} +- {error_text(error)}"
+}
+
+fn axis_line(estimate: Estimate, axis: Axis) -> Text {
+  coordinate = estimate.point.along(axis) else return "{axis.name} unknown"
+  error = estimate.error_of(stokes => stokes[Int(axis)])
+  "{axis.name} {coordinate_text(coordinate)} +- {error_text(error)}"
+}
+
+fn coordinate_text(coordinate: Coordinate) -> Text {
+  sign = if coordinate < 0 { "-" } else { "" }
+  "{sign}{coordinate.abs() / sphere.radius}.{(coordinate.abs() % sphere.radius).zero_pad(4)}"
+}
+
+fn value_text(value: F64) -> Text { value.round_to(4).to_fixed(4) }
+
+// An error is rounded up, and is never shown as less than the last digit.
+fn error_text(error: F64) -> Text { (max((error * 10_000.0).ceil(), 1.0) / 10_000.0).to_fixed(4) }
