@@ -15,4 +15,4 @@ Each request is a line, over TCP:
 
     BENCHES
     SESSIONS bench
-    STATE bench[/session]
+    STATE bench[/session] [target]

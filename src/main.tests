@@ -217,6 +217,28 @@ test "a student reads the corrected state, with the unmeasured direction unknown
   })
 }
 
+test "a student is told when the state has drifted" {
+  with_server(() => {
+    send_experiment()
+    send_all(["COUNT {north} monday 10 15000 1000 101000 450400"])
+    expect field(ask("STATE north"), "drift") == "s1 unknown\ns2 unknown\ns3 none"
+
+    send_all(["COUNT {north} monday 11 16000 1000 151000 425400"])
+    expect field(ask("STATE north"), "drift s3") == "0.1000 +- 0.0009 at 16000"
+  })
+}
+
+test "each student is told the closeness to their own target" {
+  with_server(() => {
+    send_experiment()
+    targets = ["L", "0.6 0 -0.8", "D", ""]
+    replies = tasks.map_index(4, i => ask("STATE north {targets[i]}", "student-{i}"))
+    expect replies.map(reply => copy field(reply, "fidelity").cut(' ').0)
+      == ["0.9000", "1.0000", "unknown", ""]
+    expect ask("STATE north 1 1 1") == "ERR syntax"
+  })
+}
+
 test "neither the order of datagrams nor their repeats change the report" (order: List<u8>) {
   records = [
     "SET ? 1 0 H",

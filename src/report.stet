@@ -1,13 +1,17 @@
 // Words a session's results for students. README.md explains each line.
+import ./drift { Drift }
 import ./estimate { Estimate }
 import ./optics { Axis }
-import ./sample { Exposure }
+import ./sample { Exposure, Sample }
 import ./sphere { Coordinate }
 import ./tally { Tally }
+import ./target { Target }
 import ./timeline { Row }
 
-pub fn lines(rows: [Row]) -> List<Text> {
-  tally = Tally.of(timeline.judge(rows))
+pub fn lines(rows: [Row], goal: Target? = none) -> List<Text> {
+  judged = timeline.judge(rows)
+  tally = Tally.of(judged)
+  sample = Sample.of(tally)
   estimate = Estimate.of(tally)
   var report: List<Text> = [
     records_line(rows),
@@ -16,6 +20,11 @@ pub fn lines(rows: [Row]) -> List<Text> {
     detectors_line(estimate),
   ]
   for axis in Axis.all { report.push(axis_line(estimate, axis)) }
+  if goal is some(given) { report.push(fidelity_line(estimate, given)) }
+  for axis in Axis.all {
+    report.push("drift {axis.name} {drift_text(drift.along(axis, judged, sample, estimate.ratio))}")
+  }
+
   report
 }
 
@@ -46,6 +55,21 @@ fn axis_line(estimate: Estimate, axis: Axis) -> Text {
   coordinate = estimate.point.along(axis) else return "{axis.name} unknown"
   error = estimate.error_of(stokes => stokes[Int(axis)])
   "{axis.name} {coordinate_text(coordinate)} +- {error_text(error)}"
+}
+
+fn fidelity_line(estimate: Estimate, goal: Target) -> Text {
+  if not goal.can_judge(estimate.point) { return "fidelity unknown" }
+  error = estimate.error_of(stokes => goal.fidelity(stokes))
+  "fidelity {value_text(goal.fidelity(estimate.stokes))} +- {error_text(error)}"
+}
+
+fn drift_text(found: Drift) -> Text {
+  match found {
+    :unknown => "unknown"
+    :steady => "none"
+    :shifted(shift) =>
+      "{value_text(shift.change.value)} +- {error_text(shift.change.error())} at {shift.at}"
+  }
 }
 
 fn coordinate_text(coordinate: Coordinate) -> Text {

@@ -29,7 +29,7 @@ fn rows_of(steps: [Step]) -> List<Row> {
 test "whatever was counted, the printed state is possible, and every number is finite" (
   steps: List<Step>,
 ) {
-  report = lines(rows_of(steps))
+  report = lines(rows_of(steps), target.parse(["0.1", "0.2", "0.3"]))
   expect report.all(line => not line.contains("NaN") and not line.contains("Infinity"))
 
   var squares = 0

@@ -19,6 +19,9 @@ pub data Noisy { value: F64, variance: F64 }
 
 pub fn Noisy.error(self) -> F64 { @variance.sqrt() }
 
+// How many standard errors this is from zero.
+pub fn Noisy.deviations(self) -> F64 { @value.abs() / @error() }
+
 // Whether this is further above zero than chance would put it.
 pub fn Noisy.stands_out(self) -> Bool { @value > 3.0 * @error() }
 

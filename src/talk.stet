@@ -7,6 +7,7 @@ import server/store
 import ./records { Name }
 import ./report
 import ./state { database }
+import ./target { Target }
 
 const max_line_size = 512
 
@@ -15,18 +16,20 @@ pub const options: listener.Options = listener.Options { idle_timeout: 30m, shut
 type Request =
   | benches
   | sessions(bench: Name)
-  | state(bench: Name, session: Name?)  // With no session, it's about the bench's latest.
+  | state(bench: Name, session: Name?, goal: Target?)  // With no session, it's the bench's latest.
 
 type Refusal = no_data | retry
 
 fn parse(line: [u8]) -> Request? {
-  match (try line.utf8()).words().list() {
+  words = (try line.utf8()).words().list()
+  match words {
     ["BENCHES"] => :benches
     ["SESSIONS", bench] => :sessions(try Name.of(bench))
-    ["STATE", place] => {
+    ["STATE", place, ..] => {
       (bench, after) = place.cut('/')
       session: Name? = if after is some(name) { try Name.of(name) } else { none }
-      :state(try Name.of(bench), session)
+      goal: Target? = if words.size > 2 { try target.parse(words[2..]) } else { none }
+      :state(try Name.of(bench), session, goal)
     }
     else => none
   }
@@ -56,7 +59,7 @@ fn respond(request: Request, benches: [Text]) -> List<Text> {
       names = store.read_state(database.state(), state => state.latest_sessions(bench))
       names.map(name => "session {name}")
     }
-    :state(bench, asked) => {
+    :state(bench, asked, goal) => {
       (session, rows) = store.read_state(database.state(), state => {
         name = asked else state.latest_sessions(bench).first() else fail Refusal.no_data
         (name, state.rows(bench, name))
@@ -65,7 +68,7 @@ fn respond(request: Request, benches: [Text]) -> List<Text> {
       if rows.is_empty() { fail Refusal.no_data }
 
       // This runs on another thread, so that the benches don't wait for it.
-      results = cores.compute(() => report.lines(rows)) else fail Refusal.retry
+      results = cores.compute(() => report.lines(rows, goal)) else fail Refusal.retry
       ["session {bench}/{session}"] + results
     }
   }

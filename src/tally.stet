@@ -12,6 +12,13 @@ pub fn Total.add(edit self, count: Count) {
   @b += count.b
 }
 
+pub fn Total.remove(edit self, count: Count) {
+  @counts -= 1
+  @duration -= count.duration
+  @a -= count.a
+  @b -= count.b
+}
+
 pub data Tally {
   light: [Total; 6] = [Total {}; 6],  // in the order of Setting.all
   dark: Total = Total {},

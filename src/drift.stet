@@ -1,0 +1,93 @@
+// Looks for a change in the state during a session. It compares earlier and later counts at the
+// same setting, so the detectors' imbalance can't pass for drift, and nor can the brightness.
+import ./optics { Axis, Setting }
+import ./records { BenchTime }
+import ./sample { Exposure, Noisy, Sample }
+import ./tally { Total }
+import ./timeline { Judged }
+
+// Every boundary between two counts is tried, so the bar has to be high.
+const significance = 5.0
+
+// From `at` on, a Stokes parameter differed by `change` from what it had been, on average.
+pub data Shift { at: BenchTime, change: Noisy }
+
+pub type Drift =
+  | unknown  // Neither of the axis's settings has two counts with light in them.
+  | steady
+  | shifted(Shift)
+
+// `ratio` is B's efficiency over A's.
+pub fn along(axis: Axis, judged: [Judged], sample: Sample, ratio: F64) -> Drift {
+  (positive, negative) = axis.settings()
+  shifts =
+    [positive, negative].filter_map(setting => clearest_shift(setting, judged, sample, ratio))
+  clearest = shifts.max_by(shift => shift.change.deviations()) else return :unknown
+  if clearest.change.deviations() >= significance { :shifted(clearest) } else { :steady }
+}
+
+fn clearest_shift(setting: Setting, judged: [Judged], sample: Sample, ratio: F64) -> Shift? {
+  var counts = judged.filter(each => each.fate == :light(setting)).map(each => each.count)
+  counts.sort_by_int(count => count.start)
+
+  var earlier = Total {}, later = Total {}, clearest: Shift? = none
+  for count in counts { later.add(count) }
+  for count in counts {
+    if compare(Exposure.of(earlier), Exposure.of(later), sample, ratio) is some(change)
+        and (clearest is not some(best) or change.deviations() > best.change.deviations()) {
+      clearest = Shift {
+        at: count.start,
+        change: Noisy { ..change, value: change.value * setting.sign },
+      }
+    }
+
+    earlier.add(count)
+    later.remove(count)
+  }
+
+  clearest
+}
+
+// The change in (A − B) / (A + B), after the corrections. It's none unless both sides have light.
+fn compare(earlier: Exposure, later: Exposure, sample: Sample, ratio: F64) -> Noisy? {
+  before = try Side.of(earlier, sample, ratio)
+  after = try Side.of(later, sample, ratio)
+
+  // The noise is worked out as if there were no drift, so that both sides have this share in A.
+  share = ((before.a + after.a) / (before.light + after.light)).clamp(0.0, 1.0)
+
+  // One background is subtracted from both sides, so its error mostly cancels.
+  leverage = after.dark_share / after.light - before.dark_share / before.light
+  variance = before.variance(share, ratio)
+    + after.variance(share, ratio)
+    + leverage.powi(2) * weigh(sample.dark.a + 1.0, sample.dark.b + 1.0, share, ratio)
+  Noisy { value: 2.0 * (after.a / after.light - before.a / before.light), variance: 4.0 * variance }
+}
+
+// The counts on one side of a boundary. `a` and `light` are corrected, and in units of A's clicks.
+data Side { raw: Exposure, dark_share: F64, a: F64, light: F64 }
+
+fn Side.of(raw: Exposure, sample: Sample, ratio: F64) -> Side? {
+  (a, b) = sample.net(raw)
+  light = a.value + b.value / ratio
+  if not sample.net_light(raw).stands_out() or light <= 0.0 { return none }
+  Side { raw, dark_share: sample.dark_share(raw), a: a.value, light }
+}
+
+// The variance of `a / light`. Each detector is given the larger of the clicks that it saw and
+// those that it should have, so that a few stray clicks where almost none were due aren't taken for
+// drift.
+fn Side.variance(self, share: F64, ratio: F64) -> F64 {
+  excess = @a - share * @light
+  weigh(
+    max(@raw.a, @raw.a - excess) + 1.0,
+    max(@raw.b, @raw.b + excess * ratio) + 1.0,
+    share,
+    ratio,
+  ) / @light.powi(2)
+}
+
+// How much variance A's and B's clicks give to `a - share * light`.
+fn weigh(a: F64, b: F64, share: F64, ratio: F64) -> F64 {
+  (1.0 - share).powi(2) * a + (share / ratio).powi(2) * b
+}
