@@ -214,6 +214,7 @@ test "a student reads the corrected state, with the unmeasured direction unknown
     expect field(reply, "s1").starts_with("0.6000 +- 0.000")
     expect field(reply, "s2") == "unknown"
     expect field(reply, "s3").starts_with("-0.8000 +- 0.000")
+    expect field(reply, "next") == "D unmeasured"
   })
 }
 

@@ -1,4 +1,5 @@
 // Words a session's results for students. README.md explains each line.
+import ./advice { Advice }
 import ./drift { Drift }
 import ./estimate { Estimate }
 import ./optics { Axis }
@@ -25,6 +26,7 @@ pub fn lines(rows: [Row], goal: Target? = none) -> List<Text> {
     report.push("drift {axis.name} {drift_text(drift.along(axis, judged, sample, estimate.ratio))}")
   }
 
+  report.push(next_line(advice.next(sample, estimate)))
   report
 }
 
@@ -70,6 +72,15 @@ fn drift_text(found: Drift) -> Text {
     :shifted(shift) =>
       "{value_text(shift.change.value)} +- {error_text(shift.change.error())} at {shift.at}"
   }
+}
+
+fn next_line(next: Advice) -> Text {
+  name = match next.measurement {
+    :light(setting) => setting.letter
+    :dark => "DARK"
+  }
+
+  "next {name} {next.reason.name}"
 }
 
 fn coordinate_text(coordinate: Coordinate) -> Text {

@@ -1,0 +1,100 @@
+// Chooses the most useful measurement to make next.
+import ./estimate { Estimate }
+import ./fit { imbalance_doubt }
+import ./optics { Axis, Setting }
+import ./sample { Exposure, Sample }
+import ./sphere { dot }
+
+pub type Measurement = light(Setting) | dark
+
+pub type Reason =
+  | unmeasured  // Nothing has been counted for it.
+  | faint       // Its axis has counts, but they don't stand out from the background.
+  | precision   // It should reduce the state's errors the most.
+
+pub data Advice { measurement: Measurement, reason: Reason }
+
+pub fn next(sample: Sample, estimate: Estimate) -> Advice {
+  if Axis.all.first_where(axis => sample.along(axis).seconds == 0.0) is some(axis) {
+    return Advice { measurement: :light(axis.settings().0), reason: :unmeasured }
+  }
+
+  // The errors can't show what an unchecked background would do, so it isn't weighed with the rest.
+  if sample.dark.seconds == 0.0 { return Advice { measurement: :dark, reason: :unmeasured } }
+
+  if Axis.all.first_where(axis => estimate.point.along(axis) is none) is some(axis) {
+    // More light won't help while the background has been counted for less time.
+    is_dark_short = sample.dark.seconds < sample.along(axis).seconds
+    return Advice {
+      measurement: if is_dark_short { :dark } else { :light(axis.settings().0) },
+      reason: :faint,
+    }
+  }
+
+  choices = Setting.all[..].map(setting => Measurement.light(setting)) + [:dark]
+  best = choices.min_by(choice => total_variance(foresee(sample, estimate, choice)))
+    else panic("there are seven choices")
+  Advice { measurement: best, reason: :precision }
+}
+
+// The sample as it's expected to be after one more measurement, which takes a sixth of the time
+// that has been spent on the light so far.
+fn foresee(sample: Sample, estimate: Estimate, measurement: Measurement) -> Sample {
+  var whole = Exposure { seconds: 0.0, a: 0.0, b: 0.0 }
+  for exposure in sample.light { whole = whole.plus(exposure) }
+
+  seconds = whole.seconds / 6.0
+  share = seconds / sample.dark.seconds
+  background = Exposure { seconds, a: share * sample.dark.a, b: share * sample.dark.b }
+
+  var after = sample
+  match measurement {
+    :dark => after.dark = sample.dark.plus(background)
+    :light(setting) => {
+      (net_a, net_b) = sample.net(whole)
+      light = (max(net_a.value, 0.0) + max(net_b.value, 0.0) / estimate.ratio) / 6.0
+      passing = (1.0 + setting.sign * estimate.stokes[Int(setting.axis)]) / 2.0
+      after.light[Int(setting)] = sample.at(setting).plus(Exposure {
+        seconds,
+        a: background.a + light * passing,
+        b: background.b + light * (1.0 - passing) * estimate.ratio,
+      })
+    }
+  }
+
+  after
+}
+
+// The sum of the three axes' variances, found by moving each input by its standard error in turn.
+// Resampling would give about the same, but its own noise could decide between close choices.
+fn total_variance(sample: Sample) -> F64 {
+  center = fit.fit(sample).stokes
+  var variance =
+    squared_distance(fit.fit(sample, assumed_imbalance: imbalance_doubt).stokes, center)
+  for i, exposure in sample.light {
+    for moved in nudges(exposure) {
+      var other = sample
+      other.light[i] = moved
+      variance += squared_distance(fit.fit(other).stokes, center)
+    }
+  }
+
+  for dark in nudges(sample.dark) {
+    variance += squared_distance(fit.fit(Sample { ..sample, dark }).stokes, center)
+  }
+
+  variance
+}
+
+fn nudges(exposure: Exposure) -> List<Exposure> {
+  if exposure.seconds == 0.0 { return [] }
+  [
+    Exposure { ..exposure, a: exposure.a + (exposure.a + 1.0).sqrt() },
+    Exposure { ..exposure, b: exposure.b + (exposure.b + 1.0).sqrt() },
+  ]
+}
+
+fn squared_distance(u: [F64; 3], v: [F64; 3]) -> F64 {
+  difference = [u[0] - v[0], u[1] - v[1], u[2] - v[2]]
+  dot(difference, difference)
+}
