@@ -15,6 +15,7 @@ pub data Estimate {
   point: Point,
   stokes: [F64; 3],           // the point before it was rounded
   resampled: List<[F64; 3]>,  // other states that the same experiment might have given
+  overshoot: F64,             // how many standard errors the fit was outside the sphere
   ratio: F64,                 // B's efficiency over A's
   ratio_error: F64?,          // This is none until the counts say more than the assumption does.
 }
@@ -37,13 +38,15 @@ pub fn Estimate.of(tally: Tally) -> Estimate {
     [0, 1, 2],
     i => max(spread(refits.map(refit => refit.stokes[i]), best.stokes[i]), least_error),
   )
-  stokes = nearest_state(known_part(best.stokes, is_known), errors)
+  fitted = known_part(best.stokes, is_known)
+  stokes = nearest_state(fitted, errors)
   ratio = best.imbalance.value.exp()
   ratio_error = ratio * spread(refits.map(refit => refit.imbalance.value), best.imbalance.value)
   Estimate {
     point: Point.of(stokes, is_known),
     stokes,
     resampled: refits.map(refit => nearest_state(known_part(refit.stokes, is_known), errors)),
+    overshoot: sphere.length(arrays.map([0, 1, 2], i => (fitted[i] - stokes[i]) / errors[i])),
     ratio,
     ratio_error: if best.knows_imbalance() { ratio_error } else { none },
   }

@@ -229,6 +229,23 @@ test "a student is told when the state has drifted" {
   })
 }
 
+test "impossible counts give a possible state, and a warning" {
+  with_server(() => {
+    send_all([
+      "SET {north} monday 1 0 H",
+      "COUNT {north} monday 2 0 1000 5000 0",
+      "SET {north} monday 3 1000 D",
+      "COUNT {north} monday 4 1000 1000 5000 0",
+    ])
+    reply = ask("STATE north")
+    expect field(reply, "warning") == "outside-sphere"
+    (s1, s2) = (field(reply, "s1"), field(reply, "s2"))
+    expect s1.cut(' ').0.to_float() is some(x)
+      and s2.cut(' ').0.to_float() is some(y)
+      and 0.999 < x * x + y * y <= 1.0
+  })
+}
+
 test "each student is told the closeness to their own target" {
   with_server(() => {
     send_experiment()

@@ -8,6 +8,7 @@ import ./sphere { Coordinate }
 import ./tally { Tally }
 import ./target { Target }
 import ./timeline { Row }
+import ./warnings
 
 pub fn lines(rows: [Row], goal: Target? = none) -> List<Text> {
   judged = timeline.judge(rows)
@@ -26,6 +27,7 @@ pub fn lines(rows: [Row], goal: Target? = none) -> List<Text> {
     report.push("drift {axis.name} {drift_text(drift.along(axis, judged, sample, estimate.ratio))}")
   }
 
+  for warning in warnings.find(sample, estimate) { report.push("warning {warning.word}") }
   report.push(next_line(advice.next(sample, estimate)))
   report
 }

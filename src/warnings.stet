@@ -1,0 +1,50 @@
+// Notices counts that no steady state and working bench could have given. The estimate would still
+// be a tidy point in the sphere, so a student couldn't tell from that.
+import ./estimate { Estimate }
+import ./fit
+import ./optics { Axis }
+import ./sample { Noisy, Sample }
+
+const significance = 5.0  // standard errors
+
+// A detector is taken to be faulty if it has less than this much of the other's efficiency.
+const least_ratio = 0.05
+
+pub table Warning | word: Str {
+  outside_sphere  | "outside-sphere"  // The counts point well outside the sphere.
+  pairs_disagree  | "pairs-disagree"  // Pairs of opposite settings differ on the detectors' ratio.
+  weak_a          | "weak-detector A"
+  weak_b          | "weak-detector B"
+}
+
+pub fn find(sample: Sample, estimate: Estimate) -> List<Warning> {
+  Warning.all.filter(warning => match warning {
+    :outside_sphere => estimate.overshoot > significance
+    :pairs_disagree => do_pairs_disagree(sample)
+    :weak_a => holds_at_opposites(sample, (a, b) => is_far_below(a, b))
+    :weak_b => holds_at_opposites(sample, (a, b) => is_far_below(b, a))
+  })
+}
+
+// This is how drift shows if it comes between a setting and its opposite.
+fn do_pairs_disagree(sample: Sample) -> Bool {
+  pairs = Axis.all.filter_map(axis => fit.imbalance_from(sample, axis))
+  pairs.any(one => pairs.any(other => {
+    one.value - other.value > significance * (one.variance + other.variance).sqrt()
+  }))
+}
+
+// A pure state can leave a detector dark at one setting, but not at its opposite too.
+fn holds_at_opposites(sample: Sample, holds: fn(Noisy, Noisy) -> Bool) -> Bool {
+  Axis.all.any(axis => {
+    (positive, negative) = axis.settings()
+    [positive, negative].all(setting => {
+      (a, b) = sample.net(sample.at(setting))
+      holds(a, b)
+    })
+  })
+}
+
+fn is_far_below(weak: Noisy, strong: Noisy) -> Bool {
+  strong.stands_out() and weak.value + significance * weak.error() < least_ratio * strong.value
+}
