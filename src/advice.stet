@@ -3,7 +3,7 @@ import ./estimate { Estimate }
 import ./fit { imbalance_doubt }
 import ./optics { Axis, Setting }
 import ./sample { Exposure, Sample }
-import ./sphere { dot }
+import ./sphere { dot, per_axis }
 
 pub type Measurement = light(Setting) | dark
 
@@ -40,7 +40,7 @@ pub fn next(sample: Sample, estimate: Estimate) -> Advice {
 // The sample as it's expected to be after one more measurement, which takes a sixth of the time
 // that has been spent on the light so far.
 fn foresee(sample: Sample, estimate: Estimate, measurement: Measurement) -> Sample {
-  var whole = Exposure { seconds: 0.0, a: 0.0, b: 0.0 }
+  var whole = Exposure {}
   for exposure in sample.light { whole = whole.plus(exposure) }
 
   seconds = whole.seconds / 6.0
@@ -95,6 +95,6 @@ fn nudges(exposure: Exposure) -> List<Exposure> {
 }
 
 fn squared_distance(u: [F64; 3], v: [F64; 3]) -> F64 {
-  difference = [u[0] - v[0], u[1] - v[1], u[2] - v[2]]
+  difference = per_axis(i => u[i] - v[i])
   dot(difference, difference)
 }

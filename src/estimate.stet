@@ -1,10 +1,9 @@
 // The state that a session's counts point to, and its uncertainty.
-import arrays
 import ./fit
 import ./optics { Axis, Setting }
 import ./resample { spread }
 import ./sample { Sample }
-import ./sphere { Point, nearest_state }
+import ./sphere { Point, nearest_state, per_axis }
 import ./tally { Tally }
 
 // No axis is held to be more certain than this, so that each can give way to the sphere.
@@ -31,13 +30,11 @@ pub fn Estimate.of(tally: Tally) -> Estimate {
   }
 
   sample = Sample.of(tally)
-  is_known = arrays.map(Axis.all, axis => has_light(tally, axis))
+  is_known = per_axis(i => has_light(tally, Axis.all[i]))
   best = fit.fit(sample)
   refits = resample.refits(sample)
-  errors = arrays.map(
-    [0, 1, 2],
-    i => max(spread(refits.map(refit => refit.stokes[i]), best.stokes[i]), least_error),
-  )
+  errors =
+    per_axis(i => max(spread(refits.map(refit => refit.stokes[i]), best.stokes[i]), least_error))
   fitted = known_part(best.stokes, is_known)
   stokes = nearest_state(fitted, errors)
   ratio = best.imbalance.value.exp()
@@ -46,7 +43,7 @@ pub fn Estimate.of(tally: Tally) -> Estimate {
     point: Point.of(stokes, is_known),
     stokes,
     resampled: refits.map(refit => nearest_state(known_part(refit.stokes, is_known), errors)),
-    overshoot: sphere.length(arrays.map([0, 1, 2], i => (fitted[i] - stokes[i]) / errors[i])),
+    overshoot: sphere.length(per_axis(i => (fitted[i] - stokes[i]) / errors[i])),
     ratio,
     ratio_error: if best.knows_imbalance() { ratio_error } else { none },
   }
@@ -61,7 +58,7 @@ fn has_light(tally: Tally, axis: Axis) -> Bool {
 }
 
 fn known_part(stokes: [F64; 3], is_known: [Bool; 3]) -> [F64; 3] {
-  arrays.map([0, 1, 2], i => if is_known[i] { stokes[i] } else { 0.0 })
+  per_axis(i => if is_known[i] { stokes[i] } else { 0.0 })
 }
 
 // The standard error of any quantity that's worked out from the state.

@@ -1,8 +1,8 @@
 // Works out the detectors' imbalance and the Stokes parameters from one sample. The answer may lie
 // outside the sphere. Nothing here takes the source's brightness to be steady.
-import arrays
 import ./optics { Axis }
 import ./sample { Noisy, Sample }
+import ./sphere { per_axis }
 
 // The imbalance is the logarithm of B's efficiency over A's. Before any evidence, it's 0 give or
 // take this much, which is a factor of 1.65.
@@ -25,7 +25,7 @@ pub fn fit(sample: Sample, assumed_imbalance: F64 = 0.0) -> Fit {
 
   imbalance = Noisy { value: sum / weight, variance: 1.0 / weight }
   ratio = imbalance.value.exp()
-  Fit { imbalance, stokes: arrays.map(Axis.all, axis => stokes_parameter(sample, axis, ratio)) }
+  Fit { imbalance, stokes: per_axis(i => stokes_parameter(sample, Axis.all[i], ratio)) }
 }
 
 // Opposite settings swap the detectors' roles. So the state and the brightness cancel out of

@@ -1,10 +1,9 @@
 // The totals that an estimate is made from, and their correction for the background.
-import arrays
 import ./optics { Axis, Setting }
 import ./tally { Tally, Total }
 
 // The clicks of detectors A and B, and the time that they took.
-pub data Exposure { seconds: F64, a: F64, b: F64 }
+pub data Exposure { seconds: F64 = 0.0, a: F64 = 0.0, b: F64 = 0.0 }
 
 pub fn Exposure.of(total: Total) -> Exposure {
   Exposure { seconds: F64(total.duration) / 1000.0, a: F64(total.a), b: F64(total.b) }
@@ -31,10 +30,9 @@ pub data Sample {
 }
 
 pub fn Sample.of(tally: Tally) -> Sample {
-  Sample {
-    light: arrays.map(tally.light, total => Exposure.of(total)),
-    dark: Exposure.of(tally.dark),
-  }
+  var light = [Exposure {}; 6]
+  for i, total in tally.light { light[i] = Exposure.of(total) }
+  Sample { light, dark: Exposure.of(tally.dark) }
 }
 
 pub fn Sample.at(self, setting: Setting) -> Exposure { @light[Int(setting)] }

@@ -1,5 +1,4 @@
 // The physically possible states, and how an estimate is brought among them.
-import arrays
 import ./optics { Axis }
 
 // A Point is in ten-thousandths, which is exactly how it's printed. So rounding can't take what a
@@ -23,7 +22,7 @@ pub fn Point.along(self, axis: Axis) -> Coordinate? { @coordinates[Int(axis)] }
 pub fn Point.of(stokes: [F64; 3], is_known: [Bool; 3]) -> Point {
   claim every i in 0..3 { (result.coordinates[i] is not none) == is_known[i] }
 
-  var units = arrays.map([0, 1, 2], i => if is_known[i] { to_units(stokes[i]) } else { 0 })
+  var units = per_axis(i => if is_known[i] { to_units(stokes[i]) } else { 0 })
 
   // Rounding can carry a point on the surface just outside it.
   while units[0] * units[0] + units[1] * units[1] + units[2] * units[2] > radius * radius {
@@ -31,13 +30,7 @@ pub fn Point.of(stokes: [F64; 3], is_known: [Bool; 3]) -> Point {
     units[largest] -= units[largest].sign()
   }
 
-  Point {
-    coordinates: arrays.map([0, 1, 2], i => if is_known[i] {
-      Coordinate.of(units[i])
-    } else {
-      none
-    }),
-  }
+  Point { coordinates: per_axis(i => if is_known[i] { Coordinate.of(units[i]) } else { none }) }
 }
 
 fn to_units(value: F64) -> Coordinate {
@@ -65,9 +58,12 @@ pub fn nearest_state(stokes: [F64; 3], errors: [F64; 3]) -> [F64; 3] {
 }
 
 fn shrunk(stokes: [F64; 3], errors: [F64; 3], multiplier: F64) -> [F64; 3] {
-  arrays.map([0, 1, 2], i => stokes[i] / (1.0 + multiplier * errors[i] * errors[i]))
+  per_axis(i => stokes[i] / (1.0 + multiplier * errors[i] * errors[i]))
 }
 
 pub fn dot(u: [F64; 3], v: [F64; 3]) -> F64 { u[0] * v[0] + u[1] * v[1] + u[2] * v[2] }
 
 pub fn length(v: [F64; 3]) -> F64 { dot(v, v).sqrt() }
+
+// Makes a value for each axis, from its position in Axis.all.
+pub fn per_axis<T: Plain>(f: fn(Int) -> T) -> [T; 3] { [f(0), f(1), f(2)] }

@@ -24,17 +24,17 @@ test "no possible state is nearer, and rounding moves it by little" (
   scales: [u16; 3],
   other: [i8; 3],
 ) {
-  stokes = arrays.map(raw, n => F64(n) / 8000.0)
-  errors = arrays.map(scales, n => (F64(n) + 1.0) / 50_000.0)
+  stokes = per_axis(i => F64(raw[i]) / 8000.0)
+  errors = per_axis(i => (F64(scales[i]) + 1.0) / 50_000.0)
   nearest = nearest_state(stokes, errors)
   expect length(nearest) <= 1.0
 
-  direction = arrays.map(other, n => F64(n) / 100.0)
-  rival = arrays.map(direction, x => x / max(length(direction), 1.0))
+  direction = per_axis(i => F64(other[i]) / 100.0)
+  rival = per_axis(i => direction[i] / max(length(direction), 1.0))
   expect distance(nearest, stokes, errors) <= distance(rival, stokes, errors) * 1.000001 + 1e-9
 
   point = Point.of(nearest, [true, true, true])
-  rounded = arrays.map(point.coordinates, unit => F64(unit else panic("it's known")) / 10_000.0)
+  rounded = per_axis(i => F64(point.coordinates[i] else panic("it's known")) / 10_000.0)
   expect is_near(rounded, nearest, 0.00015)
 }
 

@@ -1,7 +1,6 @@
 // The state that a student is trying to prepare, and how close the estimate is to it.
-import arrays
 import ./optics { Axis, Setting }
-import ./sphere { Point, dot, length }
+import ./sphere { Point, dot, length, per_axis }
 
 // A target this near the surface is taken to be on it, so that 0.71 0.71 0 is a pure state.
 const rounding_allowance = 0.01
@@ -13,7 +12,7 @@ pub fn parse(words: [Str]) -> Target? {
   match words {
     [letter] => {
       setting = try Setting.from_letter(letter)
-      stokes = arrays.map(Axis.all, axis => if axis == setting.axis { setting.sign } else { 0.0 })
+      stokes = per_axis(i => if Axis.all[i] == setting.axis { setting.sign } else { 0.0 })
       Target { stokes, is_pure: true }
     }
     [s1, s2, s3] => Target.of([try s1.to_float(), try s2.to_float(), try s3.to_float()])
@@ -25,7 +24,7 @@ fn Target.of(stokes: [F64; 3]) -> Target? {
   size = length(stokes)
   if size < 1.0 - rounding_allowance { return Target { stokes, is_pure: false } }
   if size > 1.0 + rounding_allowance { return none }
-  Target { stokes: arrays.map(stokes, part => part / size), is_pure: true }
+  Target { stokes: per_axis(i => stokes[i] / size), is_pure: true }
 }
 
 // A pure target's fidelity depends only on the axes that it has a part along. A mixed one's also
