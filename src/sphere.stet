@@ -20,14 +20,18 @@ pub fn Point.along(self, axis: Axis) -> Coordinate? { @coordinates[Int(axis)] }
 
 // Rounds a result of `nearest_state`.
 pub fn Point.of(stokes: [F64; 3], is_known: [Bool; 3]) -> Point {
+  require length(stokes) <= 1.0 + 1e-9
+
   claim every i in 0..3 { (result.coordinates[i] is not none) == is_known[i] }
 
   var units = per_axis(i => if is_known[i] { to_units(stokes[i]) } else { 0 })
 
-  // Rounding can carry a point on the surface just outside it.
+  // Rounding can carry a point on the surface just outside it. Then some coordinate was rounded
+  // outward, and the one that went furthest is rounded inward instead.
   while units[0] * units[0] + units[1] * units[1] + units[2] * units[2] > radius * radius {
-    largest = units.find_max_by(unit => unit.abs()) else panic("there are three")
-    units[largest] -= units[largest].sign()
+    excess = per_axis(i => F64(units[i].abs()) - stokes[i].abs() * F64(radius))
+    furthest = excess.find_max_by(amount => amount) else panic("there are three")
+    units[furthest] -= units[furthest].sign()
   }
 
   Point { coordinates: per_axis(i => if is_known[i] { Coordinate.of(units[i]) } else { none }) }

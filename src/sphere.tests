@@ -19,6 +19,14 @@ test "rounding doesn't leave the sphere" {
   expect Point.of([0.0, -1.0, 0.0], [true, true, false]).coordinates == [0, -10_000, none]
 }
 
+test "a coordinate that was rounded inward isn't moved further" {
+  nearest = nearest_state([3.0511, -2.6646, -2.6438], [0.1, 0.1, 0.1])
+  point = Point.of(nearest, [true, true, true])
+  for i, unit in point.coordinates {
+    expect unit is some(known) and (F64(known) - nearest[i] * 10_000.0).abs() < 1.0
+  }
+}
+
 test "no possible state is nearer, and rounding moves it by little" (
   raw: [i16; 3],
   scales: [u16; 3],
@@ -35,7 +43,7 @@ test "no possible state is nearer, and rounding moves it by little" (
 
   point = Point.of(nearest, [true, true, true])
   rounded = per_axis(i => F64(point.coordinates[i] else panic("it's known")) / 10_000.0)
-  expect is_near(rounded, nearest, 0.00015)
+  expect is_near(rounded, nearest, 0.0001)
 }
 
 fn distance(u: [F64; 3], v: [F64; 3], errors: [F64; 3]) -> F64 {
