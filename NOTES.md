@@ -16,3 +16,18 @@
 5. A record that the server has acknowledged is never lost or changed.
 6. Unequal detectors and background light don't mislead me, and the uncertainty is honest.
 7. No other bench's or session's counts get into my result.
+
+## Other rules
+- The filter's events go by their times, and numbers only settle a tie. So a move that's reported late takes back a count that had been used.
+- A count covers its start but not its end. It may begin in the millisecond of a SET, and end in that of a MOVE.
+- A SET to a new setting with no MOVE before it is an instant move. A SET that repeats the current setting isn't a move.
+- A background check is left out during a move, like any count, but it needs no setting.
+- A missing record holds up the counts after it only until the next SET or MOVE. If it never arrives, those counts wait for good. A refused record is missing until its number is used.
+- A bench's latest session is the one whose first record arrived last.
+- An axis is known once its clicks are three standard errors above the background, which takes at least ten.
+- Until the counts show otherwise, the detectors' ratio is taken to be 1, give or take a factor of 1.65.
+- The state is the average over the whole session, even if it drifted.
+- A target whose length is within 0.01 of 1 is taken as a pure state, and a longer one is refused.
+- The same records always give the same report.
+- A datagram that's too long, or doesn't begin with one of the four verbs, gets no reply.
+- A student's connection is closed after 30 idle minutes.
