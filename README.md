@@ -97,4 +97,4 @@ A target is a setting's letter, or three Stokes parameters such as `0.6 0 -0.8`.
 
 **Checked on every write:** no saved record is changed or removed.
 
-**Only tested:** all the floating-point work, which is the corrections, the errors, the fidelity, drift, warnings and advice. Those tests use a simulated bench, and no real one has been tried. Also only tested are the printing of reports, that good records are accepted and measured axes become known, waiting for missing records, refusing overlaps, keeping benches and sessions apart, and that acknowledged records survive crashes and power failures. test/run.stet sends the largest session through the built server.
+**Only tested:** all the floating-point work, which is the corrections, the errors, the fidelity, drift, warnings and advice. Those tests use a simulated bench, and no real one has been tried. Also only tested are reading a session back and passing it from one proved step to the next, the printing of reports, that good records are accepted and measured axes become known, waiting for missing records, refusing overlaps, keeping benches and sessions apart, and that acknowledged records survive crashes and power failures. test/run.stet sends the largest session through the built server.
