@@ -1,4 +1,6 @@
 // Where a session's filter was at each moment, and so which counts can be used.
+part fates, proofs/timeline
+
 import ./optics { Setting }
 import ./records { BenchTime, Count, Number, Record }
 
@@ -17,10 +19,14 @@ pub data Judged { count: Count, fate: Fate }
 
 type Position = unset | moving | at(Setting)
 
-// `gaps` is how many records with lower numbers are missing.
-data Event { time: BenchTime, position: Position, gaps: Int }
+// `gaps` is how many records with lower numbers are missing, and `index` is its place in the rows.
+data Event { time: BenchTime, position: Position, gaps: Int, index: Int }
 
 pub fn judge(rows: [Row]) -> List<Judged> {
+  // Each count gets the fate that NOTES.md gives it. The claims below are about the harm that those
+  // rules must never do, and don't use them.
+  claim if is_in_number_order(rows) { result == by_the_rules(rows) }
+
   // **Once.** Each count gets one fate, and nothing else does.
   claim result.map(judged => judged.count) == rows.filter_map(row => row.record.clicks())
 
@@ -46,6 +52,27 @@ pub fn judge(rows: [Row]) -> List<Judged> {
     }
   }
 
+  // Nor had a move begun earlier, unless the filter came to rest in time.
+  claim every judged in result {
+    every row in rows {
+      if judged.fate is :dark and row.record is :move(time) and time <= judged.count.start {
+        rows.any(other => other.record is :set(rest, _) and time <= rest <= judged.count.start)
+      }
+    }
+  }
+
+  // A background check is used if the filter was never touched before it ended.
+  claim if is_whole(rows) {
+    every row in rows {
+      if row.record is :dark(count) and is_untouched(rows, count.start + count.duration) {
+        result.has(Judged { count, fate: :dark })
+      }
+    }
+  }
+
+  // **Waiting.** No count is held back unless a record is missing.
+  claim if is_whole(rows) { result.all(judged => judged.fate is not :waiting) }
+
   // **All others.** When no record is missing, every such count is used.
   claim if is_whole(rows) {
     every judged in result {
@@ -60,8 +87,18 @@ pub fn judge(rows: [Row]) -> List<Judged> {
   events = filter_events(rows)
   var judged = List<Judged>()
   for index, row in rows {
+    invariant if is_in_number_order(rows) {
+      judged == rows[..index].filter_map(each => verdict(rows, each))
+    }
+
     count = row.record.clicks() else continue
     fate = fate_of(events, count, is_dark: row.record is :dark(_), gaps: row.number - 1 - index)
+    prove if is_in_number_order(rows) {
+      fate == right_fate(rows, row.number, count, row.record is :dark(_))
+    } by {
+      follows_rules(rows, events, index, count, row.record is :dark(_))
+    }
+
     judged.push(Judged { count, fate })
   }
 
@@ -72,6 +109,7 @@ pub fn judge(rows: [Row]) -> List<Judged> {
 // it spoiled. The sort is stable, so numbers settle a tie.
 fn filter_events(rows: [Row]) -> List<Event> {
   claim is_in_time_order(result)
+  claim are_events_of(result, rows)
   claim every row in rows {
     if is_event(row.record) {
       any event in result { tells(row.record, event) }
@@ -90,8 +128,8 @@ fn filter_events(rows: [Row]) -> List<Event> {
   for index, row in rows {
     gaps = row.number - 1 - index
     match row.record {
-      :move(time) => events.push(Event { time, position: :moving, gaps })
-      :set(time, setting) => events.push(Event { time, position: :at(setting), gaps })
+      :move(time) => events.push(Event { time, position: :moving, gaps, index })
+      :set(time, setting) => events.push(Event { time, position: :at(setting), gaps, index })
       :count(_) | :dark(_) => {}
     }
   }
@@ -105,7 +143,11 @@ fn fate_of(events: [Event], count: Count, is_dark: Bool, gaps: Int) -> Fate {
 
   begun = events.partition_point(event => event.time <= count.start)
   ended = events.partition_point(event => event.time < count.end())
-  latest = if begun == 0 { Event { time: 0, position: :unset, gaps: 0 } } else { events[begun - 1] }
+  latest = if begun == 0 {
+    Event { time: 0, position: :unset, gaps: 0, index: -1 }
+  } else {
+    events[begun - 1]
+  }
 
   // A record that's missing from before the latest event can't matter, so one loss doesn't hold up
   // the rest of the session.
@@ -145,6 +187,12 @@ spec fn stays(rows: [Row], setting: Setting, from: Int, until: Int) -> Bool {
       :set(time, reached) => reached == setting or not (from <= time < until)
       :count(_) | :dark(_) => true
     }
+  }
+}
+
+spec fn is_untouched(rows: [Row], until: Int) -> Bool {
+  every row in rows {
+    if row.record is :move(time) | :set(time, _) { time >= until }
   }
 }
 

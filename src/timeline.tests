@@ -42,6 +42,13 @@ test "a background check needs no setting, but is left out during a move like an
   expect fates([dark(0, 10), count(10, 10), :move(20), dark(20, 10)]) == [:dark, :unset, :moving]
 }
 
+test "a background check is left out if it begins during a move, or the first setting comes in it" {
+  expect fates([:set(0, :right), :move(5), :set(20, :left), dark(10, 20), dark(30, 10)])
+    == [:moving, :dark]
+  expect fates([:set(5, :right), dark(0, 10)]) == [:moving]
+  expect fates([dark(0, 10), :set(10, :right)]) == [:dark]
+}
+
 test "a lost record holds up only the counts from there to the next setting" {
   sent: List<Record> = [
     :set(0, :right),

@@ -1,0 +1,69 @@
+// Why `judge` follows the rules in fates.stet.
+part of timeline
+
+// The events are just the rows' MOVEs and SETs, and those that tie are in the rows' order.
+spec fn are_events_of(events: [Event], rows: [Row]) -> Bool {
+  (every event in events { comes_from(event, rows) })
+    and (every i in 0..rows.size {
+      if is_event(rows[i].record) {
+        any event in events { event.index == i }
+      }
+    })
+    and every later in 0..events.size {
+      every i in 0..later {
+        events[i].time != events[later].time or events[i].index < events[later].index
+      }
+    }
+}
+
+spec fn comes_from(event: Event, rows: [Row]) -> Bool {
+  0 <= event.index < rows.size
+    and tells(rows[event.index].record, event)
+    and event.gaps == gaps_at(rows, event.index)
+}
+
+spec fn number_at(rows: [Row], index: Int) -> Int {
+  if 0 <= index < rows.size { rows[index].number } else { 0 }
+}
+
+spec fn gaps_at(rows: [Row], index: Int) -> Int { number_at(rows, index) - 1 - index }
+
+proof fn gaps_grow(rows: [Row], from: Int, to: Int) {
+  require is_in_number_order(rows), -1 <= from <= to < rows.size
+  claim gaps_at(rows, from) <= gaps_at(rows, to)
+  decreases to - from
+
+  if from < to { gaps_grow(rows, from, to - 1) }
+}
+
+// Two rows have as many gaps below them just if no number between them is missing.
+proof fn same_gaps(rows: [Row], from: Int, to: Int) {
+  require is_in_number_order(rows), -1 <= from <= to < rows.size
+  claim (gaps_at(rows, from) == gaps_at(rows, to))
+    == has_all_between(rows, number_at(rows, from), number_at(rows, to))
+  decreases to - from
+
+  if from < to {
+    same_gaps(rows, from, to - 1)
+    gaps_grow(rows, from, to - 1)
+    prove if to > 0 { has_number(rows, number_at(rows, to - 1)) }
+    prove if gaps_at(rows, to - 1) != gaps_at(rows, to) {
+      not has_number(rows, number_at(rows, to - 1) + 1)
+    }
+  }
+}
+
+proof fn follows_rules(rows: [Row], events: [Event], index: Int, count: Count, is_dark: Bool) {
+  require is_in_number_order(rows),
+    is_in_time_order(events),
+    are_events_of(events, rows),
+    0 <= index < rows.size
+  claim fate_of(events, count, is_dark, rows[index].number - 1 - index)
+    == right_fate(rows, rows[index].number, count, is_dark)
+
+  begun = events.partition_point(event => event.time <= count.start)
+  at = if begun == 0 { -1 } else { events[begun - 1].index }
+  prove every i in 0..events.size { (i < begun) == (events[i].time <= count.start) }
+  prove last_event(rows, count.start) == if begun == 0 { none } else { some(rows[at]) }
+  same_gaps(rows, min(at, index), max(at, index))
+}
