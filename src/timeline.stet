@@ -105,6 +105,24 @@ pub fn judge(rows: [Row]) -> List<Judged> {
   judged
 }
 
+// **Losses.** A count is held back while a missing record might be its move. That is, if the bench
+// numbers its records in the order that they happen, a count that isn't waiting already has the
+// fate that it will have once the others arrive, whatever they say.
+pub proof fn late_arrivals_change_no_fate(arrived: [Row], sent: [Row]) {
+  require is_in_number_order(arrived), is_in_number_order(sent), is_numbered_as_it_happened(sent)
+  require every row in arrived { sent.has(row) }
+
+  claim every judged in judge(arrived) { judged.fate is :waiting or judge(sent).has(judged) }
+
+  prove every row in arrived {
+    if verdict(arrived, row) is some(judged) and judged.fate is not :waiting {
+      verdict(sent, row) == judged
+    }
+  } by {
+    verdict_stands(arrived, sent, row)
+  }
+}
+
 // These go by time and not by number, so a move still counts if it's reported after the count that
 // it spoiled. The sort is stable, so numbers settle a tie.
 fn filter_events(rows: [Row]) -> List<Event> {
@@ -167,6 +185,14 @@ fn fate_of(events: [Event], count: Count, is_dark: Bool, gaps: Int) -> Fate {
 
 spec fn is_whole(rows: [Row]) -> Bool {
   every i in 0..rows.size { rows[i].number == i + 1 }
+}
+
+spec fn is_numbered_as_it_happened(rows: [Row]) -> Bool {
+  every one in rows {
+    every other in rows {
+      if one.number < other.number { time_of(one) <= time_of(other) }
+    }
+  }
 }
 
 // Some SET put the filter at this setting by the count's start, and nothing moved it from then

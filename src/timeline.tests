@@ -70,24 +70,32 @@ data Tick { turn: Turn, ends_count: Bool, loses_turn: Bool, loses_count: Bool }
 test "whatever is lost, a count is judged by where the filter really was" (ticks: List<Tick>) {
   var sent: List<Record> = [:move(0)], lost = List<Int>(), truths = List<Fate>()
   var now: Fate = :moving, during: Fate = :moving, start = 0
+
+  // The filter is in doubt from a loss until the next turn that arrives. A count has to wait just
+  // if that was so at any moment of it.
+  var is_in_doubt = false, has_to_wait = false
   for time, tick in ticks {
     if tick.turn is :start_moving | :rest_at(_) {
       now = if tick.turn is :rest_at(setting) { :light(setting) } else { :moving }
       sent.push(if tick.turn is :rest_at(setting) { :set(time, setting) } else { :move(time) })
       if tick.loses_turn { lost.push(sent.size) }
+      is_in_doubt = tick.loses_turn
     }
 
+    has_to_wait = is_in_doubt or (time != start and has_to_wait)
     during = if time == start or during == now { now } else { :moving }
     if tick.ends_count {
       sent.push(count(start, time + 1 - start))
-      if tick.loses_count { lost.push(sent.size) } else { truths.push(during) }
+      if tick.loses_count {
+        lost.push(sent.size)
+      } else {
+        truths.push(if has_to_wait { :waiting } else { during })
+      }
+
+      is_in_doubt = is_in_doubt or tick.loses_count
       start = time + 1
     }
   }
 
-  found = fates(sent, lost)
-  expect found.size == truths.size
-  for i, fate in found {
-    expect fate == truths[i] or (fate is :waiting and not lost.is_empty())
-  }
+  expect fates(sent, lost) == truths
 }

@@ -1,4 +1,4 @@
-// Why `judge` follows the rules in fates.stet.
+// Why `judge` follows the rules in fates.stet, and why those are safe when records are missing.
 part of timeline
 
 // The events are just the rows' MOVEs and SETs, and those that tie are in the rows' order.
@@ -66,4 +66,43 @@ proof fn follows_rules(rows: [Row], events: [Event], index: Int, count: Count, i
   prove every i in 0..events.size { (i < begun) == (events[i].time <= count.start) }
   prove last_event(rows, count.start) == if begun == 0 { none } else { some(rows[at]) }
   same_gaps(rows, min(at, index), max(at, index))
+}
+
+// Every record from the filter's last event to the count has arrived. Any with a lower number came
+// before that event, and any with a higher one came after the count.
+proof fn verdict_stands(arrived: [Row], sent: [Row], row: Row) {
+  require is_in_number_order(sent), is_numbered_as_it_happened(sent), arrived.has(row)
+  require every each in arrived { sent.has(each) }
+
+  claim if verdict(arrived, row) is some(judged) and judged.fate is not :waiting {
+    verdict(sent, row) == judged
+  }
+
+  if row.record is :count(count) | :dark(count) {
+    last = last_event(arrived, count.start)
+    since = if last is some(event) { Int(event.number) } else { 0 }
+    prove since < row.number
+    if has_all_between(arrived, since, row.number) {
+      prove every one in sent {
+        every other in sent {
+          if one.number == other.number { one == other }
+        }
+      }
+
+      prove every each in sent {
+        if since < each.number < row.number { arrived.has(each) }
+      } by {
+        prove has_number(arrived, each.number)
+      }
+
+      prove last_event(sent, count.start) == last
+      prove every number in since + 1..row.number { has_number(sent, number) } by {
+        prove has_number(arrived, number)
+      }
+
+      prove every each in sent {
+        if count.start < time_of(each) < time_of(row) { arrived.has(each) }
+      }
+    }
+  }
 }
