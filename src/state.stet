@@ -35,7 +35,8 @@ pub State is saved_state.Stored {
   // This runs after every change, and nothing is saved if a rule is broken.
   fn rules(before: State, after: State, edit tx: saved_state.Tx) {
     records_are_fixed = after.records.all_old_rows(before.records, _ => false)
-    tx.guard_rule("a record is never changed or removed", records_are_fixed)
+    kept_records = tx.keeps_rule("a record is never changed or removed", records_are_fixed)
+    proved require kept_records
   }
 }
 
@@ -83,7 +84,38 @@ pub fn State.latest_sessions(self, bench: Name) -> List<Name> {
 }
 
 pub fn State.rows(self, bench: Name, session: Name) -> List<Row> {
-  @records.all()
-    .under((bench, session))
-    .map(row => Row { number: row.key().2, record: row.value() })
+  claim @has_just(bench, session, result)
+
+  var rows = List<Row>()
+  for saved in @records.all().under((bench, session)) {
+    invariant every row in rows {
+      @records.row((bench, session, row.number)) == some(row.record)
+    }
+
+    invariant timeline.is_in_number_order(rows)
+    invariant every number: Number {
+      if _rest.rows_left().has((bench, session, number)) {
+        every row in rows { row.number < number }
+      } else if @records.row((bench, session, number)) is some(record) {
+        rows.has(Row { number, record })
+      }
+    }
+
+    rows.push(Row { number: saved.key().2, record: saved.value() })
+  }
+
+  rows
+}
+
+// ## Terms for the claims
+
+// **Apart.** The rows are all of this session's saved records, each once, and nothing else.
+pub spec fn State.has_just(self, bench: Name, session: Name, rows: [Row]) -> Bool {
+  timeline.is_in_number_order(rows)
+    and (every row in rows {
+      @records.row((bench, session, row.number)) == some(row.record)
+    })
+    and every number: Number {
+      if @records.row((bench, session, number)) is some(record) { rows.has(Row { number, record }) }
+    }
 }

@@ -1,3 +1,5 @@
+import server/saved_state { fake_tx, run_rules }
+
 // With so few values, generated records often share a number or a time.
 type Small = Int where 1 <= it <= 8
 data Sent { is_monday: Bool, number: Small, start: Small, duration: Small, is_dark: Bool }
@@ -27,4 +29,19 @@ test "taking in counts agrees with a plain list" (sends: List<Sent>) {
     expect state.add(("north", session, sent.number), record) == expected
     expect state.records.size() == kept.size
   }
+}
+
+test "the store refuses a change that edits or removes a record" {
+  key: RecordKey = ("north", "monday", 1)
+  var before = State {}
+  _ = before.add(key, :move(10))
+
+  var after = copy before, tx = fake_tx("", Moment.epoch())
+  _ = after.add(("north", "monday", 2), :move(20))
+  run_rules(before, after, edit tx)
+  expect tx.broken_rule is none
+
+  if each(true, false) { after.records.put(key, :move(11)) } else { after.records.remove(key) }
+  run_rules(before, after, edit tx)
+  expect tx.broken_rule is not none
 }
