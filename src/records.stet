@@ -23,6 +23,11 @@ pub data Count { start: BenchTime, duration: CountingTime, a: Clicks, b: Clicks 
 
 pub fn Count.end(self) -> Int { @start + @duration }
 
+// Whether some millisecond is in both counts.
+pub spec fn overlap(one: Count, other: Count) -> Bool {
+  max(one.start, other.start) < min(one.start + one.duration, other.start + other.duration)
+}
+
 pub type Record =
   | move(BenchTime)          // The filter began to move.
   | set(BenchTime, Setting)  // The filter came to rest.

@@ -51,6 +51,24 @@ pub fn State.add(edit self, key: RecordKey, record: Record) -> Intake {
   claim @records.differs_only_at(old @records, key)
   claim if old @records.row(key) is some(earlier) { @records.row(key) == some(earlier) }
 
+  // A record is refused only for the reason that's given, and then nothing changes.
+  claim (result is :conflict) == (old @records.row(key) is some(earlier) and earlier != record)
+  claim if result is :overlap {
+    any number: Number {
+      share_time(some(record), old @records.row((key.0, key.1, number)))
+    }
+  }
+
+  claim if result is not :saved { identical(self, old self) }
+
+  // **Once.** No two of a session's counts come to cover the same millisecond. A proof can't see
+  // into an index on disk, so this supposes that the one search of it finds what it should.
+  claim if (every State.last_count_before(_, bench, session, time) returned last {
+    (old self).has_none_after(bench, session, last, until: time)
+  }) and (old self).has_no_overlap(key.0, key.1) {
+    @has_no_overlap(key.0, key.1)
+  }
+
   if @records.get(key) is some(earlier) {
     return if earlier == record { :saved } else { :conflict }
   }
@@ -68,14 +86,31 @@ pub fn State.add(edit self, key: RecordKey, record: Record) -> Intake {
 // The saved counts don't overlap each other, so of those that start before this one ends, only the
 // last can reach it.
 fn State.has_overlap(self, bench: Name, session: Name, count: Count) -> Bool {
-  var earlier = @records
+  @last_count_before(bench, session, count.end()) is some(last) and last.end() > count.start
+}
+
+// Of a session's counts that start before this time, returns the one that starts last.
+fn State.last_count_before(self, bench: Name, session: Name, time: Int) -> Count? {
+  claim if result is some(last) {
+    last.start < time and any number: Number {
+      @records.row((bench, session, number)) is some(:count(count) | :dark(count)) and count == last
+    }
+  }
+
+  (key, record) = try @records
     .all_by(it => it.count_start)
     .under((bench, session))
-    .before((bench, session, count.end()))
+    .before((bench, session, time))
     .reversed()
-  row = earlier.next() else return false
-  last = row.value().clicks() else panic("only counts are in the index")
-  last.end() > count.start
+    .limit(1)
+    .to_list()
+    .first()
+  last = record.clicks() else panic("only counts are in the index")
+  if key.0 != bench or key.1 != session or last.start >= time {
+    panic("the index keeps to its range")
+  }
+
+  last
 }
 
 // The newest comes first.
@@ -118,4 +153,32 @@ pub spec fn State.has_just(self, bench: Name, session: Name, rows: [Row]) -> Boo
     and every number: Number {
       if @records.row((bench, session, number)) is some(record) { rows.has(Row { number, record }) }
     }
+}
+
+spec fn State.has_no_overlap(self, bench: Name, session: Name) -> Bool {
+  every one: Number {
+    every other: Number {
+      one == other
+        or not share_time(
+          @records.row((bench, session, one)),
+          @records.row((bench, session, other)),
+        )
+    }
+  }
+}
+
+// No count of the session starts later than `last` does, and before `until`.
+spec fn State.has_none_after(self, bench: Name, session: Name, last: Count?, until: Int) -> Bool {
+  every number: Number {
+    if @records.row((bench, session, number)) is some(:count(count) | :dark(count))
+        and count.start < until {
+      last is some(found) and count.start <= found.start
+    }
+  }
+}
+
+spec fn share_time(one: Record?, other: Record?) -> Bool {
+  one is some(:count(a) | :dark(a))
+    and other is some(:count(b) | :dark(b))
+    and records.overlap(a, b)
 }
