@@ -28,6 +28,26 @@ pub spec fn overlap(one: Count, other: Count) -> Bool {
   max(one.start, other.start) < min(one.start + one.duration, other.start + other.duration)
 }
 
+pub spec fn are_apart(counts: [Count]) -> Bool {
+  every later in 0..counts.size {
+    every i in 0..later { not overlap(counts[i], counts[later]) }
+  }
+}
+
+pub fn has_overlap(take counts: List<Count>) -> Bool {
+  claim result == not are_apart(old counts)
+
+  counts.sort_by_int(count => count.start)
+  proof permutation_all_pairs(counts, old counts, (one, other) => not overlap(one, other))
+  for next in 1..counts.size {
+    invariant are_apart(counts[..min(next, counts.size)])
+
+    if counts[next - 1].end() > counts[next].start { return true }
+  }
+
+  false
+}
+
 pub type Record =
   | move(BenchTime)          // The filter began to move.
   | set(BenchTime, Setting)  // The filter came to rest.

@@ -3,6 +3,7 @@ import ./advice { Advice }
 import ./drift { Drift }
 import ./estimate { Estimate }
 import ./optics { Axis }
+import ./records
 import ./sample { Exposure, Sample }
 import ./sphere { Coordinate }
 import ./tally { Tally }
@@ -11,6 +12,14 @@ import ./timeline { Row }
 import ./warnings
 
 pub fn lines(rows: [Row], goal: Target? = none) -> List<Text> {
+  // **Once.** No click is in two counts. That they're refused rests on an index that a proof can't
+  // see into, so it's checked again here.
+  claim records.are_apart(rows.filter_map(row => row.record.clicks()))
+
+  if records.has_overlap(rows.filter_map(row => row.record.clicks())) {
+    panic("counts that overlap are never saved")
+  }
+
   judged = timeline.judge(rows)
   tally = Tally.of(judged)
   sample = Sample.of(tally)
