@@ -1,17 +1,27 @@
 // Words a session's results for students. README.md explains each line.
+part promises, proofs/report
+
 import ./advice { Advice }
 import ./drift { Drift }
 import ./estimate { Estimate }
-import ./optics { Axis }
+import ./optics { Axis, Setting }
 import ./records
 import ./sample { Exposure, Sample }
-import ./sphere { Coordinate }
+import ./sphere { Coordinate, Point }
 import ./tally { Tally }
 import ./target { Target }
-import ./timeline { Row }
+import ./timeline { Fate, Judged, Row }
 import ./warnings
 
 pub fn lines(rows: [Row], goal: Target? = none) -> List<Text> {
+  claim if timeline.is_in_number_order(rows) { is_true_to(result, timeline.by_the_rules(rows)) }
+
+  // The state is estimated from the totals of those same counts, and printed exactly.
+  claim any Estimate.of(tally) returned estimate {
+    shows_point(result, estimate.point)
+      and (not timeline.is_in_number_order(rows) or tally.adds_up(timeline.by_the_rules(rows)))
+  }
+
   // **Once.** No click is in two counts. That they're refused rests on an index that a proof can't
   // see into, so it's checked again here.
   claim records.are_apart(rows.filter_map(row => row.record.clicks()))
@@ -24,20 +34,39 @@ pub fn lines(rows: [Row], goal: Target? = none) -> List<Text> {
   tally = Tally.of(judged)
   sample = Sample.of(tally)
   estimate = Estimate.of(tally)
+  proof totals_count_fates(tally, judged)
   var report: List<Text> = [
     records_line(rows),
     counts_line(tally),
     background_line(tally),
     detectors_line(estimate),
+    axis_line(estimate, :s1),
+    axis_line(estimate, :s2),
+    axis_line(estimate, :s3),
   ]
-  for axis in Axis.all { report.push(axis_line(estimate, axis)) }
+  prove says_counts(report[1], judged)
+  prove shows_point(report, estimate.point)
+  prove every axis: Axis {
+    if not is_measured(axis, judged) { estimate.point.along(axis) is none }
+  }
+
+  spec head = report
   if goal is some(given) { report.push(fidelity_line(estimate, given)) }
   for axis in Axis.all {
+    invariant head.is_prefix_of(report)
+
     report.push("drift {axis.name} {drift_text(drift.along(axis, judged, sample, estimate.ratio))}")
   }
 
-  for warning in warnings.find(sample, estimate) { report.push("warning {warning.word}") }
+  for warning in warnings.find(sample, estimate) {
+    invariant head.is_prefix_of(report)
+
+    report.push("warning {warning.word}")
+  }
+
   report.push(next_line(advice.next(sample, estimate)))
+  prove head.is_prefix_of(report)
+  prove shows_point(report, estimate.point)
   report
 }
 
@@ -65,6 +94,8 @@ fn detectors_line(estimate: Estimate) -> Text {
 }
 
 fn axis_line(estimate: Estimate, axis: Axis) -> Text {
+  claim says_coordinate(result, axis, estimate.point.along(axis))
+
   coordinate = estimate.point.along(axis) else return "{axis.name} unknown"
   error = estimate.error_of(stokes => stokes[Int(axis)])
   "{axis.name} {coordinate_text(coordinate)} +- {error_text(error)}"
@@ -95,6 +126,8 @@ fn next_line(next: Advice) -> Text {
 }
 
 fn coordinate_text(coordinate: Coordinate) -> Text {
+  claim result.bytes == in_decimals(coordinate)
+
   sign = if coordinate < 0 { "-" } else { "" }
   "{sign}{coordinate.abs() / sphere.radius}.{(coordinate.abs() % sphere.radius).zero_pad(4)}"
 }

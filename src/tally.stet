@@ -29,7 +29,7 @@ pub data Tally {
 
 pub fn Tally.of(judged: [Judged]) -> Tally {
   // Each count goes once into the total for its fate, and into no other.
-  claim every fate: Fate { is_total(result.total(fate), judged, fate) }
+  claim result.adds_up(judged)
 
   var tally = Tally {}
   for done, each in judged {
@@ -47,7 +47,11 @@ pub fn Tally.of(judged: [Judged]) -> Tally {
   tally
 }
 
-spec fn Tally.total(self, fate: Fate) -> Total {
+pub spec fn Tally.adds_up(self, judged: [Judged]) -> Bool {
+  every fate: Fate { is_total(@total(fate), judged, fate) }
+}
+
+pub spec fn Tally.total(self, fate: Fate) -> Total {
   match fate {
     :light(setting) => @light[Int(setting)]
     :dark => @dark

@@ -1,0 +1,58 @@
+// What a report's lines have to say, for claims to use.
+part of report
+
+// The rules in NOTES.md, as a student reads them. `fates` is each of the session's counts.
+pub spec fn is_true_to(report: [Text], fates: [Judged]) -> Bool {
+  report.size >= 7
+    // **Moving** and **once.** Each count is tallied under its fate.
+    and says_counts(report[1], fates)
+    // **The sphere.** Every Point is within it.
+    and (any point: Point { shows_point(report, point) })
+    // **Unknown.**
+    and every axis: Axis {
+      is_measured(axis, fates) or report[4 + Int(axis)] == "{axis.name} unknown"
+    }
+}
+
+spec fn says_counts(line: Text, fates: [Judged]) -> Bool {
+  used = fates.count(each => each.fate is :light(_))
+  dark = count_with(fates, :dark)
+  moving = count_with(fates, :moving)
+  unset = count_with(fates, :unset)
+  waiting = count_with(fates, :waiting)
+  line == "counts used {used} dark {dark} moving {moving} unset {unset} waiting {waiting}"
+}
+
+spec fn count_with(fates: [Judged], fate: Fate) -> Int { fates.count(each => each.fate == fate) }
+
+spec fn is_measured(axis: Axis, fates: [Judged]) -> Bool {
+  any each in fates { each.fate is :light(setting) and setting.axis == axis }
+}
+
+spec fn shows_point(report: [Text], point: Point) -> Bool {
+  report.size >= 7 and every axis: Axis {
+    says_coordinate(report[4 + Int(axis)], axis, point.along(axis))
+  }
+}
+
+spec fn says_coordinate(line: Text, axis: Axis, coordinate: Coordinate?) -> Bool {
+  opaque
+  units = coordinate else return line == "{axis.name} unknown"
+  ("{axis.name} ".bytes + in_decimals(units) + " +- ".bytes).is_prefix_of(line.bytes)
+}
+
+// Spells out a number of ten-thousandths.
+spec fn in_decimals(units: Int) -> [u8] {
+  size = if units < 0 { -units } else { units }
+  digits = [
+    digit(size / 10_000),
+    '.',
+    digit(size / 1000),
+    digit(size / 100),
+    digit(size / 10),
+    digit(size),
+  ]
+  if units < 0 { ['-'] + digits } else { digits }
+}
+
+spec fn digit(number: Int) -> u8 { u8(48 + number.floor_mod(10)) }
