@@ -2,15 +2,25 @@
 part of report
 
 // The rules in NOTES.md, as a student reads them. `fates` is each of the session's counts.
-pub spec fn is_true_to(report: [Text], fates: [Judged]) -> Bool {
-  report.size >= 7
+pub spec fn is_true_to(report: [Text], fates: [Judged], goal: Target?) -> Bool {
+  report.size >= 8
     // **Moving** and **once.** Each count is tallied under its fate.
     and says_counts(report[1], fates)
     // **The sphere.** Every Point is within it.
     and (any point: Point { shows_point(report, point) })
     // **Unknown.**
+    and says_fidelity(report, goal)
     and every axis: Axis {
       is_measured(axis, fates) or report[4 + Int(axis)] == "{axis.name} unknown"
+    }
+}
+
+// The fidelity is unknown just if it depends on an axis that's shown as unknown.
+spec fn says_fidelity(report: [Text], goal: Target?) -> Bool {
+  given = goal else return true
+  report.size >= 8
+    and (report[7] == "fidelity unknown") == any axis: Axis {
+      given.depends_on(axis) and report[4 + Int(axis)] == "{axis.name} unknown"
     }
 }
 

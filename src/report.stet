@@ -14,7 +14,9 @@ import ./timeline { Fate, Judged, Row }
 import ./warnings
 
 pub fn lines(rows: [Row], goal: Target? = none) -> List<Text> {
-  claim if timeline.is_in_number_order(rows) { is_true_to(result, timeline.by_the_rules(rows)) }
+  claim if timeline.is_in_number_order(rows) {
+    is_true_to(result, timeline.by_the_rules(rows), goal)
+  }
 
   // The state is estimated from the totals of those same counts, and printed exactly.
   claim any Estimate.of(tally) returned estimate {
@@ -50,8 +52,9 @@ pub fn lines(rows: [Row], goal: Target? = none) -> List<Text> {
     if not is_measured(axis, judged) { estimate.point.along(axis) is none }
   }
 
-  spec head = report
   if goal is some(given) { report.push(fidelity_line(estimate, given)) }
+  prove says_fidelity(report, goal)
+  spec head = report
   for axis in Axis.all {
     invariant head.is_prefix_of(report)
 
@@ -95,6 +98,7 @@ fn detectors_line(estimate: Estimate) -> Text {
 
 fn axis_line(estimate: Estimate, axis: Axis) -> Text {
   claim says_coordinate(result, axis, estimate.point.along(axis))
+  claim (result == "{axis.name} unknown") == (estimate.point.along(axis) is none)
 
   coordinate = estimate.point.along(axis) else return "{axis.name} unknown"
   error = estimate.error_of(stokes => stokes[Int(axis)])
@@ -102,6 +106,9 @@ fn axis_line(estimate: Estimate, axis: Axis) -> Text {
 }
 
 fn fidelity_line(estimate: Estimate, goal: Target) -> Text {
+  claim (result == "fidelity unknown")
+    == any axis: Axis { goal.depends_on(axis) and estimate.point.along(axis) is none }
+
   if not goal.can_judge(estimate.point) { return "fidelity unknown" }
   error = estimate.error_of(stokes => goal.fidelity(stokes))
   "fidelity {value_text(goal.fidelity(estimate.stokes))} +- {error_text(error)}"

@@ -44,3 +44,18 @@ test "whatever was counted, the printed state is possible, and every number is f
 
   expect squares <= 100_000_000
 }
+
+test "the fidelity is unknown until every axis that it depends on is known" {
+  steps = [Setting.vertical, :right, :diagonal].map(setting => Step {
+    setting,
+    duration: 1000,
+    a: 500,
+    b: 500,
+  })
+
+  (goal, needed) = each(("H", 1), ("0.6 0 0.8", 2), ("A", 3), ("0.5 0 0", 3))
+  for measured in 0..=3 {
+    report = lines(rows_of(steps[..measured]), target.parse(goal.words().list()))
+    expect report.has("fidelity unknown") == (measured < needed)
+  }
+}
