@@ -19,6 +19,11 @@ pub type Drift =
 
 // `ratio` is B's efficiency over A's.
 pub fn along(axis: Axis, judged: [Judged], sample: Sample, ratio: F64) -> Drift {
+  // **Unknown.** A direction that was never measured isn't called steady.
+  claim if not judged.any(each => each.fate is :light(setting) and setting.axis == axis) {
+    result is :unknown
+  }
+
   (positive, negative) = axis.settings()
   shifts =
     [positive, negative].filter_map(setting => clearest_shift(setting, judged, sample, ratio))
@@ -27,6 +32,8 @@ pub fn along(axis: Axis, judged: [Judged], sample: Sample, ratio: F64) -> Drift 
 }
 
 fn clearest_shift(setting: Setting, judged: [Judged], sample: Sample, ratio: F64) -> Shift? {
+  claim if result is not none { judged.any(each => each.fate == :light(setting)) }
+
   var counts = judged.filter(each => each.fate == :light(setting)).map(each => each.count)
   counts.sort_by_int(count => count.start)
 

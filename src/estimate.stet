@@ -2,9 +2,9 @@
 import ./fit
 import ./optics { Axis, Setting }
 import ./resample { spread }
-import ./sample { Sample }
+import ./sample { Noisy, Sample }
 import ./sphere { Point, nearest_state, per_axis }
-import ./tally { Tally }
+import ./tally { Tally, Total }
 
 // No axis is held to be more certain than this, so that each can give way to the sphere.
 const least_error = 1e-9
@@ -29,6 +29,11 @@ pub fn Estimate.of(tally: Tally) -> Estimate {
     }
   }
 
+  // It isn't so cautious as to be useless. With no background, a hundred clicks are enough.
+  claim every axis: Axis {
+    if has_plenty(tally, axis) { result.point.along(axis) is not none }
+  }
+
   sample = Sample.of(tally)
   is_known = per_axis(i => has_light(tally, Axis.all[i]))
   best = fit.fit(sample)
@@ -49,12 +54,30 @@ pub fn Estimate.of(tally: Tally) -> Estimate {
   }
 }
 
+// **Moving.** Counts that were left out make no difference to the state or its errors.
+pub proof fn left_out_counts_are_ignored(one: Tally, other: Tally) {
+  require one.light == other.light, one.dark == other.dark
+
+  claim identical(Estimate.of(one), Estimate.of(other))
+
+  prove identical(Sample.of(one), Sample.of(other))
+  prove every axis: Axis { has_light(one, axis) == has_light(other, axis) }
+}
+
 // Counts that can't be told from the background, as when the source is off, measure nothing.
 fn has_light(tally: Tally, axis: Axis) -> Bool {
+  claim if has_plenty(tally, axis) { result }
+
   (positive, negative) = axis.settings()
   if tally.light[Int(positive)].counts + tally.light[Int(negative)].counts == 0 { return false }
   sample = Sample.of(tally)
-  sample.net_light(sample.along(axis)).stands_out()
+  light = sample.net_light(sample.along(axis))
+  prove if has_plenty(tally, axis) {
+    99.0 <= light.value <= 1e21 and 1.0 <= light.variance <= 1.1 * light.value
+  }
+
+  prove if has_plenty(tally, axis) { light.stands_out() } by { plenty_stands_out(light) }
+  light.stands_out()
 }
 
 fn known_part(stokes: [F64; 3], is_known: [Bool; 3]) -> [F64; 3] {
@@ -64,4 +87,22 @@ fn known_part(stokes: [F64; 3], is_known: [Bool; 3]) -> [F64; 3] {
 // The standard error of any quantity that's worked out from the state.
 pub fn Estimate.error_of(self, quantity: fn([F64; 3]) -> F64) -> F64 {
   spread(@resampled.map(stokes => quantity(stokes)), quantity(@stokes))
+}
+
+spec fn has_plenty(tally: Tally, axis: Axis) -> Bool {
+  (positive, negative) = axis.settings()
+  (one, other) = (tally.light[Int(positive)], tally.light[Int(negative)])
+  tally.dark == Total {}
+    and one.counts + other.counts > 0
+    and min(min(one.a, one.b), min(other.a, other.b)) >= 0
+    and one.a + one.b + other.a + other.b >= 100
+}
+
+proof fn plenty_stands_out(light: Noisy) {
+  require 99.0 <= light.value <= 1e21, 1.0 <= light.variance <= 1.1 * light.value
+  claim light.stands_out()
+
+  root = light.variance.sqrt()
+  prove root * root <= 1.2 * light.value
+  if root >= 10.0 { prove 9.0 * root <= root * root }
 }

@@ -11,7 +11,9 @@ pub spec fn is_true_to(report: [Text], fates: [Judged], goal: Target?) -> Bool {
     // **Unknown.**
     and says_fidelity(report, goal)
     and every axis: Axis {
-      is_measured(axis, fates) or report[4 + Int(axis)] == "{axis.name} unknown"
+      is_measured(axis, fates)
+        or (report[4 + Int(axis)] == "{axis.name} unknown"
+          and report.has("drift {axis.name} unknown"))
     }
 }
 

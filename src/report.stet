@@ -55,14 +55,20 @@ pub fn lines(rows: [Row], goal: Target? = none) -> List<Text> {
   if goal is some(given) { report.push(fidelity_line(estimate, given)) }
   prove says_fidelity(report, goal)
   spec head = report
-  for axis in Axis.all {
+  for done, axis in Axis.all {
     invariant head.is_prefix_of(report)
+    invariant every each: Axis {
+      Int(each) >= done or is_measured(each, judged) or report.has("drift {each.name} unknown")
+    }
 
     report.push("drift {axis.name} {drift_text(drift.along(axis, judged, sample, estimate.ratio))}")
   }
 
   for warning in warnings.find(sample, estimate) {
     invariant head.is_prefix_of(report)
+    invariant every each: Axis {
+      is_measured(each, judged) or report.has("drift {each.name} unknown")
+    }
 
     report.push("warning {warning.word}")
   }

@@ -30,6 +30,9 @@ pub data Sample {
 }
 
 pub fn Sample.of(tally: Tally) -> Sample {
+  claim every i in 0..6 { identical(result.light[i], Exposure.of(tally.light[i])) }
+  claim identical(result.dark, Exposure.of(tally.dark))
+
   var light = [Exposure {}; 6]
   for i, total in tally.light { light[i] = Exposure.of(total) }
   Sample { light, dark: Exposure.of(tally.dark) }
