@@ -3,11 +3,13 @@ import cores
 import error
 import net
 import server/listener
+import server/saved_state
 import server/store
 import ./records { Name }
 import ./report
-import ./state { database }
+import ./state { State, database }
 import ./target { Target }
+import ./timeline
 
 const max_line_size = 512
 
@@ -36,6 +38,17 @@ fn parse(line: [u8]) -> Request? {
 }
 
 pub fn handle_connection(edit connection: listener.Connection, benches: [Text]) {
+  // What a student is sent is a refusal, or else the answer to the line that was just read.
+  claim before listener.Connection.send(_, sent) {
+    sent.starts_with("ERR ")
+      or (last respond(request, _) returned lines
+        and sent == reply_text(lines).bytes
+        and last parse(line) returned parsed
+        and identical(parsed, some(request))
+        and last listener.Connection.read_line returned got
+        and got == line)
+  }
+
   loop {
     connection.mark_idle()  // A shutdown doesn't wait for a connection that is between requests.
     line = connection.read_line(max_line_size)
@@ -48,11 +61,31 @@ pub fn handle_connection(edit connection: listener.Connection, benches: [Text]) 
       continue
     }
 
-    connection.send("{(lines + ["END"]).join("\n")}\n")
+    connection.send(reply_text(lines))
   }
 }
 
+fn reply_text(lines: [Text]) -> Text { "{(lines + ["END"]).join("\n")}\n" }
+
 fn respond(request: Request, benches: [Text]) -> List<Text> {
+  // **Apart.** A report is made from all of the saved records of the session that it names, at the
+  // bench that was asked for, and from no others. Its lines are true to those records.
+  claim if succeeds and request is :state(bench, asked, goal) {
+    any State.rows(saved, _, session) returned rows {
+      saved.has_just(bench, session, rows)
+        and (asked is none or asked == session)
+        and result.size > 0
+        and result[0] == "session {bench}/{session}"
+        and report.is_true_to(result[1..], timeline.by_the_rules(rows), goal)
+        and any report.lines(given, _) returned lines { given == rows and result[1..] == lines }
+    }
+  }
+
+  // Those are the records that are on disk.
+  claim before State.rows(saved, _, _) {
+    any saved_state.Database<State>.state(_) returned synced { identical(saved, synced) }
+  }
+
   match request {
     :benches => benches.sorted().map(name => "bench {name}")
     :sessions(bench) => {
