@@ -4,9 +4,10 @@ import tasks
 import server/auth
 import server/config
 import server/rules
+import server/saved_state
 import ./datagram
 import ./records { Name }
-import ./state { database }
+import ./state { Intake, State, database }
 
 const max_datagram_size = 512
 
@@ -19,6 +20,11 @@ pub fn serve(socket: net.Socket, keys: config.Tokens) {
     limits: tasks.request_limits,
     () => next_arrival(socket),
     arrival => {
+      claim before Udp.reply(_, peer, reply) {
+        peer == arrival.sender
+          and any respond(asked, _) returned text { asked == arrival.bytes and reply == "{text}\n" }
+      }
+
       // Two servers that answered each other's refusals would never stop.
       if not datagram.has_verb(arrival.bytes) { return }
 
@@ -39,6 +45,26 @@ fn next_arrival(socket: net.Socket) -> tasks.Next<Arrival> {
 
 // A sender's address can be forged, so every reply is about as short as its request.
 fn respond(bytes: [u8], keys: config.Tokens) -> Text {
+  // **Apart.** Nothing is saved but the record that was sent, under the bench that owns its key.
+  claim before State.add(_, key, record) {
+    any datagram.parse(given) returned some(sent) {
+      given == bytes
+        and record == sent.record
+        and key.1 == sent.session
+        and key.2 == sent.number
+        and any auth.verify_token_text(token, known) returned some(owner) {
+          token == sent.key and identical(known, keys) and key.0 == owner.subject
+        }
+    }
+  }
+
+  // A record is acknowledged just if the store says that it's on disk.
+  claim result.starts_with("OK")
+    == (saved_state.Database<State>.change<Intake>(_, _) returned :saved)
+  claim if result.starts_with("OK") {
+    any State.add(_, key, _) returned :saved { result == "OK {key.1} {key.2}" }
+  }
+
   sent = datagram.parse(bytes) else return "ERR syntax"
   label = "{sent.session} {sent.number}"
   owner = auth.verify_token_text(sent.key, keys) else return "ERR key {label}"

@@ -15,6 +15,9 @@ import ./records { Name }
 import ./state { database }
 import ./talk
 
+// Every record is saved by the one function whose claims say whose it is.
+claim never uses state.State.add except [collector.respond]
+
 data Options is cli.Cli {
   benches: net.Address,   // where benches send their records, over UDP
   students: net.Address,  // where students read the results, over TCP
