@@ -8,6 +8,7 @@ with scenarios
 
 const north = "north-key-0123456789"
 const south = "south-key-0123456789"
+const north2 = "north2-key-0123456789"  // One bench's name begins with another's.
 
 fn with_server(scenario: fn()) {
   scenarios.run(
@@ -17,7 +18,7 @@ fn with_server(scenario: fn()) {
       "127.0.0.1:8091",
       "--students",
       "127.0.0.1:8090",
-      "BENCH_KEYS=north:{north},south:{south}",
+      "BENCH_KEYS=north:{north},south:{south},north2:{north2}",
     ],
     scenario,
   )
@@ -67,6 +68,27 @@ test "a bad record or key is refused, and anything else gets no reply" {
     expect send("SET north monday 1 0 V") == "ERR key monday 1"
     expect send("ERR syntax") == ""
     expect send("SET {north} monday 1 0 H") == "OK monday 1"
+  })
+}
+
+test "a key that's nearly right learns nothing, and saves nothing" {
+  with_server(() => {
+    send_all(["MOVE {north} monday 1 10"])
+    for guess in [north[..north.size - 1], "{north}0", north.upper_ascii(), "north:{north}"] {
+      expect send("MOVE {guess} monday 1 10") == "ERR key monday 1"
+      expect send("MOVE {guess} monday 1 20") == "ERR key monday 1"
+      expect send("MOVE {guess} monday 2 20") == "ERR key monday 2"
+    }
+
+    expect field(ask("STATE north"), "records") == "1 missing 0"
+  })
+}
+
+test "a datagram of 512 bytes is read, and a longer one isn't cut short and saved" {
+  with_server(() => {
+    expect send("MOVE {north} monday 1 {10.zero_pad(513 - 35)}") == ""
+    longest = "MOVE {north} monday 1 {10.zero_pad(512 - 35)}"
+    expect longest.size == 512 and send(longest) == "OK monday 1"
   })
 }
 
@@ -120,6 +142,19 @@ test "the same clicks can't be sent again under another number" {
   })
 }
 
+test "of counts that overlap and are sent at once, just one is saved, and it outlasts a restart" {
+  with_server(() => {
+    counts = List.filled_by(3, i => "COUNT {north} monday {i + 1} {i * 100} 1000 70 30")
+    replies = simulate(only: [], () => tasks.map_index(3, i => send(counts[i], "socket-{i}")))
+    expect replies.count(reply => reply.starts_with("OK ")) == 1
+    expect replies.count(reply => reply.starts_with("ERR overlap ")) == 2
+
+    power_loss()
+    start([])
+    expect counts.map(count => send(count)) == replies
+  })
+}
+
 test "a count waits for a lost record, and is then used or left out" {
   with_server(() => {
     send_all([
@@ -144,7 +179,7 @@ test "students get a bench's latest session, unless they name another" {
       "MOVE {north} friday 2 5",
       "MOVE {south} monday 1 0",
     ])
-    expect ask("BENCHES") == "bench north\nbench south\nEND"
+    expect ask("BENCHES") == "bench north\nbench north2\nbench south\nEND"
     expect ask("SESSIONS north") == "session fri\nsession friday\nEND"
     expect ask("STATE north").starts_with("session north/fri\nrecords 1 ")
     expect ask("STATE north/friday").starts_with("session north/friday\nrecords 2 ")
@@ -274,4 +309,110 @@ test "neither the order of datagrams nor their repeats change the report" (order
 
     expect ask("STATE south").replace("south", "north") == ask("STATE north")
   })
+}
+
+// With so few values, generated records often share a session, a number or a time.
+type Small = Int where 1 <= it <= 4
+type Kind = move | set | count | dark
+data Place { is_north2: Bool, is_monday2: Bool }
+data Sent { place: Place, number: Small, kind: Kind, time: Small, duration: Small }
+type Action = send(Sent) | send_again | lose_power
+type Actions = List<Action> where it.size <= 16
+
+fn Place.bench(self) -> Str {
+  if @is_north2 { "north2" } else { "north" }
+}
+
+fn Place.key(self) -> Str {
+  if @is_north2 { north2 } else { north }
+}
+
+fn Place.session(self) -> Str {
+  if @is_monday2 { "monday2" } else { "monday" }
+}
+
+fn Sent.text(self, key: Str, session: Str) -> Text {
+  head = "{key} {session} {@number} {@time}"
+  match @kind {
+    :move => "MOVE {head}"
+    :set => "SET {head} {if @duration <= 2 { "H" } else { "D" }}"
+    :count => "COUNT {head} {@duration} {700 * @number} 300"
+    :dark => "DARK {head} {@duration} {@number} 3"
+  }
+}
+
+fn Sent.overlaps(self, other: Sent) -> Bool {
+  @kind is :count | :dark
+    and other.kind is :count | :dark
+    and @time < other.time + other.duration
+    and other.time < @time + @duration
+}
+
+fn right_reply(sent: Sent, kept: [Sent]) -> Str {
+  peers = kept.filter(other => other.place == sent.place)
+  if peers.first_where(other => other.number == sent.number) is some(earlier) {
+    return if earlier.text("", "") == sent.text("", "") { "OK" } else { "ERR conflict" }
+  }
+
+  if peers.any(other => other.overlaps(sent)) { "ERR overlap" } else { "OK" }
+}
+
+// Plays the actions, and compares the server with a plain list of what it should have kept.
+fn check_against_list(actions: [Action]) {
+  var kept = List<Sent>(), places = List<Place>(), latest: Sent? = none
+  for action in actions {
+    if action is :lose_power {
+      power_loss()
+      start([])
+      continue
+    }
+
+    if action is :send(next) { latest = next }
+    sent = latest else continue
+    reply = right_reply(sent, kept)
+    expect send(sent.text(sent.place.key(), sent.place.session()))
+      == "{reply} {sent.place.session()} {sent.number}"
+    if reply == "OK" {
+      kept.push(sent)
+      places.push_unique(sent.place)
+    }
+  }
+
+  for bench in ["north", "north2"] {
+    sessions =
+      places.reversed().filter(place => place.bench() == bench).map(place => place.session())
+    expect field(ask("SESSIONS {bench}"), "session") == sessions.join("\n")
+    if sessions.first() is some(newest) {
+      expect ask("STATE {bench}") == ask("STATE {bench}/{newest}")
+    }
+  }
+
+  // Each report is what its session's records give when they're sent by themselves, in order.
+  for i, place in places {
+    for sent in kept.filter(each => each.place == place).sorted_by(each => each.number) {
+      send_all([sent.text(south, "alone-{i}")])
+    }
+
+    name = "{place.bench()}/{place.session()}"
+    expect ask("STATE {name} H") == ask("STATE south/alone-{i} H").replace("south/alone-{i}", name)
+  }
+}
+
+test "benches and sessions are kept apart, whatever is sent and whenever the power fails" (
+  actions: Actions,
+) {
+  set_time_limit(120s)
+  with_server(() => check_against_list(actions))
+}
+
+test "names that begin alike are kept apart, even if a session's first records are late" {
+  var actions = List<Action>()
+  for (number, kind) in [(2, Kind.count), (1, :set)] {
+    for i in 0..4 {
+      place = Place { is_north2: i % 2 == 0, is_monday2: (i < 2) == (number == 1) }
+      actions.push(:send(Sent { place, number, kind, time: 1, duration: i + 1 }))
+    }
+  }
+
+  with_server(() => check_against_list(actions))
 }

@@ -45,3 +45,9 @@ test "the store refuses a change that edits or removes a record" {
   run_rules(before, after, edit tx)
   expect tx.broken_rule is not none
 }
+
+test "a bench's latest hundred sessions are listed" {
+  var state = State {}
+  for day in 1..=101 { _ = state.add(("north", "day-{day}", 1), :move(0)) }
+  expect state.latest_sessions("north") == List.filled_by<Name>(100, i => "day-{101 - i}")
+}
