@@ -1,5 +1,5 @@
 import random
-import ./lab { Lab, everything, judged }
+import ./lab { Lab, everything, is_near, judged }
 
 test "only the directions that were measured are known" {
   bench = Lab { stokes: [0.3, -0.5, 0.7], efficiency: (0.5, 0.5) }
@@ -16,6 +16,44 @@ test "a direction stays unknown if the source was off" {
   }
 
   expect Estimate.of(bench.tally(everything)).point.coordinates == [none, none, none]
+}
+
+test "an axis is known from ten clicks, and not from nine" {
+  expect Estimate.of(Tally.of([judged(:right, 0, 1, 5, 4)])).point.along(:s3) is none
+  expect Estimate.of(Tally.of([judged(:right, 0, 1, 5, 5)])).point.along(:s3) == 0
+}
+
+test "a background that was checked only briefly isn't taken for light" {
+  // The check saw 100 clicks a second, give or take 10, so 110 a second may be all background.
+  tally = Tally.of([judged(none, 0, 1, 50, 50), judged(:right, 1, 100, 6000, 5000)])
+  expect Estimate.of(tally).point.along(:s3) is none
+}
+
+test "the noise along an unknown axis doesn't shrink a known one" {
+  tally = Tally.of([judged(:horizontal, 0, 1, 100, 0), judged(:diagonal, 1, 1, 8, 0)])
+  estimate = Estimate.of(tally)
+  expect estimate.point.coordinates == [10_000, none, none] and estimate.stokes == [1.0, 0.0, 0.0]
+}
+
+test "a poorly measured axis gives way to a well measured one at the sphere" {
+  bench = Lab { stokes: [0.8, 0.0, 0.0] }
+  counts = [bench.exact(:horizontal), bench.exact(:vertical), judged(:diagonal, 0, 1, 20, 0)]
+  expect is_near(Estimate.of(Tally.of(counts)).stokes, [0.8, 0.6, 0.0], 0.001)
+}
+
+test "the error includes the doubt in a background that was checked only briefly" {
+  bench = Lab {
+    stokes: [0.6, 0.0, 0.0],
+    brightness: 20_000.0,
+    efficiency: (0.5, 0.5),
+    background: (5000.0, 5000.0),
+  }
+
+  counts = [bench.exact(:horizontal, 1000), bench.exact(:vertical, 1000), bench.exact(none)]
+
+  // The background is known to 100 clicks a second, which is 1% of the light, and so of 0.6.
+  error = Estimate.of(Tally.of(counts)).error_of(stokes => stokes[0])
+  expect (error / 0.006 - 1.0).abs() < 0.1
 }
 
 test "the standard error is the binomial one, when that's all the noise" {

@@ -24,3 +24,9 @@ pub table Axis.settings(self) -> (Setting, Setting) {
   :s2 => (:diagonal, :antidiagonal)
   :s3 => (:right, :left)
 }
+
+// The two tables agree, so a target, a drift and the state all take an axis the same way round.
+claim every axis: Axis {
+  (positive, negative) = axis.settings()
+  positive.axis == axis and positive.sign == 1.0 and negative.axis == axis and negative.sign == -1.0
+}

@@ -59,3 +59,54 @@ test "the fidelity is unknown until every axis that it depends on is known" {
     expect report.has("fidelity unknown") == (measured < needed)
   }
 }
+
+// Equal counts in both detectors, at both of an axis's settings.
+fn even_steps(axis: Axis, clicks: Clicks) -> List<Step> {
+  (positive, negative) = axis.settings()
+  [positive, negative][..].map(setting => Step { setting, duration: 1000, a: clicks, b: clicks })
+}
+
+fn error_in(report: [Text], label: Str) -> F64 {
+  line = report.first_where(each => each.starts_with("{label} ")) else panic("there's such a line")
+  line.cut_last(' ').1?.to_float() else panic("it ends with an error")
+}
+
+test "each axis is printed with its own error, and the fidelity with the target's" {
+  steps = even_steps(:s1, 100) + even_steps(:s2, 2500) + even_steps(:s3, 625)
+  report = lines(rows_of(steps), target.parse(["R"]))
+
+  // An axis's error is one over the root of its clicks, and the fidelity is (1 + s3) / 2.
+  for (label, expected) in [("s1", 0.05), ("s2", 0.01), ("s3", 0.02), ("fidelity", 0.01)] {
+    expect (error_in(report, label) / expected - 1.0).abs() < 0.1
+  }
+}
+
+test "a background with no clicks is zero, and one that wasn't checked is unknown" {
+  expect lines(rows_of([Step { setting: none, duration: 1000, a: 0, b: 0 }]))
+    .has("background 0.00 0.00")
+  expect lines(rows_of(even_steps(:s1, 100))).has("background unknown")
+}
+
+test "the clicks of counts that were left out change nothing in a report" (a: Clicks, b: Clicks) {
+  expect report_with_left_out(a, b) == report_with_left_out(0, 0)
+  expect report_with_left_out(a, b).has("counts used 2 dark 1 moving 2 unset 1 waiting 1")
+}
+
+fn report_with_left_out(a: Clicks, b: Clicks) -> List<Text> {
+  spoiled = Count { start: 0, duration: 10, a, b }
+  good = Count { start: 0, duration: 10, a: 700, b: 300 }
+  sent: List<Record> = [
+    :count(spoiled),
+    :dark(Count { start: 10, duration: 10, a: 7, b: 3 }),
+    :set(20, :horizontal),
+    :count(Count { ..good, start: 20 }),
+    :count(Count { ..good, start: 30 }),
+    :move(45),
+    :count(Count { ..spoiled, start: 40 }),
+    :dark(Count { ..spoiled, start: 50 }),
+    :set(60, :horizontal),
+  ]
+  after_a_loss = Row { number: sent.size + 2, record: :count(Count { ..spoiled, start: 60 }) }
+  rows = List.filled_by(sent.size, i => Row { number: i + 1, record: sent[i] }) + [after_a_loss]
+  lines(rows, target.parse(["H"]))
+}

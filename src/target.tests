@@ -7,6 +7,9 @@ test fidelity_to {
   "H", [1.0, 0.0, 0.0]             => "1.0000"
   "V", [1.0, 0.0, 0.0]             => "0.0000"
   "D", [1.0, 0.0, 0.0]             => "0.5000"
+  "D", [0.0, 0.6, 0.0]             => "0.8000"
+  "A", [0.0, 0.6, 0.0]             => "0.2000"
+  "R", [0.6, 0.0, -0.8]            => "0.1000"
   "L", [0.6, 0.0, -0.8]            => "0.9000"
   "0.71 -0.71 0", [0.6, -0.8, 0.0] => "0.9950"
   "0.3 0 0.4", [0.3, 0.0, 0.4]     => "1.0000"
