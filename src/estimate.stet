@@ -59,9 +59,6 @@ pub proof fn left_out_counts_are_ignored(one: Tally, other: Tally) {
   require one.light == other.light, one.dark == other.dark
 
   claim identical(Estimate.of(one), Estimate.of(other))
-
-  prove identical(Sample.of(one), Sample.of(other))
-  prove every axis: Axis { has_light(one, axis) == has_light(other, axis) }
 }
 
 // Counts that can't be told from the background, as when the source is off, measure nothing.
@@ -76,7 +73,6 @@ fn has_light(tally: Tally, axis: Axis) -> Bool {
     99.0 <= light.value <= 1e21 and 1.0 <= light.variance <= 1.1 * light.value
   }
 
-  prove if has_plenty(tally, axis) { light.stands_out() } by { plenty_stands_out(light) }
   light.stands_out()
 }
 
@@ -96,13 +92,4 @@ spec fn has_plenty(tally: Tally, axis: Axis) -> Bool {
     and one.counts + other.counts > 0
     and min(min(one.a, one.b), min(other.a, other.b)) >= 0
     and one.a + one.b + other.a + other.b >= 100
-}
-
-proof fn plenty_stands_out(light: Noisy) {
-  require 99.0 <= light.value <= 1e21, 1.0 <= light.variance <= 1.1 * light.value
-  claim light.stands_out()
-
-  root = light.variance.sqrt()
-  prove root * root <= 1.2 * light.value
-  if root >= 10.0 { prove 9.0 * root <= root * root }
 }

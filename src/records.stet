@@ -38,7 +38,6 @@ pub fn has_overlap(take counts: List<Count>) -> Bool {
   claim result == not are_apart(old counts)
 
   counts.sort_by_int(count => count.start)
-  proof permutation_all_pairs(counts, old counts, (one, other) => not overlap(one, other))
   for next in 1..counts.size {
     invariant are_apart(counts[..min(next, counts.size)])
 

@@ -16,15 +16,9 @@ proof fn totals_count_fates(tally: Tally, judged: [Judged]) {
   prove every fate: Fate { tally.total(fate).counts == count_with(judged, fate) }
   prove every setting: Setting {
     tally.light[Int(setting)].counts == count_with(judged, :light(setting))
-  } by {
-    prove tally.total(:light(setting)).counts == count_with(judged, :light(setting))
   }
 
   light_is_six_settings(judged)
-  prove tally.total(:dark).counts == count_with(judged, :dark)
-  prove tally.total(:moving).counts == count_with(judged, :moving)
-  prove tally.total(:unset).counts == count_with(judged, :unset)
-  prove tally.total(:waiting).counts == count_with(judged, :waiting)
 }
 
 proof fn light_is_six_settings(judged: [Judged]) {

@@ -46,10 +46,6 @@ proof fn same_gaps(rows: [Row], from: Int, to: Int) {
   if from < to {
     same_gaps(rows, from, to - 1)
     gaps_grow(rows, from, to - 1)
-    prove if to > 0 { has_number(rows, number_at(rows, to - 1)) }
-    prove if gaps_at(rows, to - 1) != gaps_at(rows, to) {
-      not has_number(rows, number_at(rows, to - 1) + 1)
-    }
   }
 }
 
@@ -91,14 +87,10 @@ proof fn verdict_stands(arrived: [Row], sent: [Row], row: Row) {
 
       prove every each in sent {
         if since < each.number < row.number { arrived.has(each) }
-      } by {
-        prove has_number(arrived, each.number)
       }
 
       prove last_event(sent, count.start) == last
-      prove every number in since + 1..row.number { has_number(sent, number) } by {
-        prove has_number(arrived, number)
-      }
+      prove every number in since + 1..row.number { has_number(sent, number) }
 
       prove every each in sent {
         if count.start < time_of(each) < time_of(row) { arrived.has(each) }
