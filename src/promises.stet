@@ -43,7 +43,7 @@ spec fn is_measured(axis: Axis, fates: [Judged]) -> Bool {
 
 spec fn shows_point(report: [Text], point: Point) -> Bool {
   report.size >= 7 and every axis: Axis {
-    says_coordinate(report[4 + Int(axis)], axis, point.along(axis))
+    says_coordinate(report[4 + Int(axis)], axis, point.coordinates[Int(axis)])
   }
 }
 
