@@ -5,6 +5,7 @@
 - **How are unequal detectors known?** Benches don't send efficiencies, so the server learns their ratio from opposite settings, such as H and V, which swap the detectors' roles. It takes that ratio to be fixed for a session.
 - **Does the background change?** It's taken to be steady. All of a session's background checks are pooled, and correct all of its counts, including earlier ones.
 - **What about a count that comes before any setting?** Nothing says what it measured, so it can't be used. It's reported apart, as `unset`.
+- **What if a bench numbers a move after the count that it spoiled?** The count is taken back once the move arrives. Until then it's used, since waiting for every later number would let one loss hold up all the earlier counts.
 - **Who may do what?** A bench needs its key to send. Anyone who can reach the students' port may read every bench.
 - **How long is data kept?** For good. Nothing removes a session.
 
@@ -28,6 +29,7 @@
 - Until the counts show otherwise, the detectors' ratio is taken to be 1, give or take a factor of 1.65.
 - The state is the average over the whole session, even if it drifted.
 - A target whose length is within 0.01 of 1 is taken as a pure state, and a longer one is refused.
+- If a session's saved counts were ever found to overlap, a student who asked for its report would be disconnected, and the fault logged.
 - The same records always give the same report.
 - A datagram that's too long, or doesn't begin with one of the four verbs, gets no reply.
 - A student's connection is closed after 30 idle minutes.

@@ -87,14 +87,38 @@ A target is a setting's letter, or three Stokes parameters such as `0.6 0 -0.8`.
 | `next` | The setting to try, or `DARK`. That's because it's `unmeasured`, or an axis's light was too `faint`, or it should do most for `precision`. |
 
 ## How sure you can be
-**Proved,** for calls that return:
-- The three coordinates of a state, at the four decimals that are shown, are within the unit sphere (sphere.stet).
-- An axis is unknown if neither of its settings has a used count (estimate.stet).
-- A count is used for a setting only if the saved records put the filter there from the count's start to its end. If no record is missing and they do put it there, the count is used. No move begins during a background check that's used (timeline.stet).
-- Each of a session's counts is given one fate, and goes once into the total for that fate (timeline.stet, tally.stet).
-- Adding a record reports it saved exactly when it's stored under its number, and never replaces or touches another record (state.stet). This trusts the store's library.
+The proofs cover calls that return. They trust the libraries for the store, the network and the keys.
+
+### Proved
+**What a student reads** (talk.stet, promises.stet). A report is made from all of the saved records of the session that it names, at the bench that was asked for, and from no others. In the lines that are sent:
+- The three coordinates, as printed, are within the unit sphere.
+- An axis and its drift are `unknown` if neither of its settings has a used count.
+- The fidelity is `unknown` just if it depends on an axis that's shown as unknown. Otherwise no value of an unknown axis could change it, beyond rounding (target.stet).
+- The `counts` line tallies each count once, under its fate.
+- The state is estimated from totals that hold each used count once. The counts that were left out make no difference to the estimate. With no background check, an axis whose used counts have 100 clicks is known (estimate.stet).
+
+**What becomes of a count** (timeline.stet). Its fate is exactly the one that NOTES.md gives it, as written out in fates.stet, even with ties and missing records. Apart from that:
+- A count is used for a setting only if the saved records put the filter there from the count's start to its end. If no record is missing and they do put it there, the count is used.
+- A background check is left out if it begins during a move, or a move begins during it. If no record is missing, one that ends before the filter is first touched is used.
+- A count is held back while a missing record might be its move: one that isn't `waiting` keeps its fate, whatever arrives later. This supposes that the bench numbers its records in the order that they happen, which the server doesn't check. If no record is missing, no count waits.
+
+**What's saved** (collector.stet, state.stet).
+- A record is saved only under the bench that owns its key, and under its own session and number.
+- It's acknowledged just when the store says that it's on disk. No change edits or removes a saved record.
+- It's refused as a `conflict` just if a different record has its number, and as an `overlap` only if a saved count of its session really overlaps it.
+- A count that overlaps a saved one is refused, if the store's index finds the count that starts last before its end. The prover can't see into an index on disk, so that one search is only tested.
 - No datagram can make its parser panic.
 
-**Checked on every write:** no saved record is changed or removed.
+### Checked as the server runs
+- Before each report, no two of its session's counts overlap. So a fault in that search would stop the report, and no click would be used twice. The check itself is proved right.
+- Before it's rounded, the estimate is within the sphere. That it always is, and so that a report is given at all, is only tested.
+- On every write, no saved record is changed or removed.
 
-**Only tested:** all the floating-point work, which is the corrections, the errors, the fidelity, drift, warnings and advice. Those tests use a simulated bench, and no real one has been tried. Also only tested are reading a session back and passing it from one proved step to the next, the printing of reports, that good records are accepted and measured axes become known, waiting for missing records, refusing overlaps, keeping benches and sessions apart, and that acknowledged records survive crashes and power failures. test/run.stet sends the largest session through the built server.
+### Only tested
+- The rest of the floating-point work, which is the corrections, the errors, and the values of the state, the fidelity, drift, warnings and advice. Those tests use a simulated bench, and no real one has been tried.
+- Reading the fields of datagrams and requests, and that a good one gets an answer.
+- The list of sessions, and which is the latest.
+- Printing the rest of a report, and joining its lines.
+- That acknowledged records survive crashes and power failures.
+
+src/main.tests compares the whole server with a plain list of records. test/run.stet sends the largest session through the built server.
