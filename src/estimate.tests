@@ -91,3 +91,15 @@ test "over many experiments, the errors cover the true state about as often as t
   expect 108 <= misses.count(miss => miss < 1.0) <= 140  // of 180
   expect misses.count(miss => miss < 2.0) >= 164
 }
+
+test "counts that chance put outside the sphere aren't certainty" {
+  // The light is 2,000 clicks a second over a background of 1,000, so s1 is good to about 0.02.
+  counts = [
+    judged(none, 0, 1, 500, 500),
+    judged(:horizontal, 1, 1, 2500, 450),
+    judged(:vertical, 2, 1, 450, 2500),
+  ]
+  estimate = Estimate.of(Tally.of(counts))
+  expect estimate.point.along(:s1) == 10_000
+  expect 0.01 < estimate.error_of(stokes => stokes[0]) < 0.03
+}
