@@ -103,3 +103,32 @@ test "counts that chance put outside the sphere aren't certainty" {
   expect estimate.point.along(:s1) == 10_000
   expect 0.01 < estimate.error_of(stokes => stokes[0]) < 0.03
 }
+
+type Depth = Int where 0 <= it <= 25  // below the surface, in tenths of a standard error
+type Luck = Int where 0 <= it <= 25   // how far outward chance moved the counts, likewise
+
+fn estimate_toward(direction: [F64; 3], size: F64) -> Estimate {
+  stokes = per_axis(i => size * direction[i])
+  Estimate.of(Lab { stokes, brightness: 4000.0, background: (900.0, 700.0) }.tally(everything))
+}
+
+// Chance moves counts this far in one experiment of a hundred or so. It may then put the estimate a
+// few errors from the truth, but never five.
+test "near the surface, ordinary luck can't make a wrong state look certain" (
+  toward: [i8; 3],
+  depth: Depth,
+  luck: Luck,
+) {
+  set_time_limit(120s)
+  raw = per_axis(i => F64(toward[i]) + 0.5)
+  direction = per_axis(i => raw[i] / sphere.length(raw))
+  tenth = estimate_toward(direction, 0.8).error_of(stokes => sphere.dot(stokes, direction)) / 10.0
+  size = 1.0 - F64(depth) * tenth
+
+  found = estimate_toward(direction, size + F64(luck) * tenth)
+  truth = per_axis(i => size * direction[i])
+  for way in [direction, [1.0, 0.0, 0.0], [0.0, 1.0, 0.0], [0.0, 0.0, 1.0]] {
+    miss = sphere.dot(found.stokes, way) - sphere.dot(truth, way)
+    expect miss.abs() < 5.0 * found.error_of(stokes => sphere.dot(stokes, way))
+  }
+}
