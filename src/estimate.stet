@@ -42,12 +42,20 @@ pub fn Estimate.of(tally: Tally) -> Estimate {
     per_axis(i => max(spread(refits.map(refit => refit.stokes[i]), best.stokes[i]), least_error))
   fitted = known_part(best.stokes, is_known)
   stokes = nearest_state(fitted, errors)
+
+  // The refits scatter about the fit, and are moved to scatter about the state. If they were left
+  // outside the sphere, they'd all come back to the same point on it, which would look certain.
+  resampled = refits.map(refit => {
+    moved = per_axis(i => refit.stokes[i] - fitted[i] + stokes[i])
+    nearest_state(known_part(moved, is_known), errors)
+  })
+
   ratio = best.imbalance.value.exp()
   ratio_error = ratio * spread(refits.map(refit => refit.imbalance.value), best.imbalance.value)
   Estimate {
     point: Point.of(stokes, is_known),
     stokes,
-    resampled: refits.map(refit => nearest_state(known_part(refit.stokes, is_known), errors)),
+    resampled,
     overshoot: sphere.length(per_axis(i => (fitted[i] - stokes[i]) / errors[i])),
     ratio,
     ratio_error: if best.knows_imbalance() { ratio_error } else { none },
