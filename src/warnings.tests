@@ -36,3 +36,25 @@ test "a dead detector is named" {
   expect warnings_for(Lab { ..bench, efficiency: (0.0, 0.5) }.tally(everything)) == [:weak_a]
   expect warnings_for(Lab { ..bench, efficiency: (0.5, 0.0) }.tally(everything)) == [:weak_b]
 }
+
+test "a knock between opposite settings is noticed, even if the state had been pure" {
+  background = each((0.0, 0.0), (100.0, 40.0))
+  bench = Lab { stokes: [1.0, 0.0, 0.0], brightness: 20_000.0, background }
+  knocked = Lab { ..bench, stokes: [0.5, 0.0, 0.0] }
+  counts = [bench.exact(none), bench.exact(:horizontal)]
+    + everything[1..6].map(setting => knocked.exact(setting))
+  expect warnings_for(Tally.of(counts)) == [:pairs_disagree]
+}
+
+test "a detector that dies between opposite settings is noticed" {
+  bench = Lab { stokes: [0.0, 0.0, 0.0] }
+  broken = Lab { ..bench, efficiency: (0.6, 0.0) }
+  counts = everything[..5].map(setting => bench.exact(setting)) + [broken.exact(:left)]
+  expect warnings_for(Tally.of(counts)) == [:pairs_disagree]
+}
+
+test "a dead detector is named in dim light, and over a bright background" {
+  (brightness, background) = each((200.0, (0.0, 0.0)), (2000.0, (1000.0, 1000.0)))
+  bench = Lab { stokes: [0.0, 0.0, 0.0], brightness, efficiency: (1.0, 0.0), background }
+  expect warnings_for(bench.tally([none, :horizontal, :vertical, :diagonal])) == [:weak_b]
+}
