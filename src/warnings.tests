@@ -1,5 +1,6 @@
 import random
 import ./lab { Lab, everything }
+import ./sphere
 import ./tally { Tally }
 
 fn warnings_for(tally: Tally) -> List<Warning> { find(Sample.of(tally), Estimate.of(tally)) }
@@ -57,4 +58,54 @@ test "a dead detector is named in dim light, and over a bright background" {
   (brightness, background) = each((200.0, (0.0, 0.0)), (2000.0, (1000.0, 1000.0)))
   bench = Lab { stokes: [0.0, 0.0, 0.0], brightness, efficiency: (1.0, 0.0), background }
   expect warnings_for(bench.tally([none, :horizontal, :vertical, :diagonal])) == [:weak_b]
+}
+
+type Tenths = Int where -10 <= it <= 10
+type Glare = Int where 0 <= it <= 10  // each detector's background, in tenths of the light
+
+fn lab_along(axis: Axis, tenths: Int, brightness: F64, glare: Glare) -> Lab {
+  background = brightness * F64(glare) / 10.0
+  Lab {
+    stokes: sphere.per_axis(i => if Axis.all[i] == axis { F64(tenths) / 10.0 } else { 0.0 }),
+    brightness,
+    background: (background, background),
+  }
+}
+
+test "a change between opposite settings gets a warning, from any state to any other" (
+  axis: Axis,
+  before: Tenths,
+  after: Tenths,
+  glare: Glare,
+) {
+  set_time_limit(120s)
+  first = lab_along(axis, before, 1_000_000.0, glare)
+  second = lab_along(axis, after, 1_000_000.0, glare)
+  counts = everything[..].map(setting => {
+    if setting == axis.settings().0 { first.exact(setting) } else { second.exact(setting) }
+  })
+
+  expect warnings_for(Tally.of(counts)).is_empty() == (before == after)
+}
+
+// Along the axis of a pure state, a dead detector can't be told from a source that went out.
+type MixedTenths = Int where -6 <= it <= 6
+type Doublings = Int where 0 <= it <= 12
+
+test "one pair of opposite settings names a dead detector, if the other clearly sees light" (
+  axis: Axis,
+  tenths: MixedTenths,
+  doublings: Doublings,
+  glare: Glare,
+  is_a_dead: Bool,
+) {
+  set_time_limit(120s)
+
+  // In more glare, it takes more light to stand out.
+  brightness = (100.0 + 200.0 * F64(glare)) * 2.0.powi(doublings)
+  efficiency = if is_a_dead { (0.0, 1.0) } else { (1.0, 0.0) }
+  bench = Lab { ..lab_along(axis, tenths, brightness, glare), efficiency }
+  (positive, negative) = axis.settings()
+  expect warnings_for(bench.tally([none, positive, negative]))
+    == [if is_a_dead { :weak_a } else { :weak_b }]
 }
