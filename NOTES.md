@@ -27,6 +27,7 @@
 - A bench's latest session is the one whose first record arrived last.
 - An axis is known once its clicks are three standard errors above the background, which takes at least ten.
 - Until the counts show otherwise, the detectors' ratio is taken to be 1, give or take a factor of 1.65.
+- Opposite settings that both saw light get a warning if they're five standard errors from the ratio in use. That's `weak-detector` if one detector may have under a twentieth of the other's light at both, and otherwise `pairs-disagree`, even with just one pair.
 - The state is the average over the whole session, even if it drifted.
 - A target whose length is within 0.01 of 1 is taken as a pure state, and a longer one is refused.
 - If a session's saved counts were ever found to overlap, a student who asked for its report would be disconnected, and the fault logged.

@@ -1,5 +1,6 @@
 // Looks for a change in the state during a session. It compares earlier and later counts at the
 // same setting, so the detectors' imbalance can't pass for drift, and nor can the brightness.
+// Opposite settings are compared only for the warnings.
 import ./optics { Axis, Setting }
 import ./records { BenchTime }
 import ./sample { Exposure, Noisy, Sample }
@@ -71,7 +72,27 @@ fn compare(earlier: Exposure, later: Exposure, sample: Sample, ratio: F64) -> No
   Noisy { value: 2.0 * (after.a / after.light - before.a / before.light), variance: 4.0 * variance }
 }
 
-// The counts on one side of a boundary. `a` and `light` are corrected, and in units of A's clicks.
+// The same between an axis's two settings, which swap the detectors' roles. This is zero if the
+// state was steady and the ratio is right, so it can't tell which of those wasn't so.
+pub fn between_opposites(axis: Axis, sample: Sample, ratio: F64) -> Noisy? {
+  (positive, negative) = axis.settings()
+  one = try Side.of(sample.at(positive), sample, ratio)
+  other = try Side.of(sample.at(negative), sample, ratio)
+  share = ((one.a + other.light - other.a) / (one.light + other.light)).clamp(0.0, 1.0)
+
+  // One background is subtracted from both, and here its errors add.
+  (leverage, other_leverage) = (one.dark_share / one.light, other.dark_share / other.light)
+  dark_a = (1.0 - share) * leverage + share * other_leverage
+  dark_b = (share * leverage + (1.0 - share) * other_leverage) / ratio
+  variance = one.variance(share, ratio)
+    + other.variance(1.0 - share, ratio)
+    + dark_a.powi(2) * (sample.dark.a + 1.0)
+    + dark_b.powi(2) * (sample.dark.b + 1.0)
+  Noisy { value: 2.0 * (1.0 - other.a / other.light - one.a / one.light), variance: 4.0 * variance }
+}
+
+// The counts on one side of a comparison. `a` and `light` are corrected, and in units of A's
+// clicks.
 data Side { raw: Exposure, dark_share: F64, a: F64, light: F64 }
 
 fn Side.of(raw: Exposure, sample: Sample, ratio: F64) -> Side? {

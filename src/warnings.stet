@@ -1,5 +1,6 @@
 // Notices counts that no steady state and working bench could have given. The estimate would still
 // be a tidy point in the sphere, so a student couldn't tell from that.
+import ./drift
 import ./estimate { Estimate }
 import ./fit
 import ./optics { Axis }
@@ -18,12 +19,27 @@ pub table Warning | word: Str {
 }
 
 pub fn find(sample: Sample, estimate: Estimate) -> List<Warning> {
-  Warning.all.filter(warning => match warning {
-    :outside_sphere => estimate.overshoot > significance
-    :pairs_disagree => do_pairs_disagree(sample)
-    :weak_a => holds_at_opposites(sample, (a, b) => is_far_below(a, b))
-    :weak_b => holds_at_opposites(sample, (a, b) => is_far_below(b, a))
+  misfits = Axis.all.filter_map(axis => misfit(sample, axis, estimate.ratio))
+  Warning.all.filter(warning => {
+    is_plain = match warning {
+      :outside_sphere => estimate.overshoot > significance
+      :pairs_disagree => do_pairs_disagree(sample)
+      :weak_a => Axis.all.any(axis => holds_at_both(sample, axis, (a, b) => is_far_below(a, b)))
+      :weak_b => Axis.all.any(axis => holds_at_both(sample, axis, (a, b) => is_far_below(b, a)))
+    }
+
+    is_plain or misfits.has(warning)
   })
+}
+
+// The fit learns little or nothing from a pair in which a detector saw no light. Such a pair can
+// still contradict the ratio that was used, and then this gives the likeliest reason.
+fn misfit(sample: Sample, axis: Axis, ratio: F64) -> Warning? {
+  gap = try drift.between_opposites(axis, sample, ratio)
+  if gap.deviations() <= significance { return none }
+  if holds_at_both(sample, axis, (a, b) => may_be_far_below(a, b)) { return :weak_a }
+  if holds_at_both(sample, axis, (a, b) => may_be_far_below(b, a)) { return :weak_b }
+  :pairs_disagree
 }
 
 // This is how drift shows if it comes between a setting and its opposite.
@@ -35,16 +51,19 @@ fn do_pairs_disagree(sample: Sample) -> Bool {
 }
 
 // A pure state can leave a detector dark at one setting, but not at its opposite too.
-fn holds_at_opposites(sample: Sample, holds: fn(Noisy, Noisy) -> Bool) -> Bool {
-  Axis.all.any(axis => {
-    (positive, negative) = axis.settings()
-    [positive, negative].all(setting => {
-      (a, b) = sample.net(sample.at(setting))
-      holds(a, b)
-    })
+fn holds_at_both(sample: Sample, axis: Axis, holds: fn(Noisy, Noisy) -> Bool) -> Bool {
+  (positive, negative) = axis.settings()
+  [positive, negative].all(setting => {
+    (a, b) = sample.net(sample.at(setting))
+    holds(a, b)
   })
 }
 
 fn is_far_below(weak: Noisy, strong: Noisy) -> Bool {
   strong.stands_out() and weak.value + significance * weak.error() < least_ratio * strong.value
+}
+
+fn may_be_far_below(weak: Noisy, strong: Noisy) -> Bool {
+  weak.value < strong.value
+    and weak.value - significance * weak.error() < least_ratio * strong.value
 }

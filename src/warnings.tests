@@ -1,5 +1,5 @@
 import random
-import ./lab { Lab, everything }
+import ./lab { Lab, everything, judged }
 import ./sphere
 import ./tally { Tally }
 
@@ -11,6 +11,14 @@ test "a working bench gets no warning, even with a pure state and a bright backg
   var rng = random.new(each(0..10))
   counts = everything[..].map(setting => bench.noisy(setting, 0, edit rng))
   expect warnings_for(Tally.of(counts)) == []
+}
+
+test "a background that was checked only briefly causes no warning, even if the check was unlucky" {
+  stokes = each([1.0, 0.0, 0.0], [0.0, 0.0, 0.0])
+  bench = Lab { stokes, brightness: 20_000.0, background: (2500.0, 2500.0) }
+  (a, b) = each((2350, 2500), (2650, 2500), (2500, 2350), (2500, 2650))  // three errors out
+  counts = everything[..6].map(setting => bench.exact(setting, seconds: 1000))
+  expect warnings_for(Tally.of(counts + [judged(none, 0, 1, a, b)])) == []
 }
 
 test "light can't be both horizontal and diagonal" {
