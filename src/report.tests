@@ -110,3 +110,20 @@ fn report_with_left_out(a: Clicks, b: Clicks) -> List<Text> {
   rows = List.filled_by(sent.size, i => Row { number: i + 1, record: sent[i] }) + [after_a_loss]
   lines(rows, target.parse(["H"]))
 }
+
+// The size and the error that are printed for the drift along s1.
+fn s1_drift(steps: [Step]) -> (F64, F64) {
+  words = lines(rows_of(steps)).first_where(line => line.starts_with("drift s1 "))?.words().list()
+  some([_, _, size, "+-", error, "at", _]) = words else panic("a drift is reported")
+  (size.to_float() else panic("it's a number"), error.to_float() else panic("it's a number"))
+}
+
+test "a drift's error includes the doubt about the detectors" {
+  // s1 goes from 0.8 to 0.9. B is half as efficient as A, which nothing has shown yet.
+  (size, error) = s1_drift([
+    Step { setting: none, duration: 10_000, a: 0, b: 0 },
+    Step { setting: :horizontal, duration: 1000, a: 900_000, b: 50_000 },
+    Step { setting: :horizontal, duration: 1000, a: 950_000, b: 25_000 },
+  ])
+  expect (size - 0.1).abs() < 2.0 * error and error < 0.05
+}
