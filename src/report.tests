@@ -1,3 +1,4 @@
+import ./lab { Lab }
 import ./optics { Setting }
 import ./records { Clicks, Count, CountingTime, Record }
 
@@ -126,4 +127,53 @@ test "a drift's error includes the doubt about the detectors" {
     Step { setting: :horizontal, duration: 1000, a: 950_000, b: 25_000 },
   ])
   expect (size - 0.1).abs() < 2.0 * error and error < 0.05
+}
+
+type Tenths = Int where -10 <= it <= 10
+type Luck = Int where -1 <= it <= 1  // in standard errors
+
+fn step_of(judged: Judged) -> Step {
+  Step {
+    setting: if judged.fate is :light(setting) { setting } else { none },
+    duration: judged.count.duration,
+    a: judged.count.a,
+    b: judged.count.b,
+  }
+}
+
+// The light is counted for so long that the doubts about the corrections are all that's left.
+test "a drift's error covers its true size, whatever the corrections were unsure of" (
+  before: Tenths,
+  after: Tenths,
+  imbalance: Tenths,
+  dark_luck: (Luck, Luck),
+  is_vertical: Bool,
+  has_pair: Bool,
+) {
+  set_time_limit(120s)
+  if before == after { return }
+  first = Lab {
+    stokes: [F64(before) / 10.0, 0.0, 0.0],
+    brightness: 20_000.0,
+    efficiency: (0.5, 0.5 * (F64(imbalance) / 20.0).exp()),
+    background: (2500.0, 2500.0),
+  }
+
+  second = Lab { ..first, stokes: [F64(after) / 10.0, 0.0, 0.0] }
+  setting: Setting = if is_vertical { :vertical } else { :horizontal }
+  var counts: List<Judged> = [
+    lab.judged(none, 0, 1, 2500 + 50 * dark_luck.0, 2500 + 50 * dark_luck.1),
+    first.exact(setting, 10_000),
+    second.exact(setting, 10_000),
+  ]
+  if has_pair {
+    counts.extend([second.exact(:right, 10_000), second.exact(:left, 10_000)])
+  }
+
+  (size, error) = s1_drift(counts.map(each => step_of(each)))
+  truth = F64(after - before) / 10.0
+  expect (size - truth).abs() < 2.5 * error
+
+  // Nor is it wider than it has to be. A factor of 1.65 either way is a little over half the size.
+  expect error < size.abs() * (if has_pair { 0.05 } else { 0.6 })
 }
