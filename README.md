@@ -72,7 +72,7 @@ A request is one line, and its answer ends with the line `END`. A refusal is the
     SESSIONS bench                    its latest 100 sessions, newest first
     STATE bench[/session] [target]    a report, by default on the latest session
 
-A target is a setting's letter, or three Stokes parameters such as `0.6 0 -0.8`. In a report, `+-` gives one standard error, from 1,000 resamplings.
+A target is a setting's letter, or three Stokes parameters such as `0.6 0 -0.8`. In a report, `+-` gives one standard error. Apart from a drift's, it comes from 1,000 resamplings.
 
 | Line | What it says |
 |-|-|
@@ -82,7 +82,7 @@ A target is a setting's letter, or three Stokes parameters such as `0.6 0 -0.8`.
 | `detectors` | B's efficiency over A's, which opposite settings such as H and V reveal. While it's `unknown`, the detectors are taken to be about equal, and the errors are wider. |
 | `s1` `s2` `s3` | The state: H is +1 and V is −1 on `s1`, and likewise D and A on `s2`, and R and L on `s3`. An axis is `unknown` until light has been seen along it. A fit outside the sphere is moved to the nearest point on it, weighed by the errors. |
 | `fidelity` | The closeness to the target, from 0 to 1. It's `unknown` if it depends on an unknown axis. |
-| `drift` | For each axis, the clearest change between earlier and later counts at one setting, and the bench's time `at` which it came. It's `none` under five standard errors, and `unknown` until a setting has been counted twice. |
+| `drift` | For each axis, the clearest change between earlier and later counts at one setting, and the bench's time `at` which it came. It's `none` under five standard errors of the counts, and `unknown` until a setting has been counted twice. The error that's shown also has the doubt about the detectors and the background. |
 | `warning` | The estimate shouldn't be trusted: the counts point far `outside-sphere`, or `pairs-disagree` on the detectors' ratio, or there's a `weak-detector`. |
 | `next` | The setting to try, or `DARK`. That's because it's `unmeasured`, or an axis's light was too `faint`, or it should do most for `precision`. |
 

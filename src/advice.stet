@@ -72,26 +72,18 @@ fn total_variance(sample: Sample) -> F64 {
   var variance =
     squared_distance(fit.fit(sample, assumed_imbalance: imbalance_doubt).stokes, center)
   for i, exposure in sample.light {
-    for moved in nudges(exposure) {
+    for moved in exposure.nudges() {
       var other = sample
       other.light[i] = moved
       variance += squared_distance(fit.fit(other).stokes, center)
     }
   }
 
-  for dark in nudges(sample.dark) {
+  for dark in sample.dark.nudges() {
     variance += squared_distance(fit.fit(Sample { ..sample, dark }).stokes, center)
   }
 
   variance
-}
-
-fn nudges(exposure: Exposure) -> List<Exposure> {
-  if exposure.seconds == 0.0 { return [] }
-  [
-    Exposure { ..exposure, a: exposure.a + (exposure.a + 1.0).sqrt() },
-    Exposure { ..exposure, b: exposure.b + (exposure.b + 1.0).sqrt() },
-  ]
 }
 
 fn squared_distance(u: [F64; 3], v: [F64; 3]) -> F64 {

@@ -18,35 +18,60 @@ pub type Drift =
   | steady
   | shifted(Shift)
 
-// `ratio` is B's efficiency over A's.
-pub fn along(axis: Axis, judged: [Judged], sample: Sample, ratio: F64) -> Drift {
+// A setting's counts on each side of a time. Here `change` has just the error that it would have
+// with no drift, which is what says whether there was any.
+data Boundary { setting: Setting, at: BenchTime, earlier: Exposure, later: Exposure, change: Noisy }
+
+// `ratio` is B's efficiency over A's, and `imbalance_error` is the error of its logarithm.
+pub fn along(
+  axis: Axis,
+  judged: [Judged],
+  sample: Sample,
+  ratio: F64,
+  imbalance_error: F64,
+) -> Drift {
   // **Unknown.** A direction that was never measured isn't called steady.
   claim if not judged.any(each => each.fate is :light(setting) and setting.axis == axis) {
     result is :unknown
   }
 
   (positive, negative) = axis.settings()
-  shifts =
-    [positive, negative].filter_map(setting => clearest_shift(setting, judged, sample, ratio))
-  clearest = shifts.max_by(shift => shift.change.deviations()) else return :unknown
-  if clearest.change.deviations() >= significance { :shifted(clearest) } else { :steady }
+  boundaries =
+    [positive, negative].filter_map(setting => clearest_boundary(setting, judged, sample, ratio))
+  clearest = boundaries.max_by(boundary => boundary.change.deviations()) else return :unknown
+  if clearest.change.deviations() < significance { return :steady }
+  :shifted(clearest.shift(sample, ratio, imbalance_error))
 }
 
-fn clearest_shift(setting: Setting, judged: [Judged], sample: Sample, ratio: F64) -> Shift? {
+// An error in the ratio or the background can't make a drift, but it does change the size of one.
+// So each is moved by its standard error in turn.
+fn Boundary.shift(self, sample: Sample, ratio: F64, imbalance_error: F64) -> Shift {
+  factor = imbalance_error.exp()
+  var variance = @change.variance
+  variance += (@squared_miss(sample, ratio * factor) + @squared_miss(sample, ratio / factor)) / 2.0
+  variance += sample.dark.nudges().sum(dark => @squared_miss(Sample { ..sample, dark }, ratio))
+  Shift { at: @at, change: Noisy { value: @change.value * @setting.sign, variance } }
+}
+
+// How far other corrections would move the change. If they'd leave no light, it's all in doubt.
+fn Boundary.squared_miss(self, sample: Sample, ratio: F64) -> F64 {
+  other = compare(@earlier, @later, sample, ratio)?.value else 0.0
+  (other - @change.value).powi(2)
+}
+
+fn clearest_boundary(setting: Setting, judged: [Judged], sample: Sample, ratio: F64) -> Boundary? {
   claim if result is not none { judged.any(each => each.fate == :light(setting)) }
 
   var counts = judged.filter(each => each.fate == :light(setting)).map(each => each.count)
   counts.sort_by_int(count => count.start)
 
-  var earlier = Total {}, later = Total {}, clearest: Shift? = none
+  var earlier = Total {}, later = Total {}, clearest: Boundary? = none
   for count in counts { later.add(count) }
   for count in counts {
-    if compare(Exposure.of(earlier), Exposure.of(later), sample, ratio) is some(change)
+    (before, after) = (Exposure.of(earlier), Exposure.of(later))
+    if compare(before, after, sample, ratio) is some(change)
         and (clearest is not some(best) or change.deviations() > best.change.deviations()) {
-      clearest = Shift {
-        at: count.start,
-        change: Noisy { ..change, value: change.value * setting.sign },
-      }
+      clearest = Boundary { setting, at: count.start, earlier: before, later: after, change }
     }
 
     earlier.add(count)

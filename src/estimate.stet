@@ -16,6 +16,7 @@ pub data Estimate {
   resampled: List<[F64; 3]>,  // other states that the same experiment might have given
   overshoot: F64,             // how many standard errors the fit was outside the sphere
   ratio: F64,                 // B's efficiency over A's
+  imbalance_error: F64,       // the error of the ratio's logarithm
   ratio_error: F64?,          // This is none until the counts say more than the assumption does.
 }
 
@@ -51,14 +52,15 @@ pub fn Estimate.of(tally: Tally) -> Estimate {
   })
 
   ratio = best.imbalance.value.exp()
-  ratio_error = ratio * spread(refits.map(refit => refit.imbalance.value), best.imbalance.value)
+  imbalance_error = spread(refits.map(refit => refit.imbalance.value), best.imbalance.value)
   Estimate {
     point: Point.of(stokes, is_known),
     stokes,
     resampled,
     overshoot: sphere.length(per_axis(i => (fitted[i] - stokes[i]) / errors[i])),
     ratio,
-    ratio_error: if best.knows_imbalance() { ratio_error } else { none },
+    imbalance_error,
+    ratio_error: if best.knows_imbalance() { ratio * imbalance_error } else { none },
   }
 }
 

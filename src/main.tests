@@ -260,7 +260,7 @@ test "a student is told when the state has drifted" {
     expect field(ask("STATE north"), "drift") == "s1 unknown\ns2 unknown\ns3 none"
 
     send_all(["COUNT {north} monday 11 16000 1000 151000 425400"])
-    expect field(ask("STATE north"), "drift s3") == "0.1000 +- 0.0009 at 16000"
+    expect field(ask("STATE north"), "drift s3") == "0.1000 +- 0.0010 at 16000"
   })
 }
 

@@ -61,7 +61,8 @@ pub fn lines(rows: [Row], goal: Target? = none) -> List<Text> {
       Int(each) >= done or is_measured(each, judged) or report.has("drift {each.name} unknown")
     }
 
-    report.push("drift {axis.name} {drift_text(drift.along(axis, judged, sample, estimate.ratio))}")
+    found = drift.along(axis, judged, sample, estimate.ratio, estimate.imbalance_error)
+    report.push("drift {axis.name} {drift_text(found)}")
   }
 
   for warning in warnings.find(sample, estimate) {

@@ -13,6 +13,12 @@ pub fn Exposure.plus(self, other: Exposure) -> Exposure {
   Exposure { seconds: @seconds + other.seconds, a: @a + other.a, b: @b + other.b }
 }
 
+// The exposure with each detector's clicks raised by their standard error in turn.
+pub fn Exposure.nudges(self) -> List<Exposure> {
+  if @seconds == 0.0 { return [] }
+  [Exposure { ..self, a: @a + (@a + 1.0).sqrt() }, Exposure { ..self, b: @b + (@b + 1.0).sqrt() }]
+}
+
 // A number, and the square of its standard error.
 pub data Noisy { value: F64, variance: F64 }
 
