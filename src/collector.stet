@@ -65,6 +65,12 @@ fn respond(bytes: [u8], keys: config.Tokens) -> Text {
     any State.add(_, key, _) returned :saved { result == "OK {key.1} {key.2}" }
   }
 
+  // A bench is told the reason that the store gave, and not the other one.
+  claim result.starts_with("ERR conflict")
+    == (saved_state.Database<State>.change<Intake>(_, _) returned :conflict)
+  claim result.starts_with("ERR overlap")
+    == (saved_state.Database<State>.change<Intake>(_, _) returned :overlap)
+
   sent = datagram.parse(bytes) else return "ERR syntax"
   label = "{sent.session} {sent.number}"
   owner = auth.verify_token_text(sent.key, keys) else return "ERR key {label}"
