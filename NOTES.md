@@ -3,7 +3,11 @@
 ## Open questions about the spec
 - **Which settings are there?** It doesn't say. A bench has the six usual ones (H, V, D, A, R and L), and two detectors behind a polarizing beam splitter. Other wave-plate angles aren't accepted.
 - **How are unequal detectors known?** Benches don't send efficiencies, so the server learns their ratio from opposite settings, such as H and V, which swap the detectors' roles. It takes that ratio to be fixed for a session.
+- **May the source be taken as steady?** It isn't. So with just one pair of opposite settings, a change of state between the two can pass for unequal detectors. That misleads on every axis, with no warning and no drift, until a second pair is measured. Assuming a steady source would catch it, but a fading one would then raise false alarms.
+- **How unequal can working detectors be?** They're assumed to be within a factor of two or three. If one has a tenth of the other's efficiency and has seen only a few clicks, the assumption still outweighs the counts, and an axis can be five errors out with no warning. A wider assumption would widen every error until a pair is measured.
 - **Does the background change?** It's taken to be steady. All of a session's background checks are pooled, and correct all of its counts, including earlier ones.
+- **Should a state be shown before the background is checked?** It is, beside `background unknown`, and its errors don't allow for any. A background of 1% can then put the state and the detectors' ratio many errors out, pass for light when the source is off, or pass for drift when it fades. The alternative is to show nothing, or a warning, until there's a DARK.
+- **Should a record that never arrives hold up good counts for good?** It does, up to the next SET or MOVE, since it might have been a move. That includes a count refused as an `overlap`, even by a millisecond. A bench can limit the loss by repeating its SET, or by sending a corrected record under that number.
 - **What about a count that comes before any setting?** Nothing says what it measured, so it can't be used. It's reported apart, as `unset`.
 - **What if a bench numbers a move after the count that it spoiled?** The count is taken back once the move arrives. Until then it's used, since waiting for every later number would let one loss hold up all the earlier counts.
 - **Who may do what?** A bench needs its key to send. Anyone who can reach the students' port may read every bench.
@@ -28,7 +32,7 @@
 - An axis is known once its clicks are three standard errors above the background, which takes at least ten.
 - Until the counts show otherwise, the detectors' ratio is taken to be 1, give or take a factor of 1.65.
 - Opposite settings that both saw light get a warning if they're five standard errors from the ratio in use. That's `weak-detector` if one detector may have under a twentieth of the other's light at both, and otherwise `pairs-disagree`, even with just one pair.
-- The state is the average over the whole session, even if it drifted.
+- The state is the average over the whole session, even if it drifted. Its errors don't allow for the drift.
 - A target whose length is within 0.01 of 1 is taken as a pure state, and a longer one is refused.
 - If a session's saved counts were ever found to overlap, a student who asked for its report would be disconnected, and the fault logged.
 - The same records always give the same report.

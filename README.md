@@ -8,7 +8,7 @@ A server for a teaching lab. Benches stream their filter settings and detector c
     KEY=$(od -An -N16 -tx1 /dev/urandom | tr -d ' ')
     BENCH_KEYS=north:$KEY tmp/main --benches 127.0.0.1:9000 --students 127.0.0.1:9000 &
 
-`BENCH_KEYS` lists the benches, as `name:key,name:key`. Records are saved in the folder that `DATA` names, or in ./data. Keys travel unencrypted and guesses aren't slowed, so use random ones, on the lab's own network.
+`BENCH_KEYS` lists the benches, as `name:key,name:key`. A key is one word of a datagram, so one with a space in it can never be used. Records are saved in the folder that `DATA` names, or in ./data. Keys travel unencrypted and guesses aren't slowed, so use random ones, on the lab's own network.
 
 Once it prints `ready`, play a bench and a student from bash:
 
@@ -78,12 +78,12 @@ A target is a setting's letter, or three Stokes parameters such as `0.6 0 -0.8`.
 |-|-|
 | `records` | How many have arrived, and how many with lower numbers haven't. |
 | `counts` | How many were `used` for the state, or as `dark` background checks. Those left out were taken while the filter was `moving`, or while it was still `unset`, or are `waiting` for a missing record that might be a move. |
-| `background` | A's and B's clicks a second with the beam blocked. Nothing is subtracted while it's `unknown`. |
-| `detectors` | B's efficiency over A's, which opposite settings such as H and V reveal. While it's `unknown`, the detectors are taken to be about equal, and the errors are wider. |
+| `background` | A's and B's clicks a second with the beam blocked. While it's `unknown`, nothing is subtracted, and the errors don't allow for it. |
+| `detectors` | B's efficiency over A's, which opposite settings such as H and V reveal. While it's `unknown`, the estimate leans on their being about equal, and the errors are wider. |
 | `s1` `s2` `s3` | The state: H is +1 and V is −1 on `s1`, and likewise D and A on `s2`, and R and L on `s3`. An axis is `unknown` until light has been seen along it. A fit outside the sphere is moved to the nearest point on it, weighed by the errors. |
 | `fidelity` | The closeness to the target, from 0 to 1. It's `unknown` if it depends on an unknown axis. |
 | `drift` | For each axis, the clearest change between earlier and later counts at one setting, and the bench's time `at` which it came. It's `none` under five standard errors of the counts, and `unknown` until a setting has been counted twice. The error that's shown also has the doubt about the detectors and the background. |
-| `warning` | The estimate shouldn't be trusted: the counts point far `outside-sphere`, or `pairs-disagree` on the detectors' ratio, or there's a `weak-detector`. |
+| `warning` | The estimate shouldn't be trusted: the counts point far `outside-sphere`, or there's a `weak-detector`, or `pairs-disagree`, which means that opposite settings don't fit one ratio for the detectors. That's how drift shows if it comes between a setting and its opposite. |
 | `next` | The setting to try, or `DARK`. That's because it's `unmeasured`, or an axis's light was too `faint`, or it should do most for `precision`. |
 
 ## How sure you can be
