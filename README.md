@@ -86,6 +86,10 @@ A target is a setting's letter, or three Stokes parameters such as `0.6 0 -0.8`.
 | `warning` | The estimate shouldn't be trusted: the counts point far `outside-sphere`, or there's a `weak-detector`, or `pairs-disagree`, which means that opposite settings don't fit one ratio for the detectors. That's how drift shows if it comes between a setting and its opposite. |
 | `next` | The setting to try, or `DARK`. That's because it's `unmeasured`, or an axis's light was too `faint`, or it should do most for `precision`. |
 
+## Limits
+- A very weak detector with few clicks can mislead with no warning. Detectors are assumed to be within a factor of two or three, and a few clicks don't outweigh that. If one has a tenth of the other's efficiency, an axis can be five errors out. Count for longer, at opposite settings.
+- After a DARK of only a few clicks, background alone can pass for light, and an axis is then shown as known with the source off. Make the DARK long enough to see plenty of clicks.
+
 ## How sure you can be
 The proofs cover calls that return. They trust the libraries for the store, the network and the keys.
 
