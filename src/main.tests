@@ -1,7 +1,8 @@
 // These tests run the real main on a simulated network, disk and clock.
 import tasks
 import server/scenarios {
-  checkpoint, power_loss, send_sigterm, set_disk_fault, start, udp_connect_to, wait, write_bytes,
+  checkpoint, kill, power_loss, send_sigterm, set_disk_fault, start, udp_connect_to, wait,
+  write_bytes,
 }
 
 with scenarios
@@ -168,6 +169,50 @@ test "a count waits for a lost record, and is then used or left out" {
     send_all(["MOVE {north} monday 4 1500", "SET {north} monday 2 10 H"])
     expect field(ask("STATE north"), "records") == "5 missing 0"
     expect field(ask("STATE north"), "counts") == "used 1 dark 0 moving 1 unset 0 waiting 0"
+  })
+}
+
+// The third record overlaps the second by a millisecond.
+fn send_with_refusal() {
+  send_all(["SET {north} monday 1 0 H", "COUNT {north} monday 2 0 1001 800 200"])
+  expect send("COUNT {north} monday 3 1000 1000 800 200") == "ERR overlap monday 3"
+  send_all(["COUNT {north} monday 4 2000 1000 800 200", "COUNT {north} monday 5 3000 1000 800 200"])
+}
+
+test "a refused count holds up no others, even after a restart or a repeat" {
+  with_server(() => {
+    send_with_refusal()
+    reply = ask("STATE north")
+    expect field(reply, "counts") == "used 3 dark 0 moving 0 unset 0 waiting 0"
+    expect field(reply, "records") == "4 missing 0 refused 1"
+
+    kill()
+    start([])
+    expect ask("STATE north", "after-the-kill") == reply
+    expect send("COUNT {north} monday 3 1000 1000 800 200") == "ERR overlap monday 3"
+    expect ask("STATE north", "after-the-kill") == reply
+  })
+}
+
+test "a lost record still holds up counts after a refusal, and a count may take the refused number" {
+  with_server(() => {
+    send_with_refusal()
+    send_all(["COUNT {north} monday 7 5000 1000 800 200"])
+    expect field(ask("STATE north"), "records") == "5 missing 1 refused 1"
+    expect field(ask("STATE north"), "counts") == "used 3 dark 0 moving 0 unset 0 waiting 1"
+
+    send_all(["COUNT {north} monday 3 1001 999 800 200"])
+    expect field(ask("STATE north"), "records") == "6 missing 1"
+    expect field(ask("STATE north"), "counts") == "used 4 dark 0 moving 0 unset 0 waiting 1"
+  })
+}
+
+test "a move that takes a refused number takes back the counts that it spoiled" {
+  with_server(() => {
+    send_with_refusal()
+    send_all(["MOVE {north} monday 3 2500"])
+    expect field(ask("STATE north"), "records") == "5 missing 0"
+    expect field(ask("STATE north"), "counts") == "used 1 dark 0 moving 2 unset 0 waiting 0"
   })
 }
 
