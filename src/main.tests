@@ -360,8 +360,13 @@ test "neither the order of datagrams nor their repeats change the report" (order
 type Small = Int where 1 <= it <= 4
 type Kind = move | set | count | dark
 data Place { is_north2: Bool, is_monday2: Bool }
-data Sent { place: Place, number: Small, kind: Kind, time: Small, duration: Small }
-type Action = send(Sent) | send_again | lose_power
+data Sent { place: Place, number: Int, kind: Kind, time: Int, duration: Int }
+
+type Action =
+  | send(place: Place, number: Small, kind: Kind, time: Small, duration: Small)
+  | send_again
+  | lose_power
+
 type Actions = List<Action> where it.size <= 16
 
 fn Place.bench(self) -> Str {
@@ -412,7 +417,10 @@ fn check_against_list(actions: [Action]) {
       continue
     }
 
-    if action is :send(next) { latest = next }
+    if action is :send(place, number, kind, time, duration) {
+      latest = Sent { place, number, kind, time, duration }
+    }
+
     sent = latest else continue
     reply = right_reply(sent, kept)
     expect send(sent.text(sent.place.key(), sent.place.session()))
@@ -455,9 +463,107 @@ test "names that begin alike are kept apart, even if a session's first records a
   for (number, kind) in [(2, Kind.count), (1, :set)] {
     for i in 0..4 {
       place = Place { is_north2: i % 2 == 0, is_monday2: (i < 2) == (number == 1) }
-      actions.push(:send(Sent { place, number, kind, time: 1, duration: i + 1 }))
+      actions.push(:send(place, number, kind, time: 1, duration: i + 1))
     }
   }
 
   with_server(() => check_against_list(actions))
+}
+
+// What a careless bench does next.
+type Step =
+  | next(Kind)
+  | count
+  | lose_one
+  | overlap(is_dark: Bool)   // It counts from the last millisecond of the last good count.
+  | reuse(Kind, ago: Small)  // It sends something under the last number that was refused.
+  | lose_power
+
+type Steps = List<Step> where it.size <= 16
+
+// One session's records, and each number under which a count was ever refused.
+data Ledger { kept: List<Sent> = [], refused: List<Int> = [] }
+
+fn Ledger.send(edit self, number: Int, kind: Kind, time: Int, duration: Int) {
+  place = Place { is_north2: false, is_monday2: false }
+  sent = Sent { place, number, kind, time, duration }
+  reply = right_reply(sent, @kept)
+  expect send(sent.text(north, "monday")) == "{reply} monday {number}"
+  if reply == "ERR overlap" { @refused.push_unique(number) }
+  if reply == "OK" and not @has(number) { @kept.push(sent) }
+}
+
+fn Ledger.has(self, number: Int) -> Bool { @kept.any(sent => sent.number == number) }
+
+// The numbers between these two that never came.
+fn Ledger.missing(self, one: Int, other: Int) -> List<Int> {
+  List
+    .filled_by(max(one, other), number => number)
+    .filter(number => number > min(one, other) and not @has(number) and not @refused.has(number))
+}
+
+fn Ledger.records_line(self) -> Text {
+  highest = (@kept.map(sent => sent.number) + @refused).max() else 0
+  refused = @refused.count(number => not @has(number))
+  ending = if refused == 0 { "" } else { " refused {refused}" }
+  "{@kept.size} missing {@missing(0, highest).size}{ending}"
+}
+
+// Here the first record is a SET, and every SET is to H.
+fn Ledger.fate(self, count: Sent) -> Text {
+  events = @kept.filter(sent => sent.kind is :move | :set)
+  last = events
+      .filter(event => event.time <= count.time)
+      .max_by(event => (event.time, event.number))
+    else panic("a SET comes first")
+  if not @missing(last.number, count.number).is_empty() { return "waiting" }
+  is_spoiled = events.any(
+    event => event.kind is :move and count.time < event.time < count.time + count.duration
+  )
+  if last.kind is :move or is_spoiled { return "moving" }
+  if count.kind is :dark { "dark" } else { "used" }
+}
+
+fn Ledger.counts_line(self) -> Text {
+  fates = @kept.filter(sent => sent.kind is :count | :dark).map(count => @fate(count))
+  ["used", "dark", "moving", "unset", "waiting"]
+    .map(word => "{word} {fates.count(fate => fate == word)}")
+    .join(" ")
+}
+
+test "whatever is refused, lost or sent in its place, just the right counts are used" (
+  steps: Steps,
+) {
+  set_time_limit(120s)
+  with_server(() => {
+    var ledger = Ledger {}, number = 2, now = 10, counted_until = 10
+    ledger.send(1, :set, 0, 2)
+    ledger.send(2, :count, 0, 10)
+    for step in steps {
+      if step is not :reuse(_, _) | :lose_power { number += 1 }
+      match step {
+        :next(kind) => ledger.send(number, kind, now, 2)
+        :count => ledger.send(number, :count, now, 2)
+        :lose_one => {}
+        :overlap(is_dark) => {
+          from = counted_until - 1
+          ledger.send(number, if is_dark { :dark } else { :count }, from, now + 2 - from)
+        }
+        :reuse(kind, ago) => if ledger.refused.last() is some(free) {
+          ledger.send(free, kind, now - ago, 1)
+        }
+        :lose_power => {
+          power_loss()
+          start([])
+        }
+      }
+
+      now += 2
+      if step is :count | :next(:count | :dark) { counted_until = now }
+    }
+
+    reply = ask("STATE north")
+    expect field(reply, "counts") == ledger.counts_line()
+    expect field(reply, "records") == ledger.records_line()
+  })
 }
