@@ -6,8 +6,8 @@ There are none.
 ## Rules that must always hold
 1. The state that I'm shown is physically possible: it's inside the unit sphere, or on it.
 2. A direction that I never measured is shown as unknown, and never as zero.
-3. A count that I took while the filter was moving, even for a moment, is left out.
-4. Each of my other counts is used exactly once, however its datagram was repeated or reordered.
+3. A count that I took while the filter was moving, even for a moment, is left out, whatever was refused.
+4. Each of my other counts is used exactly once, however its datagram was repeated or reordered. But a count that the server refused is never used, and never keeps a good count out.
 5. A record that the server has acknowledged is never lost or changed.
 6. Unequal detectors and background light don't mislead me, and the uncertainty is honest.
 7. No other bench's or session's counts get into my result.
@@ -21,7 +21,10 @@ There are none.
 - A count covers its start but not its end. It may begin in the millisecond of a SET, and end in that of a MOVE.
 - A SET to a new setting with no MOVE before it is an instant move. A SET that repeats the current setting isn't a move.
 - A background check is left out during a move, like any count, but it needs no setting.
-- A missing record holds up the counts after it only until the next SET or MOVE. If it never arrives, those counts wait for good, so a bench can limit the loss by repeating its SET. A refused record is missing until its number is used.
+- A missing record holds up the counts after it only until the next SET or MOVE. If it never arrives, those counts wait for good, so a bench can limit the loss by repeating its SET.
+- A number under which a count got `ERR overlap` stands refused until a record takes it. It isn't missing, and holds up nothing. A lower number that never came is missing, even if only a refused one follows it.
+- If a MOVE or SET takes a refused number, the counts are judged again by their times, as with any late move. A count that takes one changes no other's fate.
+- A refusal from before the server saved them isn't known, so its number is missing until the bench sends that record again.
 - A bench's latest session is the one whose first record arrived last.
 - An axis is known once its clicks are three standard errors above the background, which takes at least ten.
 - The background is taken to be steady. All of a session's background checks are pooled, and correct all of its counts, including earlier ones.

@@ -61,7 +61,7 @@ A bench has a filter, and detectors A and B behind a polarizing beam splitter. T
 | `OK session number` | The record is on disk. A repeat gets this too. |
 | `ERR retry session number` | It may not have been saved, so send it again. |
 | `ERR conflict session number` | A different record has that number. |
-| `ERR overlap session number` | Another count covers some of that time. The number is still free. |
+| `ERR overlap session number` | Another count covers some of that time, so these clicks are never used. The refusal is on disk, and holds up no other count. The number is still free for any record. |
 | `ERR key session number` | No bench has that key. |
 | `ERR syntax` | A field is missing, extra or out of range. |
 
@@ -76,7 +76,7 @@ A target is a setting's letter, or three Stokes parameters such as `0.6 0 -0.8`.
 
 | Line | What it says |
 |-|-|
-| `records` | How many have arrived, and how many with lower numbers haven't. |
+| `records` | How many have arrived, and how many with lower numbers are `missing`. It ends in `refused N` if N numbers got `ERR overlap` and no record has taken them since. Those are neither arrived nor missing, and aren't in the `counts` line. |
 | `counts` | How many were `used` for the state, or as `dark` background checks. Those left out were taken while the filter was `moving`, or while it was still `unset`, or are `waiting` for a missing record that might be a move. |
 | `background` | A's and B's clicks a second with the beam blocked. While it's `unknown`, nothing is subtracted, and the errors don't allow for it. |
 | `detectors` | B's efficiency over A's, which opposite settings such as H and V reveal. While it's `unknown`, the estimate leans on their being about equal, and the errors are wider. |
@@ -94,22 +94,24 @@ A target is a setting's letter, or three Stokes parameters such as `0.6 0 -0.8`.
 The proofs cover calls that return. They trust the libraries for the store, the network and the keys.
 
 ### Proved
-**What a student reads** (talk.stet, promises.stet). A report is made from all of the saved records of the session that it names, at the bench that was asked for, and from no others. In the lines that are sent:
+**What a student reads** (talk.stet, promises.stet). A report is made from all of the saved records and refusals of the session that it names, at the bench that was asked for, and from no others. In the lines that are sent:
 - The three coordinates, as printed, are within the unit sphere.
 - An axis and its drift are `unknown` if neither of its settings has a used count.
 - The fidelity is `unknown` just if it depends on an axis that's shown as unknown. Otherwise no value of an unknown axis could change it, beyond rounding (target.stet).
 - The `counts` line tallies each count once, under its fate.
 - The state is estimated from totals that hold each used count once. The counts that were left out make no difference to the estimate. With no background check, an axis whose used counts have 100 clicks is known (estimate.stet).
 
-**What becomes of a count** (timeline.stet). Its fate is exactly the one that NOTES.md gives it, as written out in fates.stet, even with ties and missing records. Apart from that:
+**What becomes of a count** (timeline.stet). Its fate is exactly the one that NOTES.md gives it, as written out in fates.stet, even with ties, missing records and refusals. A refused number isn't a missing record. Apart from that:
 - A count is used for a setting only if the saved records put the filter there from the count's start to its end. If no record is missing and they do put it there, the count is used.
 - A background check is left out if it begins during a move, or a move begins during it. If no record is missing, one that ends before the filter is first touched is used.
-- A count is held back while a missing record might be its move: one that isn't `waiting` keeps its fate, whatever arrives later. This supposes that the bench numbers its records in the order that they happen, which the server doesn't check. If no record is missing, no count waits.
+- A count is held back while a missing record might be its move: one that isn't `waiting` keeps its fate, whatever arrives later under a missing or a higher number. This supposes that the bench numbers its records in the order that they happen, which the server doesn't check. If no record is missing, no count waits.
+- A count that takes a refused number changes no other count's fate, whatever its time.
 
 **What's saved** (collector.stet, state.stet).
 - A record is saved only under the bench that owns its key, and under its own session and number.
 - It's acknowledged just when the store says that it's on disk. No change edits or removes a saved record.
 - It's refused as a `conflict` just if a different record has its number, and as an `overlap` only if a saved count of its session really overlaps it.
+- `ERR overlap` is sent just when the store says that the refusal is on disk. Only its number is saved, and not its time or its clicks. Nothing else marks a number as refused.
 - A count that overlaps a saved one is refused, if the store's index finds the count that starts last before its end. The prover can't see into an index on disk, so that one search is only tested.
 - No datagram can make its parser panic.
 
@@ -122,7 +124,7 @@ The proofs cover calls that return. They trust the libraries for the store, the 
 - The rest of the floating-point work, which is the corrections, the errors, and the values of the state, the fidelity, drift, warnings and advice. Those tests use a simulated bench, and no real one has been tried.
 - Reading the fields of datagrams and requests, and that a good one gets an answer.
 - The list of sessions, and which is the latest.
-- Printing the rest of a report, and joining its lines.
-- That acknowledged records survive crashes and power failures.
+- Printing the rest of a report, including the `records` line, and joining its lines.
+- That acknowledged records and refusals survive crashes and power failures.
 
-src/main.tests compares the whole server with a plain list of records. test/run.stet sends the largest session through the built server.
+src/main.tests compares the whole server with a plain list of records. test/run.stet sends the largest session through the built server, and test/refusals.stet one that's nearly all refused.

@@ -65,7 +65,8 @@ fn respond(bytes: [u8], keys: config.Tokens) -> Text {
     any State.add(_, key, _) returned :saved { result == "OK {key.1} {key.2}" }
   }
 
-  // A bench is told the reason that the store gave, and not the other one.
+  // A bench is told the reason that the store gave, and not the other one. The store gives it only
+  // once the change is on disk, so an overlap's refusal outlasts a crash.
   claim result.starts_with("ERR conflict")
     == (saved_state.Database<State>.change<Intake>(_, _) returned :conflict)
   claim result.starts_with("ERR overlap")

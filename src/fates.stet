@@ -13,9 +13,12 @@ pub spec fn by_the_rules(rows: [Row]) -> [Judged] { rows.filter_map(row => verdi
 
 spec fn verdict(rows: [Row], row: Row) -> Judged? {
   match row.record {
-    :count(count) => Judged { count, fate: right_fate(rows, row.number, count, is_dark: false) }
-    :dark(count) => Judged { count, fate: right_fate(rows, row.number, count, is_dark: true) }
-    :move(_) | :set(_, _) => none
+    some(:count(count)) => Judged {
+      count,
+      fate: right_fate(rows, row.number, count, is_dark: false),
+    }
+    some(:dark(count)) => Judged { count, fate: right_fate(rows, row.number, count, is_dark: true) }
+    some(:move(_) | :set(_, _)) | none => none
   }
 }
 
@@ -83,7 +86,8 @@ spec fn is_before(one: Row, other: Row) -> Bool {
 // A count happens when it ends.
 spec fn time_of(row: Row) -> Int {
   match row.record {
-    :move(time) | :set(time, _) => time
-    :count(count) | :dark(count) => count.start + count.duration
+    some(:move(time) | :set(time, _)) => time
+    some(:count(count) | :dark(count)) => count.start + count.duration
+    none => 0
   }
 }

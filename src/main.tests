@@ -216,6 +216,51 @@ test "a move that takes a refused number takes back the counts that it spoiled" 
   })
 }
 
+test "a refusal isn't given until it's on disk" {
+  with_server(() => {
+    send_all(["COUNT {north} monday 1 0 1001 800 200"])
+    overlapping = "COUNT {north} monday 2 1000 1000 800 200"
+    set_disk_fault(:full)
+    expect send(overlapping) == "ERR retry monday 2"
+    expect field(ask("STATE north"), "records") == "1 missing 0"
+
+    set_disk_fault(:slow(20s))
+    replies = tasks.map_index(2, i => {
+      wait(1s * i)
+      send(overlapping, "socket-{i}")
+    })
+
+    expect not replies.has("ERR overlap monday 2")
+  })
+}
+
+test "whatever fails, a refusal that was given is kept, and a repeat is counted once" {
+  with_server(() => {
+    send_all(["SET {north} monday 1 0 H", "COUNT {north} monday 2 0 1001 800 200"])
+    overlapping = "COUNT {north} monday 3 1000 1000 800 200"
+    replies = simulate(() => tasks.map_index(2, i => send(overlapping, "socket-{i}")))
+    if not replies.has("ERR overlap monday 3") {
+      expect send(overlapping) == "ERR overlap monday 3"
+    }
+
+    power_loss()
+    start([])
+    expect field(ask("STATE north"), "records") == "2 missing 0 refused 1"
+  })
+}
+
+test "a move gets its number, even if an overlapping count is sent under it at the same time" {
+  with_server(() => {
+    send_with_refusal()
+    rivals = ["COUNT {north} monday 6 3999 1000 800 200", "MOVE {north} monday 6 3500"]
+    replies = simulate(only: [], () => tasks.map_index(2, i => send(rivals[i], "socket-{i}")))
+    expect replies[0] is "ERR overlap monday 6" | "ERR conflict monday 6"
+    expect replies[1] == "OK monday 6"
+    expect field(ask("STATE north"), "records") == "5 missing 0 refused 1"
+    expect field(ask("STATE north"), "counts") == "used 2 dark 0 moving 1 unset 0 waiting 0"
+  })
+}
+
 test "students get a bench's latest session, unless they name another" {
   with_server(() => {
     send_all([
@@ -409,7 +454,7 @@ fn right_reply(sent: Sent, kept: [Sent]) -> Str {
 
 // Plays the actions, and compares the server with a plain list of what it should have kept.
 fn check_against_list(actions: [Action]) {
-  var kept = List<Sent>(), places = List<Place>(), latest: Sent? = none
+  var kept = List<Sent>(), refused = List<Sent>(), places = List<Place>(), latest: Sent? = none
   for action in actions {
     if action is :lose_power {
       power_loss()
@@ -425,6 +470,7 @@ fn check_against_list(actions: [Action]) {
     reply = right_reply(sent, kept)
     expect send(sent.text(sent.place.key(), sent.place.session()))
       == "{reply} {sent.place.session()} {sent.number}"
+    if reply == "ERR overlap" { refused.push(sent) }
     if reply == "OK" {
       kept.push(sent)
       places.push_unique(sent.place)
@@ -440,10 +486,16 @@ fn check_against_list(actions: [Action]) {
     }
   }
 
-  // Each report is what its session's records give when they're sent by themselves, in order.
+  // Each report is what its session's records give when they're sent by themselves, in order,
+  // and then its refused counts.
   for i, place in places {
     for sent in kept.filter(each => each.place == place).sorted_by(each => each.number) {
       send_all([sent.text(south, "alone-{i}")])
+    }
+
+    for sent in refused.filter(each => each.place == place) {
+      expect send(sent.text(south, "alone-{i}"))
+        == "{right_reply(sent, kept)} alone-{i} {sent.number}"
     }
 
     name = "{place.bench()}/{place.session()}"

@@ -26,9 +26,9 @@ pub fn lines(rows: [Row], goal: Target? = none) -> List<Text> {
 
   // **Once.** No click is in two counts. That they're refused rests on an index that a proof can't
   // see into, so it's checked again here.
-  claim records.are_apart(rows.filter_map(row => row.record.clicks()))
+  claim records.are_apart(rows.filter_map(row => row.clicks()))
 
-  if records.has_overlap(rows.filter_map(row => row.record.clicks())) {
+  if records.has_overlap(rows.filter_map(row => row.clicks())) {
     panic("counts that overlap are never saved")
   }
 
@@ -83,7 +83,9 @@ pub fn lines(rows: [Row], goal: Target? = none) -> List<Text> {
 // A record that's lost from the very end can't be noticed until a later one arrives.
 fn records_line(rows: [Row]) -> Text {
   highest = rows.last()?.number else 0
-  "records {rows.size} missing {highest - rows.size}"
+  refused = rows.count(row => row.record is none)
+  line = "records {rows.size - refused} missing {highest - rows.size}"
+  if refused == 0 { line } else { "{line} refused {refused}" }
 }
 
 fn counts_line(tally: Tally) -> Text {

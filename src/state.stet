@@ -1,5 +1,7 @@
-// The saved data, which is the benches' records and a list of their sessions. No totals are kept,
-// so a datagram that's repeated or late can't leave one wrong.
+// The saved data, which is the benches' records, their refusals and a list of their sessions. No
+// totals are kept, so a datagram that's repeated or late can't leave one wrong.
+part proofs/state
+
 import server/saved_state
 import server/store
 import ./records { Count, Name, Number, Record }
@@ -20,8 +22,15 @@ RecordIndexes is store.Indexes<RecordKey, Record> {
 
 data Session { name: Name }
 
+// Nothing of a refused count is kept, so its clicks can't be used, nor its time be in another's
+// way.
+data Refusal {}
+
 pub type State {
   records: store.Table<RecordKey, Record, store.OnDisk, RecordIndexes> = store.Table(),
+
+  // The numbers under which a count was refused as an overlap. A record may have taken one since.
+  refusals: store.Table<RecordKey, Refusal, store.OnDisk> = store.Table(),
 
   // Each bench's sessions, numbered in the order that their first records arrived.
   sessions: store.Table<(Name, Int), Session, store.OnDisk> = store.Table(),
@@ -51,7 +60,7 @@ pub fn State.add(edit self, key: RecordKey, record: Record) -> Intake {
   claim @records.differs_only_at(old @records, key)
   claim if old @records.row(key) is some(earlier) { @records.row(key) == some(earlier) }
 
-  // A record is refused only for the reason that's given, and then nothing changes.
+  // A record is refused only for the reason that's given.
   claim (result is :conflict) == (old @records.row(key) is some(earlier) and earlier != record)
   claim if result is :overlap {
     any number: Number {
@@ -59,7 +68,13 @@ pub fn State.add(edit self, key: RecordKey, record: Record) -> Intake {
     }
   }
 
-  claim if result is not :saved { identical(self, old self) }
+  // All that a refusal changes is that an overlap's number is noted, and no other ever is.
+  claim if result is not :saved { identical(self, State { ..old self, refusals: @refusals }) }
+  claim if result is :overlap {
+    @refusals.row(key) is not none and @refusals.differs_only_at(old @refusals, key)
+  } else {
+    identical(@refusals, old @refusals)
+  }
 
   // **Once.** No two of a session's counts come to cover the same millisecond. A proof can't see
   // into an index on disk, so this supposes that the one search of it finds what it should.
@@ -73,7 +88,11 @@ pub fn State.add(edit self, key: RecordKey, record: Record) -> Intake {
     return if earlier == record { :saved } else { :conflict }
   }
 
-  if record.clicks() is some(count) and @has_overlap(key.0, key.1, count) { return :overlap }
+  if record.clicks() is some(count) and @has_overlap(key.0, key.1, count) {
+    if not @refusals.has(key) { @refusals.insert(key, Refusal {}) }
+    return :overlap
+  }
+
   if @records.all().under((key.0, key.1)).limit(1).keys().is_empty() {
     previous = @sessions.all().under(key.0).reversed().limit(1).keys().first()?.1 else 0
     @sessions.insert((key.0, previous + 1), Session { name: key.1 })
@@ -121,10 +140,23 @@ pub fn State.latest_sessions(self, bench: Name) -> List<Name> {
 pub fn State.rows(self, bench: Name, session: Name) -> List<Row> {
   claim @has_just(bench, session, result)
 
+  merge(@saved_rows(bench, session), @refused_rows(bench, session))
+}
+
+fn State.saved_rows(self, bench: Name, session: Name) -> List<Row> {
+  claim timeline.is_in_number_order(result)
+  claim every row in result {
+    row.record is not none and @records.row((bench, session, row.number)) == row.record
+  }
+
+  claim every number: Number {
+    if @records.row((bench, session, number)) is some(record) { result.has(Row { number, record }) }
+  }
+
   var rows = List<Row>()
   for saved in @records.all().under((bench, session)) {
     invariant every row in rows {
-      @records.row((bench, session, row.number)) == some(row.record)
+      row.record is not none and @records.row((bench, session, row.number)) == row.record
     }
 
     invariant timeline.is_in_number_order(rows)
@@ -142,17 +174,65 @@ pub fn State.rows(self, bench: Name, session: Name) -> List<Row> {
   rows
 }
 
+fn State.refused_rows(self, bench: Name, session: Name) -> List<Row> {
+  claim every row in result {
+    row.record is none and @refusals.row((bench, session, row.number)) is not none
+  }
+
+  claim every number: Number {
+    if @refusals.row((bench, session, number)) is not none {
+      result.has(Row { number, record: none })
+    }
+  }
+
+  var rows = List<Row>()
+  for refusal in @refusals.all().under((bench, session)) {
+    invariant every number: Number {
+      if @refusals.row((bench, session, number)) is not none {
+        _rest.rows_left().has((bench, session, number)) or rows.has(Row { number, record: none })
+      }
+    }
+
+    rows.push(Row { number: refusal.key().2, record: none })
+  }
+
+  rows
+}
+
+// A record that has taken a refused number is kept in the refusal's place.
+fn merge(take saved: List<Row>, refused: [Row]) -> List<Row> {
+  proved require timeline.is_in_number_order(saved)
+  proved require every row in saved { row.record is not none }
+  proved require every row in refused { row.record is none }
+
+  claim timeline.is_in_number_order(result)
+  claim every row in result { (old saved).has(row) or refused.has(row) }
+  claim every row in old saved { result.has(row) }
+  claim every row in refused { timeline.has_number(result, row.number) }
+
+  var rows = saved + refused
+  rows.sort_by_int(row => row.number)  // This is stable.
+  proof dedup_keeps_records(rows)
+  rows.dedup_by(row => row.number)
+  rows
+}
+
 // ## Terms for the claims
 
-// **Apart.** The rows are all of this session's saved records, each once, and nothing else.
+// **Apart.** The rows are all of this session's saved records and refusals, each once, and nothing
+// else. A number that has both is its record's.
 pub spec fn State.has_just(self, bench: Name, session: Name, rows: [Row]) -> Bool {
   timeline.is_in_number_order(rows)
-    and (every row in rows {
-      @records.row((bench, session, row.number)) == some(row.record)
-    })
+    and (every row in rows { @row_at(bench, session, row.number) == some(row) })
     and every number: Number {
-      if @records.row((bench, session, number)) is some(record) { rows.has(Row { number, record }) }
+      if @row_at(bench, session, number) is some(row) { rows.has(row) }
     }
+}
+
+spec fn State.row_at(self, bench: Name, session: Name, number: Number) -> Row? {
+  record = @records.row((bench, session, number))
+  if record is none and @refusals.row((bench, session, number)) is none { return none }
+  Row { number, record }
 }
 
 spec fn State.has_no_overlap(self, bench: Name, session: Name) -> Bool {

@@ -4,8 +4,12 @@ part fates, proofs/timeline
 import ./optics { Setting }
 import ./records { BenchTime, Count, Number, Record }
 
-// A saved record. A session's rows are in the order of their numbers.
-pub data Row { number: Number, record: Record }
+// A number that isn't missing. It has a saved record, or none if it stands refused, which means
+// that all that came under it was a count that overlapped. A session's rows are in the order of
+// their numbers.
+pub data Row { number: Number, record: Record? }
+
+pub fn Row.clicks(self) -> Count? { (try @record).clicks() }
 
 // What becomes of a count.
 pub type Fate =
@@ -28,7 +32,7 @@ pub fn judge(rows: [Row]) -> List<Judged> {
   claim if is_in_number_order(rows) { result == by_the_rules(rows) }
 
   // **Once.** Each count gets one fate, and nothing else does.
-  claim result.map(judged => judged.count) == rows.filter_map(row => row.record.clicks())
+  claim result.map(judged => judged.count) == rows.filter_map(row => row.clicks())
 
   // **Moving.** A count measures a setting only if the filter was set there, and stayed to its end.
   claim every judged in result {
@@ -37,16 +41,16 @@ pub fn judge(rows: [Row]) -> List<Judged> {
 
   // No move begins during a background check that's used, and neither kind is taken for the other.
   claim every judged in result {
-    if judged.fate is :dark { rows.any(row => row.record == :dark(judged.count)) }
+    if judged.fate is :dark { rows.any(row => row.record == some(:dark(judged.count))) }
   }
 
   claim every judged in result {
-    if judged.fate is :light(_) { rows.any(row => row.record == :count(judged.count)) }
+    if judged.fate is :light(_) { rows.any(row => row.record == some(:count(judged.count))) }
   }
 
   claim every judged in result {
     every row in rows {
-      if judged.fate is :dark and row.record is :move(time) {
+      if judged.fate is :dark and row.record is some(:move(time)) {
         not (judged.count.start < time < judged.count.start + judged.count.duration)
       }
     }
@@ -55,8 +59,10 @@ pub fn judge(rows: [Row]) -> List<Judged> {
   // Nor had a move begun earlier, unless the filter came to rest in time.
   claim every judged in result {
     every row in rows {
-      if judged.fate is :dark and row.record is :move(time) and time <= judged.count.start {
-        rows.any(other => other.record is :set(rest, _) and time <= rest <= judged.count.start)
+      if judged.fate is :dark and row.record is some(:move(time)) and time <= judged.count.start {
+        rows.any(
+          other => other.record is some(:set(rest, _)) and time <= rest <= judged.count.start
+        )
       }
     }
   }
@@ -64,7 +70,7 @@ pub fn judge(rows: [Row]) -> List<Judged> {
   // A background check is used if the filter was never touched before it ended.
   claim if is_whole(rows) {
     every row in rows {
-      if row.record is :dark(count) and is_untouched(rows, count.start + count.duration) {
+      if row.record is some(:dark(count)) and is_untouched(rows, count.start + count.duration) {
         result.has(Judged { count, fate: :dark })
       }
     }
@@ -91,12 +97,13 @@ pub fn judge(rows: [Row]) -> List<Judged> {
       judged == rows[..index].filter_map(each => verdict(rows, each))
     }
 
-    count = row.record.clicks() else continue
-    fate = fate_of(events, count, is_dark: row.record is :dark(_), gaps: row.number - 1 - index)
+    count = row.clicks() else continue
+    fate =
+      fate_of(events, count, is_dark: row.record is some(:dark(_)), gaps: row.number - 1 - index)
     prove if is_in_number_order(rows) {
-      fate == right_fate(rows, row.number, count, row.record is :dark(_))
+      fate == right_fate(rows, row.number, count, row.record is some(:dark(_)))
     } by {
-      follows_rules(rows, events, index, count, row.record is :dark(_))
+      follows_rules(rows, events, index, count, row.record is some(:dark(_)))
     }
 
     judged.push(Judged { count, fate })
@@ -123,6 +130,21 @@ pub proof fn late_arrivals_change_no_fate(arrived: [Row], sent: [Row]) {
   }
 }
 
+// **Refusals.** When counts take refused numbers, whatever their times, no other count's fate
+// changes. Only a MOVE or a SET can do that.
+pub proof fn corrected_counts_change_no_fate(before: [Row], after: [Row]) {
+  require is_in_number_order(before), only_adds_corrected_counts(before, after)
+
+  claim every judged in judge(before) { judge(after).has(judged) }
+
+  prove is_in_number_order(after)
+  prove every row in before {
+    if verdict(before, row) is some(judged) { after.has(row) and verdict(after, row) == judged }
+  } by {
+    verdict_ignores_other_counts(before, after, row)
+  }
+}
+
 // These go by time and not by number, so a move still counts if it's reported after the count that
 // it spoiled. The sort is stable, so numbers settle a tie.
 fn filter_events(rows: [Row]) -> List<Event> {
@@ -146,9 +168,9 @@ fn filter_events(rows: [Row]) -> List<Event> {
   for index, row in rows {
     gaps = row.number - 1 - index
     match row.record {
-      :move(time) => events.push(Event { time, position: :moving, gaps, index })
-      :set(time, setting) => events.push(Event { time, position: :at(setting), gaps, index })
-      :count(_) | :dark(_) => {}
+      some(:move(time)) => events.push(Event { time, position: :moving, gaps, index })
+      some(:set(time, setting)) => events.push(Event { time, position: :at(setting), gaps, index })
+      some(:count(_) | :dark(_)) | none => {}
     }
   }
 
@@ -183,14 +205,26 @@ fn fate_of(events: [Event], count: Count, is_dark: Bool, gaps: Int) -> Fate {
 
 // ## Terms for the claims
 
+// No record is missing, though any number of them may have been refused.
 spec fn is_whole(rows: [Row]) -> Bool {
   every i in 0..rows.size { rows[i].number == i + 1 }
+}
+
+spec fn only_adds_corrected_counts(before: [Row], after: [Row]) -> Bool {
+  before.size == after.size and every i in 0..before.size {
+    before[i] == after[i]
+      or (before[i].number == after[i].number
+        and before[i].record is none
+        and not is_event(after[i].record))
+  }
 }
 
 spec fn is_numbered_as_it_happened(rows: [Row]) -> Bool {
   every one in rows {
     every other in rows {
-      if one.number < other.number { time_of(one) <= time_of(other) }
+      if one.number < other.number and one.record is not none and other.record is not none {
+        time_of(one) <= time_of(other)
+      }
     }
   }
 }
@@ -199,7 +233,7 @@ spec fn is_numbered_as_it_happened(rows: [Row]) -> Bool {
 // until the count's end. A `grace` of 1 overlooks other events in the SET's own millisecond.
 spec fn was_at(rows: [Row], setting: Setting, count: Count, grace: Int) -> Bool {
   any row in rows {
-    row.record is :set(time, reached)
+    row.record is some(:set(time, reached))
       and reached == setting
       and time <= count.start
       and stays(rows, setting, time + grace, count.start + count.duration)
@@ -209,16 +243,16 @@ spec fn was_at(rows: [Row], setting: Setting, count: Count, grace: Int) -> Bool 
 spec fn stays(rows: [Row], setting: Setting, from: Int, until: Int) -> Bool {
   every row in rows {
     match row.record {
-      :move(time) => not (from <= time < until)
-      :set(time, reached) => reached == setting or not (from <= time < until)
-      :count(_) | :dark(_) => true
+      some(:move(time)) => not (from <= time < until)
+      some(:set(time, reached)) => reached == setting or not (from <= time < until)
+      some(:count(_) | :dark(_)) | none => true
     }
   }
 }
 
 spec fn is_untouched(rows: [Row], until: Int) -> Bool {
   every row in rows {
-    if row.record is :move(time) | :set(time, _) { time >= until }
+    if row.record is some(:move(time) | :set(time, _)) { time >= until }
   }
 }
 
@@ -228,12 +262,12 @@ spec fn is_in_time_order(events: [Event]) -> Bool {
   }
 }
 
-spec fn is_event(record: Record) -> Bool { record is :move(_) | :set(_, _) }
+spec fn is_event(record: Record?) -> Bool { record is some(:move(_) | :set(_, _)) }
 
-spec fn tells(record: Record, event: Event) -> Bool {
+spec fn tells(record: Record?, event: Event) -> Bool {
   match record {
-    :move(time) => event.time == time and event.position is :moving
-    :set(time, setting) => event.time == time and event.position == :at(setting)
-    :count(_) | :dark(_) => false
+    some(:move(time)) => event.time == time and event.position is :moving
+    some(:set(time, setting)) => event.time == time and event.position == :at(setting)
+    some(:count(_) | :dark(_)) | none => false
   }
 }

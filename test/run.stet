@@ -2,13 +2,9 @@
 // leaves out some datagrams and repeats others. Then a class reads it at once, before and after a
 // kill.
 import exec
-import net
 import settings
-import streams
 import tasks
-
-const max_records = 200_000
-const key = "north-key-0123456789"
+import ./drive { ask, deliver, key, max_records, start_server }
 
 // The state is (0.6, 0, -0.8), and B is half as efficient as A. These are each setting's clicks.
 const turns: [(Str, Int, Int); 6] = [
@@ -32,68 +28,13 @@ fn datagram(number: Int) -> Text {
   }
 }
 
-// Sends the records until each has been acknowledged.
-fn deliver(socket: net.Socket, numbers: [Int]) {
-  var pending = Set.of(numbers)
-  for attempt in 0..30 {
-    var sent = 0
-    for number in pending {
-      copies = if attempt == 0 and number % 499 == 0 { 0 } else if number % 50 == 0 { 2 } else { 1 }
-      for _ in 0..copies { _ = Udp.write(socket, datagram(number)) }
-      sent += copies
-    }
-
-    for _ in 0..sent {
-      var bytes = List<u8>()
-      if tasks.limit_waits(2s, () => Udp.receive(socket, edit bytes, 512)) is not :ok(_, _) {
-        break
-      }
-
-      reply = bytes.utf8_lossy()
-      number = reply.trim().strip_prefix("OK long ")?.to_int() else panic("a record was refused")
-      pending.swap_remove(number)
-    }
-
-    if pending.is_empty() { return }
-  }
-
-  panic("some records were never acknowledged")
-}
-
-fn ask(port: net.Port) -> List<Text> {
-  connection = net.connect("127.0.0.1", port)
-  connection.add("STATE north 0.6 0 -0.8\n")
-  var reader = streams.LineReader.new(512), lines = List<Text>()
-  while connection.next_line(edit reader) and reader.line() != "END" {
-    if reader.line().starts_with("ERR") { panic("a request was refused") }
-    lines.push(reader.line().utf8_lossy())
-  }
-
-  lines
-}
-
-fn start_server(port: net.Port) -> exec.Child {
-  program = Env.get("PROGRAM") else panic("PROGRAM isn't set")
-  address = "127.0.0.1:{port}"
-  command = exec.any_program(program, ["--benches", address, "--students", address])
-  keys = exec.EnvVar { name: "BENCH_KEYS", value: "north:north-key-0123456789" }
-  :started(server) = exec.start(command, exec.Start {
-    output: :pipe,
-    error: :inherit,
-    settings: [keys],
-  }) else panic("the server didn't start")
-
-  if Exec.stream(server, :output)?.next() is none { panic("the server didn't start") }
-  server
-}
-
 fn main() {
   port = settings.port("PORT") else panic("PORT isn't set")
   server = start_server(port)
   :ok(socket) = Udp.connect("127.0.0.1", port) else panic("there's no socket")
   began = Clock.monotonic()
   numbers = List.filled_by(max_records, i => i + 1)
-  for batch in numbers.chunks(200) { deliver(socket, batch) }
+  for batch in numbers.chunks(200) { deliver(socket, batch, "OK long ", datagram) }
 
   sent = Clock.monotonic()
   reports = tasks.map_index(30, _ => ask(port))

@@ -74,7 +74,7 @@ proof fn verdict_stands(arrived: [Row], sent: [Row], row: Row) {
     verdict(sent, row) == judged
   }
 
-  if row.record is :count(count) | :dark(count) {
+  if row.record is some(:count(count) | :dark(count)) {
     last = last_event(arrived, count.start)
     since = if last is some(event) { Int(event.number) } else { 0 }
     prove since < row.number
@@ -96,5 +96,27 @@ proof fn verdict_stands(arrived: [Row], sent: [Row], row: Row) {
         if count.start < time_of(each) < time_of(row) { arrived.has(each) }
       }
     }
+  }
+}
+
+// A fate depends only on the filter's events, and on which numbers are missing.
+proof fn verdict_ignores_other_counts(before: [Row], after: [Row], row: Row) {
+  require only_adds_corrected_counts(before, after)
+
+  claim verdict(before, row) == verdict(after, row)
+
+  if row.record is some(:count(count) | :dark(count)) {
+    same_last_event(before, after, count.start)
+    prove every number: Int { has_number(before, number) == has_number(after, number) }
+  }
+}
+
+proof fn same_last_event(before: [Row], after: [Row], time: Int) {
+  require only_adds_corrected_counts(before, after)
+  claim last_event(before, time) == last_event(after, time)
+  decreases before.size
+
+  if before.size > 0 {
+    same_last_event(before[..before.size - 1], after[..after.size - 1], time)
   }
 }
