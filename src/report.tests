@@ -177,3 +177,45 @@ test "a drift's error covers its true size, whatever the corrections were unsure
   // Nor is it wider than it has to be. A factor of 1.65 either way is a little over half the size.
   expect error < size.abs() * (if has_pair { 0.05 } else { 0.6 })
 }
+
+// A count of one second for each entry, which is a setting's letter or DARK, and A's and B's
+// clicks.
+fn report_on(counts: [(Str, Clicks, Clicks)]) -> List<Text> {
+  lines(rows_of(counts.map(((letter, a, b)) => Step {
+    setting: Setting.from_letter(letter),
+    duration: 1000,
+    a,
+    b,
+  })))
+}
+
+test "with a dead detector, the advice leads to an opposite setting, and then to a repair" {
+  counts: List<(Str, Clicks, Clicks)> = [
+    ("DARK", 100, 0),
+    ("H", 5100, 0),
+    ("D", 5100, 0),
+    ("R", 5100, 0),
+    ("V", 5100, 0),
+  ]
+  before = report_on(counts[..4])
+  expect before.has("warning outside-sphere") and before.last() == "next V unmeasured"
+
+  after = report_on(counts)
+  expect after.has("warning weak-detector B") and after.last() == "next REPAIR weak-detector"
+}
+
+test "the advice finds a dead detector even in vertical light, which leaves s1 unknown" {
+  counts: List<(Str, Clicks, Clicks)> = [
+    ("DARK", 100, 0),
+    ("H", 100, 0),
+    ("D", 2600, 0),
+    ("R", 2600, 0),
+    ("V", 5100, 0),
+    ("A", 2600, 0),
+  ]
+  first = report_on(counts[..4])
+  expect first.has("s1 unknown") and first.has("warning outside-sphere")
+  expect first.last() == "next V unmeasured"
+  expect report_on(counts[..5]).last() == "next A unmeasured"
+  expect report_on(counts).last() == "next REPAIR weak-detector"
+}
