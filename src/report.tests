@@ -219,3 +219,40 @@ test "the advice finds a dead detector even in vertical light, which leaves s1 u
   expect report_on(counts[..5]).last() == "next A unmeasured"
   expect report_on(counts).last() == "next REPAIR weak-detector"
 }
+
+// Does as the last line says, from the start. Returns the report that asks for a repair, or else
+// the one after there's been time to count every setting and the background.
+fn follow_advice(bench: Lab) -> List<Text> {
+  var steps = List<Step>()
+  loop {
+    report = lines(rows_of(steps))
+    some(["next", what, _]) = report.last()?.words().list() else panic("it ends with advice")
+    if what == "REPAIR" or steps.size == 7 { return report }
+    steps.push(step_of(bench.exact(Setting.from_letter(what))))
+  }
+}
+
+type Glare = Int where 0 <= it <= 10  // each detector's background, in tenths of the light
+type Doublings = Int where 0 <= it <= 8
+
+test "whatever the light, following the advice ends in a repair just if a detector is dead" (
+  tenths: [Tenths; 3],
+  glare: Glare,
+  doublings: Doublings,
+  is_a_dead: Bool,
+) {
+  set_time_limit(120s)
+  direction = sphere.per_axis(i => F64(tenths[i]) / 10.0)
+  brightness = 5000.0 * 2.0.powi(doublings)
+  working = Lab {
+    stokes: sphere.per_axis(i => direction[i] / max(sphere.length(direction), 1.0)),
+    brightness,
+    background: (brightness * F64(glare) / 10.0, brightness * F64(glare) / 10.0),
+  }
+
+  report =
+    follow_advice(Lab { ..working, efficiency: if is_a_dead { (0.0, 1.0) } else { (1.0, 0.0) } })
+  expect report.last() == "next REPAIR weak-detector"
+  expect report.has("warning weak-detector {if is_a_dead { "A" } else { "B" }}")
+  expect not follow_advice(working).has("next REPAIR weak-detector")
+}
