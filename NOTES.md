@@ -1,7 +1,7 @@
 # Notes
 
 ## Open questions about the spec
-There are none.
+- **Should a faint axis get its opposite setting?** It doesn't, unless there's `outside-sphere` or `pairs-disagree`. So with a dead detector, and light so dim against the background that the counts don't point `outside-sphere`, `next` can still go back and forth between H and DARK. With 1,000 clicks a second of pure light over 600 of background, it was still doing so after 40 counts. Asking for V there would lead on to the cause.
 
 ## Rules that must always hold
 1. The state that I'm shown is physically possible: it's inside the unit sphere, or on it.
@@ -35,6 +35,12 @@ There are none.
 - `no-background` is given just when the background is unknown and some axis is known.
 - `one-pair` is given just when `detectors` shows a number, and fewer than two known axes have used counts at both of their settings.
 - Those two follow the other warnings, in that order, and change no number.
+- `next` is the first of these that applies:
+  1. With `weak-detector`, it's `REPAIR weak-detector`.
+  2. An axis with no used count, and then an unchecked background, are `unmeasured`.
+  3. With `outside-sphere` or `pairs-disagree`, the first of H, V, D, A, R and L that has no used count is `unmeasured`.
+  4. An unknown axis is `faint`. That asks for DARK if the background has had less time than the axis.
+  5. Whatever should do most for `precision`.
 - The state is the average over the whole session, even if it drifted. Its errors don't allow for the drift.
 - A target whose length is within 0.01 of 1 is taken as a pure state, and a longer one is refused.
 - If a session's saved counts were ever found to overlap, a student who asked for its report would be disconnected, and the fault logged.

@@ -84,7 +84,7 @@ A target is a setting's letter, or three Stokes parameters such as `0.6 0 -0.8`.
 | `fidelity` | The closeness to the target, from 0 to 1. It's `unknown` if it depends on an unknown axis. |
 | `drift` | For each axis, the clearest change between earlier and later counts at one setting, and the bench's time `at` which it came. It's `none` under five standard errors of the counts, and `unknown` until a setting has been counted twice. The error that's shown also has the doubt about the detectors and the background. |
 | `warning` | The estimate shouldn't be trusted: the counts point far `outside-sphere`, or there's a `weak-detector`, or `pairs-disagree`, which means that opposite settings don't fit one ratio for the detectors. That's how drift shows if it comes between a setting and its opposite. |
-| `next` | The setting to try, or `DARK`. That's because it's `unmeasured`, or an axis's light was too `faint`, or it should do most for `precision`. |
+| `next` | The setting to try, or `DARK`. That's because it's `unmeasured`, or an axis's light was too `faint`, or it should do most for `precision`. After `outside-sphere` or `pairs-disagree`, it asks for each setting that has no used count, to find the cause. With a `weak-detector`, it's `REPAIR weak-detector`, since more counting won't help. |
 
 ## Limits
 - A very weak detector with few clicks can mislead with no warning. Detectors are assumed to be within a factor of two or three, and a few clicks don't outweigh that. If one has a tenth of the other's efficiency, an axis can be five errors out. Count for longer, at opposite settings.

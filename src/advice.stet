@@ -1,9 +1,10 @@
-// Chooses the most useful measurement to make next.
+// Chooses the most useful thing to do next.
 import ./estimate { Estimate }
 import ./fit { imbalance_doubt }
 import ./optics { Axis, Setting }
 import ./sample { Exposure, Sample }
 import ./sphere { dot, per_axis }
+import ./warnings { Warning }
 
 pub type Measurement = light(Setting) | dark
 
@@ -12,29 +13,37 @@ pub type Reason =
   | faint       // Its axis has counts, but they don't stand out from the background.
   | precision   // It should reduce the state's errors the most.
 
-pub data Advice { measurement: Measurement, reason: Reason }
+pub type Advice =
+  | measure(Measurement, Reason)
+  | repair  // A detector is weak, so more counting won't help.
 
-pub fn next(sample: Sample, estimate: Estimate) -> Advice {
+pub fn next(sample: Sample, estimate: Estimate, warned: [Warning]) -> Advice {
+  if warned.has(:weak_a) or warned.has(:weak_b) { return :repair }
+
   if Axis.all.first_where(axis => sample.along(axis).seconds == 0.0) is some(axis) {
-    return Advice { measurement: :light(axis.settings().0), reason: :unmeasured }
+    return :measure(:light(axis.settings().0), :unmeasured)
   }
 
   // The errors can't show what an unchecked background would do, so it isn't weighed with the rest.
-  if sample.dark.seconds == 0.0 { return Advice { measurement: :dark, reason: :unmeasured } }
+  if sample.dark.seconds == 0.0 { return :measure(:dark, :unmeasured) }
+
+  // The errors mean little while the counts contradict each other, and it takes opposite settings
+  // to show why they do.
+  if (warned.has(:outside_sphere) or warned.has(:pairs_disagree))
+      and Setting.all.first_where(setting => sample.at(setting).seconds == 0.0) is some(untried) {
+    return :measure(:light(untried), :unmeasured)
+  }
 
   if Axis.all.first_where(axis => estimate.point.along(axis) is none) is some(axis) {
     // More light won't help while the background has been counted for less time.
     is_dark_short = sample.dark.seconds < sample.along(axis).seconds
-    return Advice {
-      measurement: if is_dark_short { :dark } else { :light(axis.settings().0) },
-      reason: :faint,
-    }
+    return :measure(if is_dark_short { :dark } else { :light(axis.settings().0) }, :faint)
   }
 
   choices = Setting.all[..].map(setting => Measurement.light(setting)) + [:dark]
   best = choices.min_by(choice => total_variance(foresee(sample, estimate, choice)))
     else panic("there are seven choices")
-  Advice { measurement: best, reason: :precision }
+  :measure(best, :precision)
 }
 
 // The sample as it's expected to be after one more measurement, which takes a sixth of the time

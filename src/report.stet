@@ -65,7 +65,8 @@ pub fn lines(rows: [Row], goal: Target? = none) -> List<Text> {
     report.push("drift {axis.name} {drift_text(found)}")
   }
 
-  for warning in warnings.find(sample, estimate) {
+  warned = warnings.find(sample, estimate)
+  for warning in warned {
     invariant head.is_prefix_of(report)
     invariant every each: Axis {
       is_measured(each, judged) or report.has("drift {each.name} unknown")
@@ -74,7 +75,7 @@ pub fn lines(rows: [Row], goal: Target? = none) -> List<Text> {
     report.push("warning {warning.word}")
   }
 
-  report.push(next_line(advice.next(sample, estimate)))
+  report.push(next_line(advice.next(sample, estimate, warned)))
   prove head.is_prefix_of(report)
   prove shows_point(report, estimate.point)
   report
@@ -133,12 +134,11 @@ fn drift_text(found: Drift) -> Text {
 }
 
 fn next_line(next: Advice) -> Text {
-  name = match next.measurement {
-    :light(setting) => setting.letter
-    :dark => "DARK"
+  match next {
+    :measure(:light(setting), reason) => "next {setting.letter} {reason.name}"
+    :measure(:dark, reason) => "next DARK {reason.name}"
+    :repair => "next REPAIR weak-detector"
   }
-
-  "next {name} {next.reason.name}"
 }
 
 fn coordinate_text(coordinate: Coordinate) -> Text {

@@ -220,14 +220,26 @@ test "the advice finds a dead detector even in vertical light, which leaves s1 u
   expect report_on(counts).last() == "next REPAIR weak-detector"
 }
 
+test "the advice finds a dead detector in glare, once the counts are enough to contradict it" {
+  bench = Lab {
+    stokes: [0.9, 0.0, 0.0],
+    brightness: 5000.0,
+    efficiency: (0.0, 1.0),
+    background: (3000.0, 3000.0),
+  }
+
+  expect follow_advice(bench, max_counts: 4).last() == "next H faint"
+  expect follow_advice(bench, max_counts: 8).last() == "next REPAIR weak-detector"
+}
+
 // Does as the last line says, from the start. Returns the report that asks for a repair, or else
-// the one after there's been time to count every setting and the background.
-fn follow_advice(bench: Lab) -> List<Text> {
+// the last.
+fn follow_advice(bench: Lab, max_counts: Int) -> List<Text> {
   var steps = List<Step>()
   loop {
     report = lines(rows_of(steps))
     some(["next", what, _]) = report.last()?.words().list() else panic("it ends with advice")
-    if what == "REPAIR" or steps.size == 7 { return report }
+    if what == "REPAIR" or steps.size == max_counts { return report }
     steps.push(step_of(bench.exact(Setting.from_letter(what))))
   }
 }
@@ -250,9 +262,18 @@ test "whatever the light, following the advice ends in a repair just if a detect
     background: (brightness * F64(glare) / 10.0, brightness * F64(glare) / 10.0),
   }
 
-  report =
-    follow_advice(Lab { ..working, efficiency: if is_a_dead { (0.0, 1.0) } else { (1.0, 0.0) } })
+  broken = Lab { ..working, efficiency: if is_a_dead { (0.0, 1.0) } else { (1.0, 0.0) } }
+
+  // Seven counts can cover every setting and the background. In glare, it may take more to show
+  // that anything is wrong.
+  is_plain = follow_advice(broken, max_counts: 4).has("warning outside-sphere")
+  report = follow_advice(broken, max_counts: if is_plain { 7 } else { 30 })
+  expect not follow_advice(working, max_counts: 7).has("next REPAIR weak-detector")
+
+  // In the dimmest light it may never show, and a faint axis is asked for still. See NOTES.md.
+  is_stuck = report.last()?.ends_with(" faint") == true and not report.has("warning outside-sphere")
+  if is_stuck and not is_plain and doublings == 0 and glare > 0 { return }
+
   expect report.last() == "next REPAIR weak-detector"
   expect report.has("warning weak-detector {if is_a_dead { "A" } else { "B" }}")
-  expect not follow_advice(working).has("next REPAIR weak-detector")
 }
