@@ -85,6 +85,25 @@ test "a key that's nearly right learns nothing, and saves nothing" {
   })
 }
 
+// Starts the server again with these keys. Returns its exit codes, and all that it printed or
+// logged.
+fn restart_with(keys: Str) -> (List<Int>, Text) {
+  kill()
+  since = checkpoint()
+  start(["BENCH_KEYS={keys}"])
+  (since.exit_codes(), "{since.output()}{since.log_lines().join("\n")}")
+}
+
+test "a key with a space stops the server, which names the bench and not the key" {
+  with_server(() => {
+    (exit_codes, said) = restart_with("north:abcdefghijklmnop qrstuvwxyz0123456789")
+    expect exit_codes == [2] and said.contains("north")
+    expect ["ready", "abcdefghijklmnop", "qrstuvwxyz0123456789"].all(
+      part => not said.contains(part)
+    )
+  })
+}
+
 test "a datagram of 512 bytes is read, and a longer one isn't cut short and saved" {
   with_server(() => {
     expect send("MOVE {north} monday 1 {10.zero_pad(513 - 35)}") == ""
