@@ -1,4 +1,5 @@
 // These tests run the real main on a simulated network, disk and clock.
+import json
 import tasks
 import server/scenarios {
   checkpoint, kill, power_loss, send_sigterm, set_disk_fault, start, udp_connect_to, wait,
@@ -101,6 +102,56 @@ test "a key with a space stops the server, which names the bench and not the key
     expect ["ready", "abcdefghijklmnop", "qrstuvwxyz0123456789"].all(
       part => not said.contains(part)
     )
+  })
+}
+
+// What may come before, between or after the secret parts of a key.
+table Filler     | text: Str | is_blank: Bool {
+  nothing        | ""        | false
+  colon          | ":"       | false
+  accent         | "é"       | false
+  no_break_space | "\u{a0}"  | false
+  space          | " "       | true
+  tab            | "\t"      | true
+  line_feed      | "\n"      | true
+  carriage       | "\r"      | true
+  form_feed      | "\u{c}"   | true
+}
+
+type Spot = Int where 0 <= it <= 2
+type KeySize = Int where 499 <= it <= 504  // The shortest record has 11 bytes besides its key.
+
+test "the server starts just if a bench can send its key, and otherwise says whose it is" (
+  filler: Filler,
+  spot: Spot,
+  padded_size: KeySize?,
+  is_json: Bool,
+  is_first: Bool,
+) {
+  set_time_limit(120s)
+  secrets = ["abcdefghijklmnop", "qrstuvwxyz0123456789"]
+  var parts: List<Text> = [secrets[0], secrets[1]]
+  parts.insert(spot, filler.text)
+  var key = parts.join("")
+  if padded_size is some(size) { key.insert(key.size / 4, "z".repeat(size - key.size)) }
+
+  var pairs: List<(Text, Text)> = [(north, "north")]
+  pairs.insert(if is_first { 0 } else { 1 }, (key, "west"))
+  keys = if is_json {
+    json.encode(Map.of_pairs(pairs))
+  } else {
+    pairs.map(pair => "{pair.1}:{pair.0}").join(",")
+  }
+
+  with_server(() => {
+    (exit_codes, said) = restart_with(keys)
+    expect secrets.all(secret => not said.contains(secret[..8]))
+    if filler.is_blank or key.size > 501 {
+      expect exit_codes == [2] and said.contains("west")
+      expect not said.contains("ready") and not said.contains("north")
+    } else {
+      expect exit_codes == [] and send("MOVE {key} s 1 0") == "OK s 1"
+    }
   })
 }
 
