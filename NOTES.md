@@ -46,6 +46,7 @@
 - If a session's saved counts were ever found to overlap, a student who asked for its report would be disconnected, and the fault logged.
 - The same records always give the same report.
 - A bench needs its key to send. Anyone who can reach the students' port may read every bench.
+- A key is refused at startup if it's over 501 bytes, since even the shortest MOVE couldn't hold it. A shorter one may still leave too little room for a bench's other records.
 - Data is kept for good. Nothing removes a session.
 - A datagram that's too long, or doesn't begin with one of the four verbs, gets no reply.
 - A student's connection is closed after 30 idle minutes.

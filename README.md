@@ -8,7 +8,7 @@ A server for a teaching lab. Benches stream their filter settings and detector c
     KEY=$(od -An -N16 -tx1 /dev/urandom | tr -d ' ')
     BENCH_KEYS=north:$KEY tmp/main --benches 127.0.0.1:9000 --students 127.0.0.1:9000 &
 
-`BENCH_KEYS` lists the benches, as `name:key,name:key`. A key is one word of a datagram, so one with a space in it can never be used. Records are saved in the folder that `DATA` names, or in ./data. Keys travel unencrypted and guesses aren't slowed, so use random ones, on the lab's own network.
+`BENCH_KEYS` lists the benches, as `name:key,name:key`. A key has to be one word of a datagram. If it's empty, has white space in it, or is too long for any record, the server names its bench and exits with 2. Records are saved in the folder that `DATA` names, or in ./data. Keys travel unencrypted and guesses aren't slowed, so use random ones, on the lab's own network.
 
 Once it prints `ready`, play a bench and a student from bash:
 

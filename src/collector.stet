@@ -9,8 +9,6 @@ import ./datagram
 import ./records { Name }
 import ./state { Intake, State, database }
 
-const max_datagram_size = 512
-
 data Arrival { sender: net.Peer, bytes: List<u8> }
 
 // Each datagram gets a task, so that many can share one sync of the disk. This returns when it's
@@ -36,7 +34,7 @@ pub fn serve(socket: net.Socket, keys: config.Tokens) {
 
 fn next_arrival(socket: net.Socket) -> tasks.Next<Arrival> {
   var bytes = List<u8>()
-  match Udp.receive(socket, edit bytes, max_datagram_size) {
+  match Udp.receive(socket, edit bytes, datagram.max_size) {
     :ok(_, sender) => :ok(Arrival { sender, bytes })
     :refused | :timed_out => :not_yet
     :closed | :canceled | :malformed => :done

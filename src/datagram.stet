@@ -4,11 +4,19 @@ must not panic
 import ./optics { Setting }
 import ./records { BenchTime, Clicks, Count, CountingTime, Name, Number, Record }
 
+pub const max_size = 512
+
 pub data Datagram { key: Text, session: Name, number: Number, record: Record }
 
 // Whether this is meant as a record, even if it's malformed.
 pub fn has_verb(bytes: [u8]) -> Bool {
   ["MOVE ", "SET ", "COUNT ", "DARK "].any(verb => bytes.starts_with(verb))
+}
+
+// Whether even the shortest record could be sent with this key, and have it read back whole.
+pub fn can_carry(key: [u8]) -> Bool {
+  shortest = concat(["MOVE ", key, " s 1 0"])
+  shortest.size <= max_size and parse(shortest) is some(sent) and sent.key.bytes == key
 }
 
 pub fn parse(bytes: [u8]) -> Datagram? {

@@ -3,7 +3,9 @@
 // Collects detector counts from a teaching lab's benches. BENCH_KEYS lists the benches, as
 // `name:key,name:key`, and DATA names the folder for their records.
 import cli
+import json
 import net
+import settings
 import system
 import tasks
 import server/config
@@ -11,6 +13,7 @@ import server/listener
 import server/saved_state
 import server/saved_state_disk
 import ./collector
+import ./datagram
 import ./records { Name }
 import ./state { database }
 import ./talk
@@ -23,7 +26,31 @@ data Options is cli.Cli {
   students: net.Address,  // where students read the results, over TCP
 }
 
+// Each bench and its key, in either form that `config.tokens_from_env` takes. That keeps only the
+// keys' hashes, and doesn't say whose key it refuses. What's malformed here is left for it to
+// report.
+fn listed_keys(setting: [u8]) -> List<(Text, List<u8>)> {
+  if setting.trim_start().starts_with("\{") {
+    benches = json.decode<Map<Text, Text>>(setting) catch _ { return [] }
+    return benches.map((key, bench) => (bench, copy key.bytes))
+  }
+
+  setting.split(',').filter_map(pair => {
+    (bench, key) = pair.cut(':')
+    (bench.utf8_lossy(), copy (try key))
+  })
+}
+
 fn read_bench_keys() -> config.Tokens {
+  if settings.secret("BENCH_KEYS") is some(setting) {
+    for (bench, key) in listed_keys(setting.expose().exact_bytes()) {
+      // What isn't a name may be part of a key, so it's never printed.
+      if Name.of(bench) is not none and not datagram.can_carry(key) {
+        fail config.exit_error(2, "BENCH_KEYS: the key of {bench} can't be one word of a datagram")
+      }
+    }
+  }
+
   keys = config.tokens_from_env("BENCH_KEYS")
   if keys.names().any(name => Name.of(name) is none) {
     fail config.exit_error(2, "BENCH_KEYS: a name is 1 to 64 letters, digits, - _ or .")

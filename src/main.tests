@@ -105,6 +105,20 @@ test "a key with a space stops the server, which names the bench and not the key
   })
 }
 
+test "an empty key is refused by name" {
+  with_server(() => {
+    (exit_codes, said) = restart_with(each("west:", `{"":"west"}`))
+    expect exit_codes == [2] and said.contains("west")
+  })
+}
+
+test "what can't be a bench's name isn't printed, since it may be the rest of a key" {
+  with_server(() => {
+    (exit_codes, said) = restart_with("west:{north},sec/ret:c d")
+    expect exit_codes == [2] and not said.contains("sec/ret")
+  })
+}
+
 // What may come before, between or after the secret parts of a key.
 table Filler     | text: Str | is_blank: Bool {
   nothing        | ""        | false
