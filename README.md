@@ -40,6 +40,7 @@ The student gets this:
     drift s1 none
     drift s2 unknown
     drift s3 unknown
+    warning one-pair
     next D unmeasured
     END
 
@@ -83,8 +84,16 @@ A target is a setting's letter, or three Stokes parameters such as `0.6 0 -0.8`.
 | `s1` `s2` `s3` | The state: H is +1 and V is −1 on `s1`, and likewise D and A on `s2`, and R and L on `s3`. An axis is `unknown` until light has been seen along it. A fit outside the sphere is moved to the nearest point on it, weighed by the errors. |
 | `fidelity` | The closeness to the target, from 0 to 1. It's `unknown` if it depends on an unknown axis. |
 | `drift` | For each axis, the clearest change between earlier and later counts at one setting, and the bench's time `at` which it came. It's `none` under five standard errors of the counts, and `unknown` until a setting has been counted twice. The error that's shown also has the doubt about the detectors and the background. |
-| `warning` | The estimate shouldn't be trusted: the counts point far `outside-sphere`, or there's a `weak-detector`, or `pairs-disagree`, which means that opposite settings don't fit one ratio for the detectors. That's how drift shows if it comes between a setting and its opposite. |
+| `warning` | A reason not to trust the estimate yet. They come in the order of the table below. |
 | `next` | The setting to try, or `DARK`. That's because it's `unmeasured`, or an axis's light was too `faint`, or it should do most for `precision`. After `outside-sphere` or `pairs-disagree`, it asks for each setting that has no used count, to find the cause. With a `weak-detector`, it's `REPAIR weak-detector`, since more counting won't help. |
+
+| Warning | What it means | What to do |
+|-|-|-|
+| `outside-sphere` | The counts point far outside the sphere. | Count the settings that `next` asks for, which may show the cause. |
+| `pairs-disagree` | Opposite settings don't fit one ratio for the detectors. That's how drift shows if it comes between a setting and its opposite. | Count the settings that `next` asks for. If the bench was knocked, steady it and start a new session. |
+| `weak-detector A` or `B` | That detector sees little or none of the light. | Check its cable, power and alignment, and then start a new session. |
+| `no-background` | A state is shown, but the background is unknown. Even 1% of it can put the state many errors out. | Block the beam and take a DARK. It corrects the earlier counts too. |
+| `one-pair` | The `detectors` number rests on one pair of opposite settings. A knock between the two would pass for unequal detectors, and mislead on every axis. | Count both settings of a second axis, such as D and A, with the source on. If there was a knock, you should then get `pairs-disagree`. |
 
 ## Limits
 - A very weak detector with few clicks can mislead with no warning. Detectors are assumed to be within a factor of two or three, and a few clicks don't outweigh that. If one has a tenth of the other's efficiency, an axis can be five errors out. Count for longer, at opposite settings.

@@ -6,8 +6,8 @@ const bench = Lab { stokes: [0.3, -0.5, 0.4], brightness: 20_000.0, background: 
 
 fn advise(counts: [Judged]) -> Advice {
   tally = Tally.of(counts)
-  (sample, estimate) = (Sample.of(tally), Estimate.of(tally))
-  next(sample, estimate, warnings.find(sample, estimate))
+  estimate = Estimate.of(tally)
+  next(Sample.of(tally), estimate, warnings.find(tally, estimate))
 }
 
 fn counts_at(lab: Lab, settings: [Setting?], seconds: Int = 1) -> List<Judged> {

@@ -447,7 +447,7 @@ test "impossible counts give a possible state, and a warning" {
       "COUNT {north} monday 4 1000 1000 5000 0",
     ])
     reply = ask("STATE north")
-    expect field(reply, "warning") == "outside-sphere"
+    expect field(reply, "warning") == "outside-sphere\nno-background"
     (s1, s2) = (field(reply, "s1"), field(reply, "s2"))
     expect s1.cut(' ').0.to_float() is some(x)
       and s2.cut(' ').0.to_float() is some(y)

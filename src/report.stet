@@ -65,7 +65,7 @@ pub fn lines(rows: [Row], goal: Target? = none) -> List<Text> {
     report.push("drift {axis.name} {drift_text(found)}")
   }
 
-  warned = warnings.find(sample, estimate)
+  warned = warnings.find(tally, estimate)
   for warning in warned {
     invariant head.is_prefix_of(report)
     invariant every each: Axis {

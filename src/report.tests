@@ -277,3 +277,64 @@ test "whatever the light, following the advice ends in a repair just if a detect
   expect report.last() == "next REPAIR weak-detector"
   expect report.has("warning weak-detector {if is_a_dead { "A" } else { "B" }}")
 }
+
+fn warnings_in(report: [Text]) -> List<Text> {
+  report.filter_map(line => copy (try line.strip_prefix("warning ")))
+}
+
+test "a state with no background check is warned of, and so is a ratio from one pair" {
+  counts: List<(Str, Clicks, Clicks)> = [("H", 10100, 100), ("V", 100, 10100), ("DARK", 100, 100)]
+  before = report_on(counts[..2])
+  expect before.has("s1 0.9804 +- 0.0014")
+  expect before.last_items(3) == ["warning no-background", "warning one-pair", "next D unmeasured"]
+
+  after = report_on(counts)
+  expect after.has("detectors unknown") and warnings_in(after) == []
+
+  dim = report_on([("H", 2, 1)])
+  expect dim[4..7] == ["s1 unknown", "s2 unknown", "s3 unknown"] and warnings_in(dim) == []
+}
+
+test "a knock within the only pair is warned of, and a second pair shows it" {
+  counts: List<(Setting, Clicks, Clicks)> = [
+    (:horizontal, 5000, 5000),
+    (:vertical, 1000, 9000),
+    (:diagonal, 5000, 5000),
+    (:right, 5000, 5000),
+    (:antidiagonal, 5000, 5000),
+  ]
+  var steps = counts.map(((setting, a, b)) => Step { setting, duration: 1000, a, b })
+  steps.insert(0, Step { setting: none, duration: 10_000, a: 0, b: 0 })
+  before = lines(rows_of(steps[..5]))
+  expect before.has("s2 0.4994 +- 0.0103")
+  expect warnings_in(before) == ["one-pair"] and before.last() == "next A precision"
+
+  after = lines(rows_of(steps))
+  expect warnings_in(after) == ["pairs-disagree"] and after.last() == "next L unmeasured"
+}
+
+// The clicks in each detector, from none to plenty.
+type Light = Int where 0 <= it <= 3
+const light_levels: [Clicks; 4] = [0, 2, 300, 5000]
+
+test "no-background and one-pair come last, just when the report's other lines call for them" (
+  at_settings: [(Light, Light)?; 6],
+  has_dark: Bool,
+) {
+  set_time_limit(120s)
+  var counts = List<(Str, Clicks, Clicks)>()
+  if has_dark { counts.push(("DARK", 2, 2)) }
+  for i, setting in Setting.all {
+    if at_settings[i] is some((a, b)) {
+      counts.push((setting.letter, light_levels[a], light_levels[b]))
+    }
+  }
+
+  report = report_on(counts)
+  known = [0, 1, 2].filter(i => not report.has("s{i + 1} unknown"))
+  pairs = known.count(i => at_settings[2 * i] is not none and at_settings[2 * i + 1] is not none)
+  var expected = warnings_in(report).filter(word => word is not "no-background" | "one-pair")
+  if report.has("background unknown") and known.size > 0 { expected.push("no-background") }
+  if not report.has("detectors unknown") and pairs < 2 { expected.push("one-pair") }
+  expect warnings_in(report) == expected
+}

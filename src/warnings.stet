@@ -1,10 +1,12 @@
-// Notices counts that no steady state and working bench could have given. The estimate would still
-// be a tidy point in the sphere, so a student couldn't tell from that.
+// Notices counts that no steady state and working bench could have given, and checks that haven't
+// been made. The estimate would still be a tidy point in the sphere, so a student couldn't tell
+// from that.
 import ./drift
 import ./estimate { Estimate }
 import ./fit
 import ./optics { Axis }
 import ./sample { Noisy, Sample }
+import ./tally { Tally }
 
 const significance = 5.0  // standard errors
 
@@ -16,9 +18,13 @@ pub table Warning | word: Str {
   pairs_disagree  | "pairs-disagree"  // Pairs of opposite settings differ on the detectors' ratio.
   weak_a          | "weak-detector A"
   weak_b          | "weak-detector B"
+  no_background   | "no-background"  // A state is shown, with no background check behind it.
+  one_pair        | "one-pair"       // The ratio that's shown has no second pair to check it.
 }
 
-pub fn find(sample: Sample, estimate: Estimate) -> List<Warning> {
+pub fn find(tally: Tally, estimate: Estimate) -> List<Warning> {
+  sample = Sample.of(tally)
+  known = Axis.all.filter(axis => estimate.point.along(axis) is not none)
   misfits = Axis.all.filter_map(axis => misfit(sample, axis, estimate.ratio))
   Warning.all.filter(warning => {
     is_plain = match warning {
@@ -26,10 +32,18 @@ pub fn find(sample: Sample, estimate: Estimate) -> List<Warning> {
       :pairs_disagree => do_pairs_disagree(sample)
       :weak_a => Axis.all.any(axis => holds_at_both(sample, axis, (a, b) => is_far_below(a, b)))
       :weak_b => Axis.all.any(axis => holds_at_both(sample, axis, (a, b) => is_far_below(b, a)))
+      :no_background => tally.dark.counts == 0 and not known.is_empty()
+      :one_pair =>
+        estimate.ratio_error is not none and known.count(axis => has_pair(tally, axis)) < 2
     }
 
     is_plain or misfits.has(warning)
   })
+}
+
+fn has_pair(tally: Tally, axis: Axis) -> Bool {
+  (positive, negative) = axis.settings()
+  tally.light[Int(positive)].counts > 0 and tally.light[Int(negative)].counts > 0
 }
 
 // The fit learns little or nothing from a pair in which a detector saw no light. Such a pair can

@@ -1,9 +1,8 @@
 import random
 import ./lab { Lab, everything, judged }
 import ./sphere
-import ./tally { Tally }
 
-fn warnings_for(tally: Tally) -> List<Warning> { find(Sample.of(tally), Estimate.of(tally)) }
+fn warnings_for(tally: Tally) -> List<Warning> { find(tally, Estimate.of(tally)) }
 
 test "a working bench gets no warning, even with a pure state and a bright background" {
   stokes = each([1.0, 0.0, 0.0], [0.6, 0.0, -0.8], [0.0, 0.0, 0.0])
@@ -25,7 +24,7 @@ test "light can't be both horizontal and diagonal" {
   first = Lab { stokes: [1.0, 0.0, 0.0] }
   second = Lab { stokes: [0.0, 1.0, 0.0] }
   expect warnings_for(Tally.of([first.exact(:horizontal), second.exact(:diagonal)]))
-    == [:outside_sphere]
+    == [:outside_sphere, :no_background]
 }
 
 test "a change between opposite settings is noticed" {
@@ -37,7 +36,7 @@ test "a change between opposite settings is noticed" {
     bench.exact(:horizontal),
     knocked.exact(:vertical),
   ]
-  expect warnings_for(Tally.of(counts)) == [:pairs_disagree]
+  expect warnings_for(Tally.of(counts)) == [:pairs_disagree, :no_background]
 }
 
 test "a dead detector is named" {
@@ -59,7 +58,7 @@ test "a detector that dies between opposite settings is noticed" {
   bench = Lab { stokes: [0.0, 0.0, 0.0] }
   broken = Lab { ..bench, efficiency: (0.6, 0.0) }
   counts = everything[..5].map(setting => bench.exact(setting)) + [broken.exact(:left)]
-  expect warnings_for(Tally.of(counts)) == [:pairs_disagree]
+  expect warnings_for(Tally.of(counts)) == [:pairs_disagree, :no_background]
 }
 
 test "a dead detector is named in dim light, and over a bright background" {
