@@ -107,6 +107,7 @@ The proofs cover calls that return. They trust the libraries for the store, the 
 - The three coordinates, as printed, are within the unit sphere.
 - An axis and its drift are `unknown` if neither of its settings has a used count.
 - The fidelity is `unknown` just if it depends on an axis that's shown as unknown. Otherwise no value of an unknown axis could change it, beyond rounding (target.stet).
+- If any coordinate is shown and no background check was used, there's a `warning no-background`.
 - The `counts` line tallies each count once, under its fate.
 - The state is estimated from totals that hold each used count once. The counts that were left out make no difference to the estimate. With no background check, an axis whose used counts have 100 clicks is known (estimate.stet).
 
@@ -130,7 +131,8 @@ The proofs cover calls that return. They trust the libraries for the store, the 
 - On every write, no saved record is changed or removed.
 
 ### Only tested
-- The rest of the floating-point work, which is the corrections, the errors, and the values of the state, the fidelity, drift, warnings and advice. Those tests use a simulated bench, and no real one has been tried.
+- The rest of the floating-point work, which is the corrections, the errors, and the values of the state, the fidelity, drift, the other warnings and advice. Those tests use a simulated bench, and no real one has been tried.
+- The check of the keys at startup.
 - Reading the fields of datagrams and requests, and that a good one gets an answer.
 - The list of sessions, and which is the latest.
 - Printing the rest of a report, including the `records` line, and joining its lines.

@@ -8,6 +8,8 @@ pub spec fn is_true_to(report: [Text], fates: [Judged], goal: Target?) -> Bool {
     and says_counts(report[1], fates)
     // **The sphere.** Every Point is within it.
     and (any point: Point { shows_point(report, point) })
+    // **The background.**
+    and warns_if_unchecked(report, fates)
     // **Unknown.**
     and says_fidelity(report, goal)
     and every axis: Axis {
@@ -24,6 +26,14 @@ spec fn says_fidelity(report: [Text], goal: Target?) -> Bool {
     and (report[7] == "fidelity unknown") == any axis: Axis {
       given.depends_on(axis) and report[4 + Int(axis)] == "{axis.name} unknown"
     }
+}
+
+// No coordinate is shown without a warning, unless a background check was used.
+spec fn warns_if_unchecked(report: [Text], fates: [Judged]) -> Bool {
+  report.size >= 7
+    and (count_with(fates, :dark) > 0
+      or report.has("warning no-background")
+      or every axis: Axis { report[4 + Int(axis)] == "{axis.name} unknown" })
 }
 
 spec fn says_counts(line: Text, fates: [Judged]) -> Bool {

@@ -66,7 +66,8 @@ pub fn lines(rows: [Row], goal: Target? = none) -> List<Text> {
   }
 
   warned = warnings.find(tally, estimate)
-  for warning in warned {
+  for done, warning in warned {
+    invariant if warned[..done].has(:no_background) { report.has("warning no-background") }
     invariant head.is_prefix_of(report)
     invariant every each: Axis {
       is_measured(each, judged) or report.has("drift {each.name} unknown")

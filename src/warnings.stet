@@ -23,6 +23,9 @@ pub table Warning | word: Str {
 }
 
 pub fn find(tally: Tally, estimate: Estimate) -> List<Warning> {
+  claim result.has(:no_background)
+    == (tally.dark.counts == 0 and any axis: Axis { estimate.point.along(axis) is not none })
+
   sample = Sample.of(tally)
   known = Axis.all.filter(axis => estimate.point.along(axis) is not none)
   misfits = Axis.all.filter_map(axis => misfit(sample, axis, estimate.ratio))
