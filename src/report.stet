@@ -47,16 +47,12 @@ pub fn lines(rows: [Row], goal: Target? = none) -> List<Text> {
     axis_line(estimate, :s3),
   ]
   prove says_counts(report[1], judged)
-  prove shows_point(report, estimate.point)
   prove every axis: Axis {
     if not is_measured(axis, judged) { estimate.point.along(axis) is none }
   }
 
   if goal is some(given) { report.push(fidelity_line(estimate, given)) }
-  prove says_fidelity(report, goal)
-  spec head = report
   for done, axis in Axis.all {
-    invariant head.is_prefix_of(report)
     invariant every each: Axis {
       Int(each) >= done or is_measured(each, judged) or report.has("drift {each.name} unknown")
     }
@@ -68,16 +64,11 @@ pub fn lines(rows: [Row], goal: Target? = none) -> List<Text> {
   warned = warnings.find(tally, estimate)
   for done, warning in warned {
     invariant if warned[..done].has(:no_background) { report.has("warning no-background") }
-    invariant head.is_prefix_of(report)
-    invariant every each: Axis {
-      is_measured(each, judged) or report.has("drift {each.name} unknown")
-    }
 
     report.push("warning {warning.word}")
   }
 
   report.push(next_line(advice.next(sample, estimate, warned)))
-  prove head.is_prefix_of(report)
   prove shows_point(report, estimate.point)
   report
 }

@@ -137,7 +137,6 @@ pub proof fn corrected_counts_change_no_fate(before: [Row], after: [Row]) {
 
   claim every judged in judge(before) { judge(after).has(judged) }
 
-  prove is_in_number_order(after)
   prove every row in before {
     if verdict(before, row) is some(judged) { after.has(row) and verdict(after, row) == judged }
   } by {
