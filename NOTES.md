@@ -44,7 +44,7 @@
 - The state is the average over the whole session, even if it drifted. Its errors don't allow for the drift.
 - A target whose length is within 0.01 of 1 is taken as a pure state, and a longer one is refused.
 - If a session's saved counts were ever found to overlap, a student who asked for its report would be disconnected, and the fault logged.
-- The same records always give the same report.
+- The same records and refusals always give the same report.
 - A bench needs its key to send. Anyone who can reach the students' port may read every bench.
 - A key is refused at startup if it's over 501 bytes, since even the shortest MOVE couldn't hold it. A shorter one may still leave too little room for a bench's other records.
 - Data is kept for good. Nothing removes a session.
