@@ -1,7 +1,7 @@
 # Notes
 
 ## Open questions about the spec
-- **Should a faint axis get its opposite setting?** It doesn't, unless there's `outside-sphere` or `pairs-disagree`. So with a dead detector, and light so dim against the background that the counts don't point `outside-sphere`, `next` can still go back and forth between H and DARK. With 1,000 clicks a second of pure light over 600 of background, it was still doing so after 40 counts. Asking for V there would lead on to the cause.
+None.
 
 ## Rules that must always hold
 1. The state that I'm shown is physically possible: it's inside the unit sphere, or on it.
@@ -12,6 +12,9 @@
 6. Unequal detectors and background light don't mislead me, and the uncertainty is honest.
 7. No other bench's or session's counts get into my result.
 8. I'm never shown a state without a warning while the background is unchecked.
+9. Another preparation's counts reach my state only through the detectors' ratio, so a direction that I didn't measure in this preparation is unknown.
+10. Each good count is used for exactly one preparation, and never the wrong one, however records were lost, repeated or reordered.
+11. A change between preparations never passes for drift or for unequal detectors, and the errors stay honest however many preparations there are.
 
 ## Other rules
 - A bench has just the six settings H, V, D, A, R and L. Other wave-plate angles aren't accepted.
@@ -19,7 +22,11 @@
 - A count doesn't wait for higher numbers than its own. So if a move is numbered after the count that it spoiled, the count is used until the move arrives.
 - A count that comes before any setting isn't used. It's reported apart, as `unset`.
 - A count covers its start but not its end. It may begin in the millisecond of a SET, and end in that of a MOVE.
-- A SET to a new setting with no MOVE before it is an instant move. A SET that repeats the current setting isn't a move.
+- A SET to a new setting or a new preparation with no MOVE before it is an instant move. A SET that repeats both isn't a move.
+- A SET with no preparation is the same record as one with 1, also in data that was saved before there were preparations.
+- A used count belongs to the preparation of the SET that it's used under. A bench may return to an earlier one.
+- A request that names no preparation gets that of the session's latest SET, by time and then by number.
+- A session with no SET yet is reported as preparation 1. But no SET names that, so asking for it by number gets `ERR no-data`, and `PREPS` lists nothing.
 - A background check is left out during a move, like any count, but it needs no setting.
 - A missing record holds up the counts after it only until the next SET or MOVE. If it never arrives, those counts wait for good, so a bench can limit the loss by repeating its SET.
 - A number under which a count got `ERR overlap` stands refused until a record takes it. It isn't missing, and holds up nothing. A lower number that never came is missing, even if only a refused one follows it.
@@ -27,21 +34,23 @@
 - A refusal from before the server saved them isn't known, so its number is missing until the bench sends that record again.
 - A bench's latest session is the one whose first record arrived last.
 - An axis is known once its clicks are three standard errors above the background, which takes at least ten.
-- The background is taken to be steady. All of a session's background checks are pooled, and correct all of its counts, including earlier ones.
-- The detectors' ratio is learned from opposite settings, and is taken to be fixed for a session.
+- The background is taken to be steady. All of a session's background checks are pooled, and correct all of its counts, in every preparation, including earlier ones.
+- `background-changed` is given just when, at some boundary between the used background checks in time order, a detector's rate over all those before differs from its rate over all those after by more than five standard errors. It's the last warning, appears for every preparation, and changes neither a number nor `next`.
+- The detectors' ratio is learned from all of a session's pairs, and is taken to be fixed for the session. A pair is an axis's two settings within one preparation, so one axis in two preparations makes two pairs.
 - Until the counts show otherwise, the detectors' ratio is taken to be 1, give or take a factor of 1.65.
 - The source isn't taken to be steady. So with just one pair of opposite settings, a change of state between the two can pass for unequal detectors.
-- Opposite settings that both saw light get a warning if they're five standard errors from the ratio in use. That's `weak-detector` if one detector may have under a twentieth of the other's light at both, and otherwise `pairs-disagree`, even with just one pair.
+- A pair that saw light at both settings gets a warning if it's five standard errors from the ratio in use. That's `weak-detector` if one detector may have under a twentieth of the other's light at both, and otherwise `pairs-disagree`, even with just one pair.
 - `no-background` is given just when the background is unknown and some axis is known.
-- `one-pair` is given just when `detectors` shows a number, and fewer than two known axes have used counts at both of their settings.
-- Those two follow the other warnings, in that order, and change no number.
-- `next` is the first of these that applies:
+- `one-pair` is given just when `detectors` shows a number, and fewer than two of the session's pairs are on an axis that's known in their own preparation.
+- `pairs-disagree`, `weak-detector` and `one-pair` judge all of the session's pairs, and appear for every preparation. `outside-sphere` and `no-background` go by the preparation's own counts.
+- No warning changes a number.
+- `next` goes by the preparation's own counts, and is the first of these that applies:
   1. With `weak-detector`, it's `REPAIR weak-detector`.
   2. An axis with no used count, and then an unchecked background, are `unmeasured`.
   3. With `outside-sphere` or `pairs-disagree`, the first of H, V, D, A, R and L that has no used count is `unmeasured`.
-  4. An unknown axis is `faint`. That asks for DARK if the background has had less time than the axis.
+  4. An unknown axis is `faint`. That asks for DARK if the background has had less time than the axis, and otherwise for whichever of the axis's two settings has had less time, or H, D or R on a tie.
   5. Whatever should do most for `precision`.
-- The state is the average over the whole session, even if it drifted. Its errors don't allow for the drift.
+- The state is the average over all of a preparation's counts, even if it drifted. Its errors don't allow for the drift.
 - A target whose length is within 0.01 of 1 is taken as a pure state, and a longer one is refused.
 - If a session's saved counts were ever found to overlap, a student who asked for its report would be disconnected, and the fault logged.
 - The same records and refusals always give the same report.
