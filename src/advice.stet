@@ -36,8 +36,12 @@ pub fn next(sample: Sample, estimate: Estimate, warned: [Warning]) -> Advice {
 
   if Axis.all.first_where(axis => estimate.point.along(axis) is none) is some(axis) {
     // More light won't help while the background has been counted for less time.
-    is_dark_short = sample.dark.seconds < sample.along(axis).seconds
-    return :measure(if is_dark_short { :dark } else { :light(axis.settings().0) }, :faint)
+    if sample.dark.seconds < sample.along(axis).seconds { return :measure(:dark, :faint) }
+
+    // If a detector is dead, the light may show at just one of the two settings.
+    (positive, negative) = axis.settings()
+    is_negative_short = sample.at(negative).seconds < sample.at(positive).seconds
+    return :measure(:light(if is_negative_short { negative } else { positive }), :faint)
   }
 
   choices = Setting.all[..].map(setting => Measurement.light(setting)) + [:dark]

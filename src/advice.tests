@@ -45,6 +45,15 @@ test "a direction that saw no light is asked for again" {
   expect advise(counts + [off.exact(:right)]) == :measure(:dark, :faint)
 }
 
+test "of a faint axis's settings, the one with less time is asked for, however many counts it has" {
+  off = Lab { ..bench, brightness: 0.0 }
+  counts = counts_at(bench, [:horizontal, :right, none], seconds: 10)
+    + counts_at(off, [:antidiagonal, :antidiagonal])
+  (seconds, expected) =
+    each((1, Setting.diagonal), (2, Setting.diagonal), (3, Setting.antidiagonal))
+  expect advise(counts + [off.exact(:diagonal, seconds)]) == :measure(:light(expected), :faint)
+}
+
 // The advice on a working bench's counts, as if they had these warnings.
 fn advise_if(warned: [Warning], settings: [Setting?]) -> Advice {
   tally = bench.tally(settings)

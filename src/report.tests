@@ -228,8 +228,39 @@ test "the advice finds a dead detector in glare, once the counts are enough to c
     background: (3000.0, 3000.0),
   }
 
-  expect follow_advice(bench, max_counts: 4).last() == "next H faint"
+  expect follow_advice(bench, max_counts: 4).last() == "next V faint"
   expect follow_advice(bench, max_counts: 8).last() == "next REPAIR weak-detector"
+}
+
+test "the advice finds a dead detector in dim, pure light under glare" {
+  set_time_limit(120s)
+  setting = each(Setting.all)
+  is_a_dead = each(true, false)
+  bench = Lab {
+    stokes: sphere.per_axis(i => if Axis.all[i] == setting.axis { setting.sign } else { 0.0 }),
+    brightness: 1000.0,
+    efficiency: if is_a_dead { (0.0, 1.0) } else { (1.0, 0.0) },
+    background: (600.0, 600.0),
+  }
+
+  report = follow_advice(bench, max_counts: 30)
+  expect report.last() == "next REPAIR weak-detector"
+  expect report.has("warning weak-detector {if is_a_dead { "A" } else { "B" }}")
+}
+
+test "a faint axis gets its opposite, then a longer background check, and H on a tie" {
+  counts: List<(Str, Clicks, Clicks)> = [
+    ("DARK", 600, 600),
+    ("H", 600, 600),
+    ("D", 1100, 600),
+    ("R", 1100, 600),
+    ("V", 600, 600),
+    ("DARK", 600, 600),
+  ]
+  first = report_on(counts[..4])
+  expect first.has("s1 unknown") and first.last() == "next V faint"
+  expect report_on(counts[..5]).last() == "next DARK faint"
+  expect report_on(counts).last() == "next H faint"
 }
 
 // Does as the last line says, from the start. Returns the report that asks for a repair, or else
@@ -269,10 +300,6 @@ test "whatever the light, following the advice ends in a repair just if a detect
   is_plain = follow_advice(broken, max_counts: 4).has("warning outside-sphere")
   report = follow_advice(broken, max_counts: if is_plain { 7 } else { 30 })
   expect not follow_advice(working, max_counts: 7).has("next REPAIR weak-detector")
-
-  // In the dimmest light it may never show, and a faint axis is asked for still. See NOTES.md.
-  is_stuck = report.last()?.ends_with(" faint") == true and not report.has("warning outside-sphere")
-  if is_stuck and not is_plain and doublings == 0 and glare > 0 { return }
 
   expect report.last() == "next REPAIR weak-detector"
   expect report.has("warning weak-detector {if is_a_dead { "A" } else { "B" }}")
