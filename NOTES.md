@@ -36,6 +36,7 @@ None.
 - An axis is known once its clicks are three standard errors above the background, which takes at least ten.
 - The background is taken to be steady. All of a session's background checks are pooled, and correct all of its counts, in every preparation, including earlier ones.
 - `background-changed` is given just when, at some boundary between the used background checks in time order, a detector's rate over all those before differs from its rate over all those after by more than five standard errors. It's the last warning, appears for every preparation, and changes neither a number nor `next`.
+- That standard error is the larger of two: the one from each side's own clicks, and the one that a steady rate would give. So a very short check doesn't set it off by chance.
 - The detectors' ratio is learned from all of a session's pairs, and is taken to be fixed for the session. A pair is an axis's two settings within one preparation, so one axis in two preparations makes two pairs.
 - Until the counts show otherwise, the detectors' ratio is taken to be 1, give or take a factor of 1.65.
 - The source isn't taken to be steady. So with just one pair of opposite settings, a change of state between the two can pass for unequal detectors.

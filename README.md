@@ -94,6 +94,7 @@ A target is a setting's letter, or three Stokes parameters such as `0.6 0 -0.8`.
 | `weak-detector A` or `B` | That detector sees little or none of the light. | Check its cable, power and alignment, and then start a new session. |
 | `no-background` | A state is shown, but the background is unknown. Even 1% of it can put the state many errors out. | Block the beam and take a DARK. It corrects the earlier counts too. |
 | `one-pair` | The `detectors` number rests on one pair of opposite settings. A knock between the two would pass for unequal detectors, and mislead on every axis. | Count both settings of a second axis, such as D and A, with the source on. If there was a knock, you should then get `pairs-disagree`. |
+| `background-changed` | A detector's rate with the beam blocked was over five standard errors higher or lower after some time than before it. The checks are still pooled, so every state in the session may be many errors out. | Find what changed, such as the room lights, a door or a screen, and keep it steady. Then start a new session, with a DARK before and after the counts. More DARKs won't mend this one. |
 
 ## Limits
 - A very weak detector with few clicks can mislead with no warning. Detectors are assumed to be within a factor of two or three, and a few clicks don't outweigh that. If one has a tenth of the other's efficiency, an axis can be five errors out. Count for longer, at opposite settings.

@@ -2,6 +2,7 @@
 part promises, proofs/report
 
 import ./advice { Advice }
+import ./background
 import ./drift { Drift }
 import ./estimate { Estimate }
 import ./optics { Axis, Setting }
@@ -61,7 +62,7 @@ pub fn lines(rows: [Row], goal: Target? = none) -> List<Text> {
     report.push("drift {axis.name} {drift_text(found)}")
   }
 
-  warned = warnings.find(tally, estimate)
+  warned = warnings.find(tally, estimate, background.has_changed(judged))
   for done, warning in warned {
     invariant if warned[..done].has(:no_background) { report.has("warning no-background") }
 

@@ -340,6 +340,31 @@ test "a knock within the only pair is warned of, and a second pair shows it" {
   expect warnings_in(after) == ["pairs-disagree"] and after.last() == "next L unmeasured"
 }
 
+test "a background that changed is warned of last, and is still pooled" {
+  counts: List<(Str, Clicks, Clicks)> = [
+    ("DARK", 100, 60),
+    ("H", 2600, 2560),
+    ("DARK", 120, 50),
+    ("DARK", 1520, 1210),
+    ("V", 2600, 2560),
+  ]
+  before = report_on(counts[..3])
+  expect before.has("background 110.00 55.00") and warnings_in(before) == []
+
+  after = report_on(counts[..4])
+  expect after.has("background 580.00 440.00")
+  expect warnings_in(after) == ["background-changed"] and after.last() == "next D unmeasured"
+  expect warnings_in(report_on(counts)) == ["one-pair", "background-changed"]
+}
+
+test "a background that changed alters no other line of a report" {
+  light = List.filled_by<(Str, Clicks, Clicks)>(6, i => (Setting.all[i].letter, 2600, 2560))
+  changed = report_on(light + [("DARK", 100, 60), ("DARK", 1500, 1200)])
+  steady = report_on(light + [("DARK", 800, 630), ("DARK", 800, 630)])
+  expect changed.has("warning background-changed")
+  expect changed.filter(line => line != "warning background-changed") == steady
+}
+
 // The clicks in each detector, from none to plenty.
 type Light = Int where 0 <= it <= 3
 const light_levels: [Clicks; 4] = [0, 2, 300, 5000]

@@ -13,16 +13,17 @@ const significance = 5.0  // standard errors
 // A detector is taken to be faulty if it has less than this much of the other's efficiency.
 const least_ratio = 0.05
 
-pub table Warning | word: Str {
-  outside_sphere  | "outside-sphere"  // The counts point well outside the sphere.
-  pairs_disagree  | "pairs-disagree"  // Pairs of opposite settings differ on the detectors' ratio.
-  weak_a          | "weak-detector A"
-  weak_b          | "weak-detector B"
-  no_background   | "no-background"  // A state is shown, with no background check behind it.
-  one_pair        | "one-pair"       // The ratio that's shown has no second pair to check it.
+pub table Warning    | word: Str {
+  outside_sphere     | "outside-sphere"  // The counts point well outside the sphere.
+  pairs_disagree     | "pairs-disagree"  // Pairs of opposite settings differ on the detectors' ratio.
+  weak_a             | "weak-detector A"
+  weak_b             | "weak-detector B"
+  no_background      | "no-background"  // A state is shown, with no background check behind it.
+  one_pair           | "one-pair"  // The ratio that's shown has no second pair to check it.
+  background_changed | "background-changed"  // The background checks don't agree.
 }
 
-pub fn find(tally: Tally, estimate: Estimate) -> List<Warning> {
+pub fn find(tally: Tally, estimate: Estimate, has_background_changed: Bool) -> List<Warning> {
   claim result.has(:no_background)
     == (tally.dark.counts == 0 and any axis: Axis { estimate.point.along(axis) is not none })
 
@@ -38,6 +39,7 @@ pub fn find(tally: Tally, estimate: Estimate) -> List<Warning> {
       :no_background => tally.dark.counts == 0 and not known.is_empty()
       :one_pair =>
         estimate.ratio_error is not none and known.count(axis => has_pair(tally, axis)) < 2
+      :background_changed => has_background_changed
     }
 
     is_plain or misfits.has(warning)

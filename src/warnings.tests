@@ -2,7 +2,9 @@ import random
 import ./lab { Lab, everything, judged }
 import ./sphere
 
-fn warnings_for(tally: Tally) -> List<Warning> { find(tally, Estimate.of(tally)) }
+fn warnings_for(tally: Tally) -> List<Warning> {
+  find(tally, Estimate.of(tally), has_background_changed: false)
+}
 
 test "a working bench gets no warning, even with a pure state and a bright background" {
   stokes = each([1.0, 0.0, 0.0], [0.6, 0.0, -0.8], [0.0, 0.0, 0.0])

@@ -1,0 +1,37 @@
+// Looks for a change in the background. All of a session's checks are pooled, which is only right
+// if it was steady.
+import ./sample { Exposure }
+import ./tally { Total }
+import ./timeline { Judged }
+
+// Every boundary between two checks is tried, so the bar has to be high.
+const significance = 5.0
+
+pub fn has_changed(judged: [Judged]) -> Bool {
+  var checks = judged.filter(each => each.fate is :dark).map(each => each.count)
+  checks.sort_by_int(check => check.start)
+
+  var earlier = Total {}, later = Total {}
+  for check in checks { later.add(check) }
+  for check in checks {
+    (before, after) = (Exposure.of(earlier), Exposure.of(later))
+    if earlier.counts > 0
+        and (do_rates_differ(before.a, before.seconds, after.a, after.seconds)
+          or do_rates_differ(before.b, before.seconds, after.b, after.seconds)) {
+      return true
+    }
+
+    earlier.add(check)
+    later.remove(check)
+  }
+
+  false
+}
+
+// The variance can be worked out from each side's own clicks, or from the rate that both would
+// share. The first is too small if a short check saw too few, and the second if it saw a stray one.
+fn do_rates_differ(clicks: F64, seconds: F64, later_clicks: F64, later_seconds: F64) -> Bool {
+  own = (clicks + 1.0) / seconds.powi(2) + (later_clicks + 1.0) / later_seconds.powi(2)
+  steady = (clicks + later_clicks) / (seconds * later_seconds)
+  (later_clicks / later_seconds - clicks / seconds).abs() > significance * max(own, steady).sqrt()
+}
