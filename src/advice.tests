@@ -5,7 +5,7 @@ import ./timeline { Judged }
 const bench = Lab { stokes: [0.3, -0.5, 0.4], brightness: 20_000.0, background: (60.0, 25.0) }
 
 fn advise(counts: [Judged]) -> Advice {
-  tally = Tally.of(counts)
+  tally = Tally.of(counts, prep: 1)
   estimate = Estimate.of(tally)
   next(Sample.of(tally), estimate, warnings.find(tally, estimate, has_background_changed: false))
 }
@@ -79,7 +79,7 @@ test "counts that contradict each other call for each setting in turn, after the
 }
 
 fn resampled_variance(counts: [Judged]) -> F64 {
-  found = Estimate.of(Tally.of(counts))
+  found = Estimate.of(Tally.of(counts, prep: 1))
   [0, 1, 2].sum(i => found.error_of(stokes => stokes[i]).powi(2))
 }
 

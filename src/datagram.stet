@@ -2,7 +2,7 @@
 must not panic
 
 import ./optics { Setting }
-import ./records { BenchTime, Clicks, Count, CountingTime, Name, Number, Record }
+import ./records { BenchTime, Clicks, Count, CountingTime, Name, Number, Record, parse_prep }
 
 pub const max_size = 512
 
@@ -33,7 +33,9 @@ pub fn parse(bytes: [u8]) -> Datagram? {
 fn parse_record(verb: Str, fields: [Str]) -> Record? {
   match (verb, fields) {
     ("MOVE", [at]) => :move(try parse_time(at))
-    ("SET", [at, letter]) => :set(try parse_time(at), try Setting.from_letter(letter))
+    ("SET", [at, letter]) => :set(try parse_time(at), try Setting.from_letter(letter), 1)
+    ("SET", [at, letter, prep]) =>
+      :set(try parse_time(at), try Setting.from_letter(letter), try parse_prep(prep))
     ("COUNT", _) => :count(try parse_count(fields))
     ("DARK", _) => :dark(try parse_count(fields))
     else => none

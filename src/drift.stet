@@ -1,4 +1,4 @@
-// Looks for a change in the state during a session. It compares earlier and later counts at the
+// Looks for a change in the state of one preparation. It compares earlier and later counts at the
 // same setting, so the detectors' imbalance can't pass for drift, and nor can the brightness.
 // Opposite settings are compared only for the warnings.
 import ./optics { Axis, Setting }
@@ -31,7 +31,9 @@ pub fn along(
   imbalance_error: F64,
 ) -> Drift {
   // **Unknown.** A direction that was never measured isn't called steady.
-  claim if not judged.any(each => each.fate is :light(setting) and setting.axis == axis) {
+  claim if not judged.any(
+    each => each.fate is :light(setting, prep) and setting.axis == axis and prep == sample.prep
+  ) {
     result is :unknown
   }
 
@@ -60,9 +62,12 @@ fn Boundary.squared_miss(self, sample: Sample, ratio: F64) -> F64 {
 }
 
 fn clearest_boundary(setting: Setting, judged: [Judged], sample: Sample, ratio: F64) -> Boundary? {
-  claim if result is not none { judged.any(each => each.fate == :light(setting)) }
+  claim if result is not none {
+    judged.any(each => each.fate == :light(setting, sample.prep))
+  }
 
-  var counts = judged.filter(each => each.fate == :light(setting)).map(each => each.count)
+  var counts =
+    judged.filter(each => each.fate == :light(setting, sample.prep)).map(each => each.count)
   counts.sort_by_int(count => count.start)
 
   var earlier = Total {}, later = Total {}, clearest: Boundary? = none

@@ -14,7 +14,13 @@ fn watch(seconds: Int, seed: Int, at: fn(Int) -> (Lab, Setting)) -> Drift {
   }
 
   // The counts needn't be in order.
-  along(:s1, counts.reversed(), Sample.of(Tally.of(counts)), ratio: 0.5, imbalance_error: 0.0)
+  along(
+    :s1,
+    counts.reversed(),
+    Sample.of(Tally.of(counts, prep: 1)),
+    ratio: 0.5,
+    imbalance_error: 0.0,
+  )
 }
 
 test "a knock is found, with its size, its sign and its time" {
@@ -56,7 +62,7 @@ test "noise, a fading source and changes of setting aren't drift" {
 
 test "a few stray clicks in a dark detector aren't drift" {
   counts = [judged(:horizontal, 0, 1, 1000, 3), judged(:horizontal, 1, 9000, 9_000_000, 0)]
-  expect along(:s1, counts, Sample.of(Tally.of(counts)), ratio: 1.0, imbalance_error: 0.0)
+  expect along(:s1, counts, Sample.of(Tally.of(counts, prep: 1)), ratio: 1.0, imbalance_error: 0.0)
     is :steady
 }
 

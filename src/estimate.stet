@@ -1,4 +1,4 @@
-// The state that a session's counts point to, and its uncertainty.
+// The state that a preparation's counts point to, and its uncertainty.
 import ./fit
 import ./optics { Axis, Setting }
 import ./resample { spread }
@@ -66,7 +66,7 @@ pub fn Estimate.of(tally: Tally) -> Estimate {
 
 // **Moving.** Counts that were left out make no difference to the state or its errors.
 pub proof fn left_out_counts_are_ignored(one: Tally, other: Tally) {
-  require one.light == other.light, one.dark == other.dark
+  require one.prep == other.prep, one.light == other.light, one.dark == other.dark
 
   claim identical(Estimate.of(one), Estimate.of(other))
 }

@@ -19,18 +19,18 @@ test "a direction stays unknown if the source was off" {
 }
 
 test "an axis is known from ten clicks, and not from nine" {
-  expect Estimate.of(Tally.of([judged(:right, 0, 1, 5, 4)])).point.along(:s3) is none
-  expect Estimate.of(Tally.of([judged(:right, 0, 1, 5, 5)])).point.along(:s3) == 0
+  expect Estimate.of(Tally.of([judged(:right, 0, 1, 5, 4)], prep: 1)).point.along(:s3) is none
+  expect Estimate.of(Tally.of([judged(:right, 0, 1, 5, 5)], prep: 1)).point.along(:s3) == 0
 }
 
 test "a background that was checked only briefly isn't taken for light" {
   // The check saw 100 clicks a second, give or take 10, so 110 a second may be all background.
-  tally = Tally.of([judged(none, 0, 1, 50, 50), judged(:right, 1, 100, 6000, 5000)])
+  tally = Tally.of([judged(none, 0, 1, 50, 50), judged(:right, 1, 100, 6000, 5000)], prep: 1)
   expect Estimate.of(tally).point.along(:s3) is none
 }
 
 test "the noise along an unknown axis doesn't shrink a known one" {
-  tally = Tally.of([judged(:horizontal, 0, 1, 100, 0), judged(:diagonal, 1, 1, 8, 0)])
+  tally = Tally.of([judged(:horizontal, 0, 1, 100, 0), judged(:diagonal, 1, 1, 8, 0)], prep: 1)
   estimate = Estimate.of(tally)
   expect estimate.point.coordinates == [10_000, none, none] and estimate.stokes == [1.0, 0.0, 0.0]
 }
@@ -38,7 +38,7 @@ test "the noise along an unknown axis doesn't shrink a known one" {
 test "a poorly measured axis gives way to a well measured one at the sphere" {
   bench = Lab { stokes: [0.8, 0.0, 0.0] }
   counts = [bench.exact(:horizontal), bench.exact(:vertical), judged(:diagonal, 0, 1, 20, 0)]
-  expect is_near(Estimate.of(Tally.of(counts)).stokes, [0.8, 0.6, 0.0], 0.001)
+  expect is_near(Estimate.of(Tally.of(counts, prep: 1)).stokes, [0.8, 0.6, 0.0], 0.001)
 }
 
 test "the error includes the doubt in a background that was checked only briefly" {
@@ -52,7 +52,7 @@ test "the error includes the doubt in a background that was checked only briefly
   counts = [bench.exact(:horizontal, 1000), bench.exact(:vertical, 1000), bench.exact(none)]
 
   // The background is known to 100 clicks a second, which is 1% of the light, and so of 0.6.
-  error = Estimate.of(Tally.of(counts)).error_of(stokes => stokes[0])
+  error = Estimate.of(Tally.of(counts, prep: 1)).error_of(stokes => stokes[0])
   expect (error / 0.006 - 1.0).abs() < 0.1
 }
 
@@ -69,7 +69,7 @@ test "any number of clicks at one setting leaves the detectors' doubt in the err
 }
 
 test "twenty clicks in one detector aren't certainty" {
-  estimate = Estimate.of(Tally.of([judged(:horizontal, 0, 1, 20, 0)]))
+  estimate = Estimate.of(Tally.of([judged(:horizontal, 0, 1, 20, 0)], prep: 1))
   expect estimate.point.along(:s1) == 10_000
   expect 0.05 < estimate.error_of(stokes => stokes[0]) < 0.2
 }
@@ -81,8 +81,9 @@ test "over many experiments, the errors cover the true state about as often as t
   bench = Lab { stokes, brightness: 2000.0, background: (60.0, 25.0) }
   var rng = random.new(7), misses = List<F64>()
   for _ in 0..60 {
-    estimate =
-      Estimate.of(Tally.of(everything[..].map(setting => bench.noisy(setting, 0, edit rng))))
+    estimate = Estimate.of(
+      Tally.of(everything[..].map(setting => bench.noisy(setting, 0, edit rng)), prep: 1)
+    )
     for i in 0..3 {
       misses.push((estimate.stokes[i] - stokes[i]).abs() / estimate.error_of(state => state[i]))
     }
@@ -99,7 +100,7 @@ test "counts that chance put outside the sphere aren't certainty" {
     judged(:horizontal, 1, 1, 2500, 450),
     judged(:vertical, 2, 1, 450, 2500),
   ]
-  estimate = Estimate.of(Tally.of(counts))
+  estimate = Estimate.of(Tally.of(counts, prep: 1))
   expect estimate.point.along(:s1) == 10_000
   expect 0.01 < estimate.error_of(stokes => stokes[0]) < 0.03
 }

@@ -18,7 +18,7 @@ spec fn verdict(rows: [Row], row: Row) -> Judged? {
       fate: right_fate(rows, row.number, count, is_dark: false),
     }
     some(:dark(count)) => Judged { count, fate: right_fate(rows, row.number, count, is_dark: true) }
-    some(:move(_) | :set(_, _)) | none => none
+    some(:move(_) | :set(_, _, _)) | none => none
   }
 }
 
@@ -29,9 +29,10 @@ spec fn right_fate(rows: [Row], number: Int, count: Count, is_dark: Bool) -> Fat
   if not has_all_between(rows, min(since, number), max(since, number)) { return :waiting }
 
   match last?.record {
-    some(:set(_, setting)) => if not stays(
+    some(:set(_, setting, prep)) => if not stays(
       rows,
       setting,
+      prep,
       count.start + 1,
       count.start + count.duration,
     ) {
@@ -39,7 +40,7 @@ spec fn right_fate(rows: [Row], number: Int, count: Count, is_dark: Bool) -> Fat
     } else if is_dark {
       :dark
     } else {
-      :light(setting)
+      :light(setting, prep)
     }
     some(_) => :moving
     none => if not is_untouched(rows, count.start + count.duration) {
@@ -86,7 +87,7 @@ spec fn is_before(one: Row, other: Row) -> Bool {
 // A count happens when it ends.
 spec fn time_of(row: Row) -> Int {
   match row.record {
-    some(:move(time) | :set(time, _)) => time
+    some(:move(time) | :set(time, _, _)) => time
     some(:count(count) | :dark(count)) => count.start + count.duration
     none => 0
   }

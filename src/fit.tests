@@ -22,13 +22,16 @@ test "one pair of opposite settings balances the detectors for every axis" {
 test "unequal counting times and a fading source don't matter" {
   bench = Lab { stokes: [0.3, -0.5, 0.7], background: (50_000.0, 9_000.0) }
   faded = Lab { ..bench, brightness: 200_000.0 }
-  tally = Tally.of([
-    bench.exact(:horizontal, seconds: 30),
-    faded.exact(:vertical, seconds: 7),
-    faded.exact(:diagonal, seconds: 2),
-    bench.exact(:left, seconds: 11),
-    bench.exact(none, seconds: 5),
-  ])
+  tally = Tally.of(
+    [
+      bench.exact(:horizontal, seconds: 30),
+      faded.exact(:vertical, seconds: 7),
+      faded.exact(:diagonal, seconds: 2),
+      bench.exact(:left, seconds: 11),
+      bench.exact(none, seconds: 5),
+    ],
+    prep: 1,
+  )
   expect is_near(fit(Sample.of(tally)).stokes, bench.stokes, 0.0001)
 }
 

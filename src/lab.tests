@@ -54,13 +54,13 @@ fn arrivals(rate: F64, edit rng: random.Rng) -> Int {
 }
 
 pub fn Lab.tally(self, settings: [Setting?]) -> Tally {
-  Tally.of(settings.map(setting => @exact(setting)))
+  Tally.of(settings.map(setting => @exact(setting)), prep: 1)
 }
 
 pub fn judged(setting: Setting?, second: Int, seconds: Int, a: Int, b: Int) -> Judged {
   Judged {
     count: Count { start: second * 1000, duration: seconds * 1000, a, b },
-    fate: if setting is some(chosen) { :light(chosen) } else { :dark },
+    fate: if setting is some(chosen) { :light(chosen, 1) } else { :dark },
   }
 }
 

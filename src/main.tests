@@ -703,3 +703,36 @@ test "whatever is refused, lost or sent in its place, just the right counts are 
     expect field(reply, "records") == ledger.records_line()
   })
 }
+
+// ## Preparations
+
+test "a late SET gives counts to their preparation, and leaving off the number is giving 1" {
+  with_server(() => {
+    send_all([
+      "SET {north} c 1 0 H",
+      "COUNT {north} c 2 0 1000 800 200",
+      "COUNT {north} c 4 1000 1000 500 500",
+      "COUNT {north} c 5 2000 1000 200 800",
+    ])
+    expect field(ask("STATE north"), "session") == "north/c"
+    expect field(ask("STATE north"), "counts") == "used 1 dark 0 moving 0 unset 0 waiting 2"
+
+    send_all(["SET {north} c 3 1500 H 2"])
+    expect field(ask("STATE north"), "session") == "north/c/2"
+    expect field(ask("STATE north"), "counts") == "used 1 dark 0 moving 1 unset 0 waiting 0 other 1"
+
+    expect send("SET {north} c 1 0 H 1") == "OK c 1"
+    expect send("SET {north} c 3 1500 H") == "ERR conflict c 3"
+    expect send("SET {north} c 6 3000 H 0") == "ERR syntax"
+
+    send_all(["SET {north} c 6 3000 H", "COUNT {north} c 7 3000 1000 800 200"])
+    reply = ask("STATE north")
+    expect field(reply, "session") == "north/c/1"
+    expect field(reply, "counts") == "used 2 dark 0 moving 1 unset 0 waiting 0 other 1"
+    expect field(reply, "drift s1") == "none"
+
+    kill()
+    start([])
+    expect ask("STATE north", "after-the-kill") == reply
+  })
+}

@@ -1,11 +1,12 @@
 // What a report's lines have to say, for claims to use.
 part of report
 
-// The rules in NOTES.md, as a student reads them. `fates` is each of the session's counts.
-pub spec fn is_true_to(report: [Text], fates: [Judged], goal: Target?) -> Bool {
+// The rules in NOTES.md, as a student reads them. `fates` is each of the session's counts, and
+// `prep` is the preparation that's reported on.
+pub spec fn is_true_to(report: [Text], fates: [Judged], prep: Prep, goal: Target?) -> Bool {
   report.size >= 8
     // **Moving** and **once.** Each count is tallied under its fate.
-    and says_counts(report[1], fates)
+    and says_counts(report[1], fates, prep)
     // **The sphere.** Every Point is within it.
     and (any point: Point { shows_point(report, point) })
     // **The background.**
@@ -13,7 +14,7 @@ pub spec fn is_true_to(report: [Text], fates: [Judged], goal: Target?) -> Bool {
     // **Unknown.**
     and says_fidelity(report, goal)
     and every axis: Axis {
-      is_measured(axis, fates)
+      is_measured(axis, fates, prep)
         or (report[4 + Int(axis)] == "{axis.name} unknown"
           and report.has("drift {axis.name} unknown"))
     }
@@ -36,19 +37,27 @@ spec fn warns_if_unchecked(report: [Text], fates: [Judged]) -> Bool {
       or every axis: Axis { report[4 + Int(axis)] == "{axis.name} unknown" })
 }
 
-spec fn says_counts(line: Text, fates: [Judged]) -> Bool {
-  used = fates.count(each => each.fate is :light(_))
+spec fn says_counts(line: Text, fates: [Judged], prep: Prep) -> Bool {
+  used = count_used(fates, prep)
+  other = fates.count(each => each.fate is :light(_, used_for) and used_for != prep)
   dark = count_with(fates, :dark)
   moving = count_with(fates, :moving)
   unset = count_with(fates, :unset)
   waiting = count_with(fates, :waiting)
-  line == "counts used {used} dark {dark} moving {moving} unset {unset} waiting {waiting}"
+  start = "counts used {used} dark {dark} moving {moving} unset {unset} waiting {waiting}"
+  line == if other == 0 { start } else { "{start} other {other}" }
+}
+
+spec fn count_used(fates: [Judged], prep: Prep) -> Int {
+  fates.count(each => each.fate is :light(_, used_for) and used_for == prep)
 }
 
 spec fn count_with(fates: [Judged], fate: Fate) -> Int { fates.count(each => each.fate == fate) }
 
-spec fn is_measured(axis: Axis, fates: [Judged]) -> Bool {
-  any each in fates { each.fate is :light(setting) and setting.axis == axis }
+spec fn is_measured(axis: Axis, fates: [Judged], prep: Prep) -> Bool {
+  any each in fates {
+    each.fate is :light(setting, used_for) and used_for == prep and setting.axis == axis
+  }
 }
 
 spec fn shows_point(report: [Text], point: Point) -> Bool {

@@ -1,4 +1,4 @@
-// Words a session's results for students. README.md explains each line.
+// Words a preparation's results for students. README.md explains each line.
 part promises, proofs/report
 
 import ./advice { Advice }
@@ -6,7 +6,7 @@ import ./background
 import ./drift { Drift }
 import ./estimate { Estimate }
 import ./optics { Axis, Setting }
-import ./records
+import ./records { Prep }
 import ./sample { Exposure, Sample }
 import ./sphere { Coordinate, Point }
 import ./tally { Tally }
@@ -14,14 +14,15 @@ import ./target { Target }
 import ./timeline { Fate, Judged, Row }
 import ./warnings
 
-pub fn lines(rows: [Row], goal: Target? = none) -> List<Text> {
+pub fn lines(rows: [Row], prep: Prep, goal: Target? = none) -> List<Text> {
   claim if timeline.is_in_number_order(rows) {
-    is_true_to(result, timeline.by_the_rules(rows), goal)
+    is_true_to(result, timeline.by_the_rules(rows), prep, goal)
   }
 
   // The state is estimated from the totals of those same counts, and printed exactly.
   claim any Estimate.of(tally) returned estimate {
     shows_point(result, estimate.point)
+      and tally.prep == prep
       and (not timeline.is_in_number_order(rows) or tally.adds_up(timeline.by_the_rules(rows)))
   }
 
@@ -34,7 +35,7 @@ pub fn lines(rows: [Row], goal: Target? = none) -> List<Text> {
   }
 
   judged = timeline.judge(rows)
-  tally = Tally.of(judged)
+  tally = Tally.of(judged, prep)
   sample = Sample.of(tally)
   estimate = Estimate.of(tally)
   proof totals_count_fates(tally, judged)
@@ -47,15 +48,17 @@ pub fn lines(rows: [Row], goal: Target? = none) -> List<Text> {
     axis_line(estimate, :s2),
     axis_line(estimate, :s3),
   ]
-  prove says_counts(report[1], judged)
+  prove says_counts(report[1], judged, prep)
   prove every axis: Axis {
-    if not is_measured(axis, judged) { estimate.point.along(axis) is none }
+    if not is_measured(axis, judged, prep) { estimate.point.along(axis) is none }
   }
 
   if goal is some(given) { report.push(fidelity_line(estimate, given)) }
   for done, axis in Axis.all {
     invariant every each: Axis {
-      Int(each) >= done or is_measured(each, judged) or report.has("drift {each.name} unknown")
+      Int(each) >= done
+        or is_measured(each, judged, prep)
+        or report.has("drift {each.name} unknown")
     }
 
     found = drift.along(axis, judged, sample, estimate.ratio, estimate.imbalance_error)
@@ -85,7 +88,8 @@ fn records_line(rows: [Row]) -> Text {
 fn counts_line(tally: Tally) -> Text {
   used = tally.light.sum(total => total.counts)
   left_out = "moving {tally.moving.counts} unset {tally.unset.counts}"
-  "counts used {used} dark {tally.dark.counts} {left_out} waiting {tally.waiting.counts}"
+  line = "counts used {used} dark {tally.dark.counts} {left_out} waiting {tally.waiting.counts}"
+  if tally.other == 0 { line } else { "{line} other {tally.other}" }
 }
 
 fn background_line(tally: Tally) -> Text {

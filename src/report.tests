@@ -16,7 +16,7 @@ fn rows_of(steps: [Step]) -> List<Row> {
   for step in steps {
     count = Count { start, duration: step.duration, a: step.a, b: step.b }
     if step.setting is some(setting) {
-      sent.extend([:set(start, setting), :count(count)])
+      sent.extend([:set(start, setting, 1), :count(count)])
     } else {
       sent.push(:dark(count))
     }
@@ -30,7 +30,7 @@ fn rows_of(steps: [Step]) -> List<Row> {
 test "whatever was counted, the printed state is possible, and every number is finite" (
   steps: List<Step>,
 ) {
-  report = lines(rows_of(steps), target.parse(["0.1", "0.2", "0.3"]))
+  report = lines(rows_of(steps), prep: 1, target.parse(["0.1", "0.2", "0.3"]))
   expect report.all(line => not line.contains("NaN") and not line.contains("Infinity"))
 
   var squares = 0
@@ -56,7 +56,7 @@ test "the fidelity is unknown until every axis that it depends on is known" {
 
   (goal, needed) = each(("H", 1), ("0.6 0 0.8", 2), ("A", 3), ("0.5 0 0", 3))
   for measured in 0..=3 {
-    report = lines(rows_of(steps[..measured]), target.parse(goal.words().list()))
+    report = lines(rows_of(steps[..measured]), prep: 1, target.parse(goal.words().list()))
     expect report.has("fidelity unknown") == (measured < needed)
   }
 }
@@ -74,7 +74,7 @@ fn error_in(report: [Text], label: Str) -> F64 {
 
 test "each axis is printed with its own error, and the fidelity with the target's" {
   steps = even_steps(:s1, 100) + even_steps(:s2, 2500) + even_steps(:s3, 625)
-  report = lines(rows_of(steps), target.parse(["R"]))
+  report = lines(rows_of(steps), prep: 1, target.parse(["R"]))
 
   // An axis's error is one over the root of its clicks, and the fidelity is (1 + s3) / 2.
   for (label, expected) in [("s1", 0.05), ("s2", 0.01), ("s3", 0.02), ("fidelity", 0.01)] {
@@ -83,9 +83,9 @@ test "each axis is printed with its own error, and the fidelity with the target'
 }
 
 test "a background with no clicks is zero, and one that wasn't checked is unknown" {
-  expect lines(rows_of([Step { setting: none, duration: 1000, a: 0, b: 0 }]))
+  expect lines(rows_of([Step { setting: none, duration: 1000, a: 0, b: 0 }]), prep: 1)
     .has("background 0.00 0.00")
-  expect lines(rows_of(even_steps(:s1, 100))).has("background unknown")
+  expect lines(rows_of(even_steps(:s1, 100)), prep: 1).has("background unknown")
 }
 
 test "the clicks of counts that were left out change nothing in a report" (a: Clicks, b: Clicks) {
@@ -99,22 +99,25 @@ fn report_with_left_out(a: Clicks, b: Clicks) -> List<Text> {
   sent: List<Record> = [
     :count(spoiled),
     :dark(Count { start: 10, duration: 10, a: 7, b: 3 }),
-    :set(20, :horizontal),
+    :set(20, :horizontal, 1),
     :count(Count { ..good, start: 20 }),
     :count(Count { ..good, start: 30 }),
     :move(45),
     :count(Count { ..spoiled, start: 40 }),
     :dark(Count { ..spoiled, start: 50 }),
-    :set(60, :horizontal),
+    :set(60, :horizontal, 1),
   ]
   after_a_loss = Row { number: sent.size + 2, record: :count(Count { ..spoiled, start: 60 }) }
   rows = List.filled_by(sent.size, i => Row { number: i + 1, record: sent[i] }) + [after_a_loss]
-  lines(rows, target.parse(["H"]))
+  lines(rows, prep: 1, target.parse(["H"]))
 }
 
 // The size and the error that are printed for the drift along s1.
 fn s1_drift(steps: [Step]) -> (F64, F64) {
-  words = lines(rows_of(steps)).first_where(line => line.starts_with("drift s1 "))?.words().list()
+  words = lines(rows_of(steps), prep: 1)
+    .first_where(line => line.starts_with("drift s1 "))
+    ?.words()
+    .list()
   some([_, _, size, "+-", error, "at", _]) = words else panic("a drift is reported")
   (size.to_float() else panic("it's a number"), error.to_float() else panic("it's a number"))
 }
@@ -134,7 +137,7 @@ type Luck = Int where -1 <= it <= 1  // in standard errors
 
 fn step_of(judged: Judged) -> Step {
   Step {
-    setting: if judged.fate is :light(setting) { setting } else { none },
+    setting: if judged.fate is :light(setting, _) { setting } else { none },
     duration: judged.count.duration,
     a: judged.count.a,
     b: judged.count.b,
@@ -181,12 +184,15 @@ test "a drift's error covers its true size, whatever the corrections were unsure
 // A count of one second for each entry, which is a setting's letter or DARK, and A's and B's
 // clicks.
 fn report_on(counts: [(Str, Clicks, Clicks)]) -> List<Text> {
-  lines(rows_of(counts.map(((letter, a, b)) => Step {
-    setting: Setting.from_letter(letter),
-    duration: 1000,
-    a,
-    b,
-  })))
+  lines(
+    rows_of(counts.map(((letter, a, b)) => Step {
+      setting: Setting.from_letter(letter),
+      duration: 1000,
+      a,
+      b,
+    })),
+    prep: 1,
+  )
 }
 
 test "with a dead detector, the advice leads to an opposite setting, and then to a repair" {
@@ -268,7 +274,7 @@ test "a faint axis gets its opposite, then a longer background check, and H on a
 fn follow_advice(bench: Lab, max_counts: Int) -> List<Text> {
   var steps = List<Step>()
   loop {
-    report = lines(rows_of(steps))
+    report = lines(rows_of(steps), prep: 1)
     some(["next", what, _]) = report.last()?.words().list() else panic("it ends with advice")
     if what == "REPAIR" or steps.size == max_counts { return report }
     steps.push(step_of(bench.exact(Setting.from_letter(what))))
@@ -332,11 +338,11 @@ test "a knock within the only pair is warned of, and a second pair shows it" {
   ]
   var steps = counts.map(((setting, a, b)) => Step { setting, duration: 1000, a, b })
   steps.insert(0, Step { setting: none, duration: 10_000, a: 0, b: 0 })
-  before = lines(rows_of(steps[..5]))
+  before = lines(rows_of(steps[..5]), prep: 1)
   expect before.has("s2 0.4994 +- 0.0103")
   expect warnings_in(before) == ["one-pair"] and before.last() == "next A precision"
 
-  after = lines(rows_of(steps))
+  after = lines(rows_of(steps), prep: 1)
   expect warnings_in(after) == ["pairs-disagree"] and after.last() == "next L unmeasured"
 }
 

@@ -1,5 +1,6 @@
 // The totals that an estimate is made from, and their correction for the background.
 import ./optics { Axis, Setting }
+import ./records { Prep }
 import ./tally { Tally, Total }
 
 // The clicks of detectors A and B, and the time that they took.
@@ -30,18 +31,20 @@ pub fn Noisy.deviations(self) -> F64 { @value.abs() / @error() }
 // Whether this is further above zero than chance would put it.
 pub fn Noisy.stands_out(self) -> Bool { @value > 3.0 * @error() }
 
+// One preparation's light, and the session's background.
 pub data Sample {
+  prep: Prep,
   light: [Exposure; 6],  // in the order of Setting.all
   dark: Exposure,
 }
 
 pub fn Sample.of(tally: Tally) -> Sample {
   claim every i in 0..6 { identical(result.light[i], Exposure.of(tally.light[i])) }
-  claim identical(result.dark, Exposure.of(tally.dark))
+  claim result.prep == tally.prep and identical(result.dark, Exposure.of(tally.dark))
 
   var light = [Exposure {}; 6]
   for i, total in tally.light { light[i] = Exposure.of(total) }
-  Sample { light, dark: Exposure.of(tally.dark) }
+  Sample { prep: tally.prep, light, dark: Exposure.of(tally.dark) }
 }
 
 pub fn Sample.at(self, setting: Setting) -> Exposure { @light[Int(setting)] }

@@ -5,11 +5,12 @@ import net
 import server/listener
 import server/saved_state
 import server/store
-import ./records { Name }
+import ./preps
+import ./records { Name, Prep }
 import ./report
 import ./state { State, database }
 import ./target { Target }
-import ./timeline
+import ./timeline { Row }
 
 const max_line_size = 512
 
@@ -75,9 +76,13 @@ fn respond(request: Request, benches: [Text]) -> List<Text> {
       saved.has_just(bench, session, rows)
         and (asked is none or asked == session)
         and result.size > 0
-        and result[0] == "session {bench}/{session}"
-        and report.is_true_to(result[1..], timeline.by_the_rules(rows), goal)
-        and any report.lines(given, _) returned lines { given == rows and result[1..] == lines }
+        and any report.lines(given, prep, _) returned lines {
+          given == rows
+            and preps.is_latest(rows, prep)
+            and result[0] == title(bench, session, prep, rows)
+            and result[1..] == lines
+            and report.is_true_to(lines, timeline.by_the_rules(rows), prep, goal)
+        }
     }
   }
 
@@ -99,12 +104,18 @@ fn respond(request: Request, benches: [Text]) -> List<Text> {
       })
 
       if rows.is_empty() { fail Refusal.no_data }
+      prep = preps.latest(rows)
 
       // This runs on another thread, so that the benches don't wait for it.
-      results = cores.compute(() => report.lines(rows, goal)) else fail Refusal.retry
-      ["session {bench}/{session}"] + results
+      results = cores.compute(() => report.lines(rows, prep, goal)) else fail Refusal.retry
+      [title(bench, session, prep, rows)] + results
     }
   }
+}
+
+fn title(bench: Name, session: Name, prep: Prep, rows: [Row]) -> Text {
+  has_others = preps.named(rows).any(named => named != 1)
+  if has_others { "session {bench}/{session}/{prep}" } else { "session {bench}/{session}" }
 }
 
 pub fn send_goodbye(socket: net.Conn, reason: listener.EndReason) {

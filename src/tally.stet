@@ -1,5 +1,6 @@
-// A session's counts, added up by what became of them.
-import ./records { Count }
+// A session's counts, added up by what became of them, as one of its preparations sees them.
+import ./optics { Setting }
+import ./records { Count, Prep }
 import ./timeline { Fate, Judged }
 
 // How many counts there were, their time in milliseconds, and each detector's clicks.
@@ -20,23 +21,26 @@ pub fn Total.remove(edit self, count: Count) {
 }
 
 pub data Tally {
-  light: [Total; 6] = [Total {}; 6],  // in the order of Setting.all
+  prep: Prep,
+  light: [Total; 6] = [Total {}; 6],  // this preparation's, in the order of Setting.all
+  other: Int = 0,  // Other preparations' counts are only numbered, so their clicks can't get in.
   dark: Total = Total {},
   moving: Total = Total {},
   unset: Total = Total {},
   waiting: Total = Total {},
 }
 
-pub fn Tally.of(judged: [Judged]) -> Tally {
+pub fn Tally.of(judged: [Judged], prep: Prep) -> Tally {
   // Each count goes once into the total for its fate, and into no other.
-  claim result.adds_up(judged)
+  claim result.prep == prep and result.adds_up(judged)
 
-  var tally = Tally {}
+  var tally = Tally { prep }
   for done, each in judged {
-    invariant every fate: Fate { is_total(tally.total(fate), judged[..done], fate) }
+    invariant tally.prep == prep and tally.adds_up(judged[..done])
 
     match each.fate {
-      :light(setting) => tally.light[Int(setting)].add(each.count)
+      :light(setting, used_for) if used_for == prep => tally.light[Int(setting)].add(each.count)
+      :light(_, _) => tally.other += 1
       :dark => tally.dark.add(each.count)
       :moving => tally.moving.add(each.count)
       :unset => tally.unset.add(each.count)
@@ -48,17 +52,14 @@ pub fn Tally.of(judged: [Judged]) -> Tally {
 }
 
 pub spec fn Tally.adds_up(self, judged: [Judged]) -> Bool {
-  every fate: Fate { is_total(@total(fate), judged, fate) }
-}
-
-pub spec fn Tally.total(self, fate: Fate) -> Total {
-  match fate {
-    :light(setting) => @light[Int(setting)]
-    :dark => @dark
-    :moving => @moving
-    :unset => @unset
-    :waiting => @waiting
-  }
+  (every setting: Setting {
+    is_total(@light[Int(setting)], judged, :light(setting, @prep))
+  })
+    and @other == judged.count(each => each.fate is :light(_, prep) and prep != @prep)
+    and is_total(@dark, judged, :dark)
+    and is_total(@moving, judged, :moving)
+    and is_total(@unset, judged, :unset)
+    and is_total(@waiting, judged, :waiting)
 }
 
 spec fn is_total(total: Total, judged: [Judged], fate: Fate) -> Bool {

@@ -2,7 +2,7 @@
 part fates, proofs/timeline
 
 import ./optics { Setting }
-import ./records { BenchTime, Count, Number, Record }
+import ./records { BenchTime, Count, Number, Prep, Record }
 
 // A number that isn't missing. It has a saved record, or none if it stands refused, which means
 // that all that came under it was a count that overlapped. A session's rows are in the order of
@@ -13,15 +13,15 @@ pub fn Row.clicks(self) -> Count? { (try @record).clicks() }
 
 // What becomes of a count.
 pub type Fate =
-  | light(Setting)  // It measures the light at this setting.
-  | dark            // It measures the background.
-  | moving          // It's left out, since the filter moved during it.
-  | unset           // It's left out, since no setting came before it.
-  | waiting         // A record that hasn't arrived might say that the filter moved.
+  | light(Setting, Prep)  // It measures this preparation's light at this setting.
+  | dark                  // It measures the background.
+  | moving                // It's left out, since the filter moved during it.
+  | unset                 // It's left out, since no setting came before it.
+  | waiting               // A record that hasn't arrived might say that the filter moved.
 
 pub data Judged { count: Count, fate: Fate }
 
-type Position = unset | moving | at(Setting)
+type Position = unset | moving | at(Setting, Prep)
 
 // `gaps` is how many records with lower numbers are missing, and `index` is its place in the rows.
 data Event { time: BenchTime, position: Position, gaps: Int, index: Int }
@@ -34,9 +34,10 @@ pub fn judge(rows: [Row]) -> List<Judged> {
   // **Once.** Each count gets one fate, and nothing else does.
   claim result.map(judged => judged.count) == rows.filter_map(row => row.clicks())
 
-  // **Moving.** A count measures a setting only if the filter was set there, and stayed to its end.
+  // **Moving.** A count measures a setting and a preparation only if a SET named both, and nothing
+  // changed either until the count's end.
   claim every judged in result {
-    if judged.fate is :light(setting) { was_at(rows, setting, judged.count, grace: 1) }
+    if judged.fate is :light(setting, prep) { was_at(rows, setting, prep, judged.count, grace: 1) }
   }
 
   // No move begins during a background check that's used, and neither kind is taken for the other.
@@ -45,7 +46,7 @@ pub fn judge(rows: [Row]) -> List<Judged> {
   }
 
   claim every judged in result {
-    if judged.fate is :light(_) { rows.any(row => row.record == some(:count(judged.count))) }
+    if judged.fate is :light(_, _) { rows.any(row => row.record == some(:count(judged.count))) }
   }
 
   claim every judged in result {
@@ -61,7 +62,7 @@ pub fn judge(rows: [Row]) -> List<Judged> {
     every row in rows {
       if judged.fate is :dark and row.record is some(:move(time)) and time <= judged.count.start {
         rows.any(
-          other => other.record is some(:set(rest, _)) and time <= rest <= judged.count.start
+          other => other.record is some(:set(rest, _, _)) and time <= rest <= judged.count.start
         )
       }
     }
@@ -83,8 +84,10 @@ pub fn judge(rows: [Row]) -> List<Judged> {
   claim if is_whole(rows) {
     every judged in result {
       every setting: Setting {
-        if was_at(rows, setting, judged.count, grace: 0) {
-          judged.fate == :light(setting) or judged.fate is :dark
+        every prep: Prep {
+          if was_at(rows, setting, prep, judged.count, grace: 0) {
+            judged.fate == :light(setting, prep) or judged.fate is :dark
+          }
         }
       }
     }
@@ -168,7 +171,8 @@ fn filter_events(rows: [Row]) -> List<Event> {
     gaps = row.number - 1 - index
     match row.record {
       some(:move(time)) => events.push(Event { time, position: :moving, gaps, index })
-      some(:set(time, setting)) => events.push(Event { time, position: :at(setting), gaps, index })
+      some(:set(time, setting, prep)) =>
+        events.push(Event { time, position: :at(setting, prep), gaps, index })
       some(:count(_) | :dark(_)) | none => {}
     }
   }
@@ -192,12 +196,12 @@ fn fate_of(events: [Event], count: Count, is_dark: Bool, gaps: Int) -> Fate {
   // the rest of the session.
   if gaps != latest.gaps { return :waiting }
 
-  // A bench may repeat the setting that it's already at, which isn't a move.
+  // A bench may repeat the setting and the preparation that it's already at, which isn't a move.
   if events[begun..ended].any(event => event.position != latest.position) { return :moving }
 
   match latest.position {
     :moving => :moving
-    :at(setting) => if is_dark { :dark } else { :light(setting) }
+    :at(setting, prep) => if is_dark { :dark } else { :light(setting, prep) }
     :unset => if is_dark { :dark } else { :unset }
   }
 }
@@ -228,22 +232,24 @@ spec fn is_numbered_as_it_happened(rows: [Row]) -> Bool {
   }
 }
 
-// Some SET put the filter at this setting by the count's start, and nothing moved it from then
-// until the count's end. A `grace` of 1 overlooks other events in the SET's own millisecond.
-spec fn was_at(rows: [Row], setting: Setting, count: Count, grace: Int) -> Bool {
+// Some SET named this setting and preparation by the count's start, and nothing changed them from
+// then until the count's end. A `grace` of 1 overlooks other events in the SET's own millisecond.
+spec fn was_at(rows: [Row], setting: Setting, prep: Prep, count: Count, grace: Int) -> Bool {
   any row in rows {
-    row.record is some(:set(time, reached))
+    row.record is some(:set(time, reached, named))
       and reached == setting
+      and named == prep
       and time <= count.start
-      and stays(rows, setting, time + grace, count.start + count.duration)
+      and stays(rows, setting, prep, time + grace, count.start + count.duration)
   }
 }
 
-spec fn stays(rows: [Row], setting: Setting, from: Int, until: Int) -> Bool {
+spec fn stays(rows: [Row], setting: Setting, prep: Prep, from: Int, until: Int) -> Bool {
   every row in rows {
     match row.record {
       some(:move(time)) => not (from <= time < until)
-      some(:set(time, reached)) => reached == setting or not (from <= time < until)
+      some(:set(time, reached, named)) =>
+        (reached == setting and named == prep) or not (from <= time < until)
       some(:count(_) | :dark(_)) | none => true
     }
   }
@@ -251,7 +257,7 @@ spec fn stays(rows: [Row], setting: Setting, from: Int, until: Int) -> Bool {
 
 spec fn is_untouched(rows: [Row], until: Int) -> Bool {
   every row in rows {
-    if row.record is some(:move(time) | :set(time, _)) { time >= until }
+    if row.record is some(:move(time) | :set(time, _, _)) { time >= until }
   }
 }
 
@@ -261,12 +267,12 @@ spec fn is_in_time_order(events: [Event]) -> Bool {
   }
 }
 
-spec fn is_event(record: Record?) -> Bool { record is some(:move(_) | :set(_, _)) }
+spec fn is_event(record: Record?) -> Bool { record is some(:move(_) | :set(_, _, _)) }
 
 spec fn tells(record: Record?, event: Event) -> Bool {
   match record {
     some(:move(time)) => event.time == time and event.position is :moving
-    some(:set(time, setting)) => event.time == time and event.position == :at(setting)
+    some(:set(time, setting, prep)) => event.time == time and event.position == :at(setting, prep)
     some(:count(_) | :dark(_)) | none => false
   }
 }

@@ -13,29 +13,41 @@ fn fates(sent: [Record], lost: [Int] = []) -> List<Fate> {
 }
 
 test "a count may touch a move, but not share a millisecond with it" {
-  expect fates([:set(0, :right), count(0, 10), :move(10), :set(20, :left), count(20, 10)])
-    == [:light(:right), :light(:left)]
-  expect fates([:set(0, :right), :move(9), count(0, 10), :set(20, :left), count(19, 10)])
+  expect fates([:set(0, :right, 1), count(0, 10), :move(10), :set(20, :left, 1), count(20, 10)])
+    == [:light(:right, 1), :light(:left, 1)]
+  expect fates([:set(0, :right, 1), :move(9), count(0, 10), :set(20, :left, 1), count(19, 10)])
     == [:moving, :moving]
 }
 
 test "a count is left out even if the filter came back to the same setting" {
-  expect fates([:set(0, :right), :move(4), :set(6, :right), count(0, 10)]) == [:moving]
+  expect fates([:set(0, :right, 1), :move(4), :set(6, :right, 1), count(0, 10)]) == [:moving]
 }
 
 test "a new setting is a move even without a MOVE, and a repeated one isn't" {
-  expect fates([:set(0, :right), :set(5, :left), count(0, 10)]) == [:moving]
-  expect fates([:set(0, :right), :set(5, :right), count(0, 10)]) == [:light(:right)]
+  expect fates([:set(0, :right, 1), :set(5, :left, 1), count(0, 10)]) == [:moving]
+  expect fates([:set(0, :right, 1), :set(5, :right, 1), count(0, 10)]) == [:light(:right, 1)]
+}
+
+test "a new preparation is a move even at the same setting, and a bench may return to an old one" {
+  expect fates([:set(0, :right, 1), :set(5, :right, 2), count(0, 10)]) == [:moving]
+  expect fates([:set(0, :right, 1), :set(5, :right, 2), dark(0, 10)]) == [:moving]
+  expect fates([
+    :set(0, :right, 2),
+    :set(5, :right, 2),
+    count(0, 10),
+    :set(10, :right, 1),
+    count(10, 10),
+  ]) == [:light(:right, 2), :light(:right, 1)]
 }
 
 test "a move that's reported late still spoils its count" {
-  expect fates([:set(0, :right), count(0, 10), count(10, 10), :move(15)])
-    == [:light(:right), :moving]
+  expect fates([:set(0, :right, 1), count(0, 10), count(10, 10), :move(15)])
+    == [:light(:right, 1), :moving]
 }
 
 test "numbers order two events in the same millisecond" {
-  expect fates([:move(5), :set(5, :left), count(5, 10)]) == [:light(:left)]
-  expect fates([:set(5, :left), :move(5), count(5, 10)]) == [:moving]
+  expect fates([:move(5), :set(5, :left, 1), count(5, 10)]) == [:light(:left, 1)]
+  expect fates([:set(5, :left, 1), :move(5), count(5, 10)]) == [:moving]
 }
 
 test "a background check needs no setting, but is left out during a move like any count" {
@@ -43,31 +55,32 @@ test "a background check needs no setting, but is left out during a move like an
 }
 
 test "a background check is left out if it begins during a move, or the first setting comes in it" {
-  expect fates([:set(0, :right), :move(5), :set(20, :left), dark(10, 20), dark(30, 10)])
+  expect fates([:set(0, :right, 1), :move(5), :set(20, :left, 1), dark(10, 20), dark(30, 10)])
     == [:moving, :dark]
-  expect fates([:set(5, :right), dark(0, 10)]) == [:moving]
-  expect fates([dark(0, 10), :set(10, :right)]) == [:dark]
+  expect fates([:set(5, :right, 1), dark(0, 10)]) == [:moving]
+  expect fates([dark(0, 10), :set(10, :right, 1)]) == [:dark]
 }
 
 test "a lost record holds up only the counts from there to the next setting" {
   sent: List<Record> = [
-    :set(0, :right),
+    :set(0, :right, 1),
     count(0, 10),
     :move(10),
     count(10, 10),
-    :set(20, :left),
+    :set(20, :left, 1),
     count(20, 10),
   ]
-  expect fates(sent, lost: [3]) == [:light(:right), :waiting, :light(:left)]
-  expect fates(sent, lost: [5]) == [:light(:right), :moving, :waiting]
-  expect fates(sent, lost: [1]) == [:waiting, :moving, :light(:left)]
+  expect fates(sent, lost: [3]) == [:light(:right, 1), :waiting, :light(:left, 1)]
+  expect fates(sent, lost: [5]) == [:light(:right, 1), :moving, :waiting]
+  expect fates(sent, lost: [1]) == [:waiting, :moving, :light(:left, 1)]
 }
 
 // What a bench does in one millisecond. It turns its filter or not, and then it counts.
-type Turn = stay | stay_longer | start_moving | rest_at(Setting)
+type FewPreps = Int where 1 <= it <= 3
+type Turn = stay | stay_longer | start_moving | rest_at(Setting, FewPreps)
 data Tick { turn: Turn, ends_count: Bool, loses_turn: Bool, loses_count: Bool }
 
-test "whatever is lost, a count is judged by where the filter really was" (ticks: List<Tick>) {
+test "whatever is lost, a count is judged by the real setting and preparation" (ticks: List<Tick>) {
   var sent: List<Record> = [:move(0)], lost = List<Int>(), truths = List<Fate>()
   var now: Fate = :moving, during: Fate = :moving, start = 0
 
@@ -75,9 +88,11 @@ test "whatever is lost, a count is judged by where the filter really was" (ticks
   // if that was so at any moment of it.
   var is_in_doubt = false, has_to_wait = false
   for time, tick in ticks {
-    if tick.turn is :start_moving | :rest_at(_) {
-      now = if tick.turn is :rest_at(setting) { :light(setting) } else { :moving }
-      sent.push(if tick.turn is :rest_at(setting) { :set(time, setting) } else { :move(time) })
+    if tick.turn is :start_moving | :rest_at(_, _) {
+      now = if tick.turn is :rest_at(setting, prep) { :light(setting, prep) } else { :moving }
+      sent.push(
+        if tick.turn is :rest_at(setting, prep) { :set(time, setting, prep) } else { :move(time) }
+      )
       if tick.loses_turn { lost.push(sent.size) }
       is_in_doubt = tick.loses_turn
     }

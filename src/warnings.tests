@@ -11,7 +11,7 @@ test "a working bench gets no warning, even with a pure state and a bright backg
   bench = Lab { stokes, brightness: 5000.0, background: each((0.0, 0.0), (900.0, 300.0)) }
   var rng = random.new(each(0..10))
   counts = everything[..].map(setting => bench.noisy(setting, 0, edit rng))
-  expect warnings_for(Tally.of(counts)) == []
+  expect warnings_for(Tally.of(counts, prep: 1)) == []
 }
 
 test "a background that was checked only briefly causes no warning, even if the check was unlucky" {
@@ -19,13 +19,13 @@ test "a background that was checked only briefly causes no warning, even if the 
   bench = Lab { stokes, brightness: 20_000.0, background: (2500.0, 2500.0) }
   (a, b) = each((2350, 2500), (2650, 2500), (2500, 2350), (2500, 2650))  // three errors out
   counts = everything[..6].map(setting => bench.exact(setting, seconds: 1000))
-  expect warnings_for(Tally.of(counts + [judged(none, 0, 1, a, b)])) == []
+  expect warnings_for(Tally.of(counts + [judged(none, 0, 1, a, b)], prep: 1)) == []
 }
 
 test "light can't be both horizontal and diagonal" {
   first = Lab { stokes: [1.0, 0.0, 0.0] }
   second = Lab { stokes: [0.0, 1.0, 0.0] }
-  expect warnings_for(Tally.of([first.exact(:horizontal), second.exact(:diagonal)]))
+  expect warnings_for(Tally.of([first.exact(:horizontal), second.exact(:diagonal)], prep: 1))
     == [:outside_sphere, :no_background]
 }
 
@@ -38,7 +38,7 @@ test "a change between opposite settings is noticed" {
     bench.exact(:horizontal),
     knocked.exact(:vertical),
   ]
-  expect warnings_for(Tally.of(counts)) == [:pairs_disagree, :no_background]
+  expect warnings_for(Tally.of(counts, prep: 1)) == [:pairs_disagree, :no_background]
 }
 
 test "a dead detector is named" {
@@ -53,14 +53,14 @@ test "a knock between opposite settings is noticed, even if the state had been p
   knocked = Lab { ..bench, stokes: [0.5, 0.0, 0.0] }
   counts = [bench.exact(none), bench.exact(:horizontal)]
     + everything[1..6].map(setting => knocked.exact(setting))
-  expect warnings_for(Tally.of(counts)) == [:pairs_disagree]
+  expect warnings_for(Tally.of(counts, prep: 1)) == [:pairs_disagree]
 }
 
 test "a detector that dies between opposite settings is noticed" {
   bench = Lab { stokes: [0.0, 0.0, 0.0] }
   broken = Lab { ..bench, efficiency: (0.6, 0.0) }
   counts = everything[..5].map(setting => bench.exact(setting)) + [broken.exact(:left)]
-  expect warnings_for(Tally.of(counts)) == [:pairs_disagree, :no_background]
+  expect warnings_for(Tally.of(counts, prep: 1)) == [:pairs_disagree, :no_background]
 }
 
 test "a dead detector is named in dim light, and over a bright background" {
@@ -94,7 +94,7 @@ test "a change between opposite settings gets a warning, from any state to any o
     if setting == axis.settings().0 { first.exact(setting) } else { second.exact(setting) }
   })
 
-  expect warnings_for(Tally.of(counts)).is_empty() == (before == after)
+  expect warnings_for(Tally.of(counts, prep: 1)).is_empty() == (before == after)
 }
 
 // Along the axis of a pure state, a dead detector can't be told from a source that went out.

@@ -4,29 +4,28 @@ part of report
 proof fn totals_count_fates(tally: Tally, judged: [Judged]) {
   require tally.adds_up(judged)
 
-  claim tally.light.sum(total => total.counts) == judged.count(each => each.fate is :light(_))
+  claim tally.light.sum(total => total.counts) == count_used(judged, tally.prep)
   claim tally.dark.counts == count_with(judged, :dark)
   claim tally.moving.counts == count_with(judged, :moving)
   claim tally.unset.counts == count_with(judged, :unset)
   claim tally.waiting.counts == count_with(judged, :waiting)
   claim every setting: Setting {
-    is_measured(setting.axis, judged) or tally.light[Int(setting)].counts == 0
+    is_measured(setting.axis, judged, tally.prep) or tally.light[Int(setting)].counts == 0
   }
 
-  prove every fate: Fate { tally.total(fate).counts == count_with(judged, fate) }
   prove every setting: Setting {
-    tally.light[Int(setting)].counts == count_with(judged, :light(setting))
+    tally.light[Int(setting)].counts == count_with(judged, :light(setting, tally.prep))
   }
 
-  light_is_six_settings(judged)
+  light_is_six_settings(judged, tally.prep)
 }
 
-proof fn light_is_six_settings(judged: [Judged]) {
-  claim judged.count(each => each.fate is :light(_))
-    == count_with(judged, :light(:horizontal))
-      + count_with(judged, :light(:vertical))
-      + count_with(judged, :light(:diagonal))
-      + count_with(judged, :light(:antidiagonal))
-      + count_with(judged, :light(:right))
-      + count_with(judged, :light(:left))
+proof fn light_is_six_settings(judged: [Judged], prep: Prep) {
+  claim count_used(judged, prep)
+    == count_with(judged, :light(:horizontal, prep))
+      + count_with(judged, :light(:vertical, prep))
+      + count_with(judged, :light(:diagonal, prep))
+      + count_with(judged, :light(:antidiagonal, prep))
+      + count_with(judged, :light(:right, prep))
+      + count_with(judged, :light(:left, prep))
 }
