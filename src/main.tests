@@ -489,7 +489,7 @@ test "neither the order of datagrams nor their repeats change the report" (order
 type Small = Int where 1 <= it <= 4
 type Kind = move | set | count | dark
 data Place { is_north2: Bool, is_monday2: Bool }
-data Sent { place: Place, number: Int, kind: Kind, time: Int, duration: Int }
+data Sent { place: Place, number: Int, kind: Kind, time: Int, duration: Int, prep: Int = 1 }
 
 type Action =
   | send(place: Place, number: Small, kind: Kind, time: Small, duration: Small)
@@ -514,7 +514,7 @@ fn Sent.text(self, key: Str, session: Str) -> Text {
   head = "{key} {session} {@number} {@time}"
   match @kind {
     :move => "MOVE {head}"
-    :set => "SET {head} {if @duration <= 2 { "H" } else { "D" }}"
+    :set => "SET {head} {if @duration <= 2 { "H" } else { "D" }} {@prep}"
     :count => "COUNT {head} {@duration} {700 * @number} 300"
     :dark => "DARK {head} {@duration} {@number} 3"
   }
@@ -547,7 +547,7 @@ fn check_against_list(actions: [Action]) {
     }
 
     if action is :send(place, number, kind, time, duration) {
-      latest = Sent { place, number, kind, time, duration }
+      latest = Sent { place, number, kind, time, duration, prep: 1 + duration % 2 }
     }
 
     sent = latest else continue
@@ -609,6 +609,7 @@ test "names that begin alike are kept apart, even if a session's first records a
 // What a careless bench does next.
 type Step =
   | next(Kind)
+  | prepare(Small)  // It goes on to this preparation, and its later SETs repeat that.
   | count
   | lose_one
   | overlap(is_dark: Bool)   // It counts from the last millisecond of the last good count.
@@ -618,11 +619,11 @@ type Step =
 type Steps = List<Step> where it.size <= 16
 
 // One session's records, and each number under which a count was ever refused.
-data Ledger { kept: List<Sent> = [], refused: List<Int> = [] }
+data Ledger { kept: List<Sent> = [], refused: List<Int> = [], prep: Int = 1 }
 
 fn Ledger.send(edit self, number: Int, kind: Kind, time: Int, duration: Int) {
   place = Place { is_north2: false, is_monday2: false }
-  sent = Sent { place, number, kind, time, duration }
+  sent = Sent { place, number, kind, time, duration, prep: @prep }
   reply = right_reply(sent, @kept)
   expect send(sent.text(north, "monday")) == "{reply} monday {number}"
   if reply == "ERR overlap" { @refused.push_unique(number) }
@@ -646,7 +647,7 @@ fn Ledger.records_line(self) -> Text {
 }
 
 // Here the first record is a SET, and every SET is to H.
-fn Ledger.fate(self, count: Sent) -> Text {
+fn Ledger.fate(self, count: Sent, prep: Int) -> Text {
   events = @kept.filter(sent => sent.kind is :move | :set)
   last = events
       .filter(event => event.time <= count.time)
@@ -654,15 +655,17 @@ fn Ledger.fate(self, count: Sent) -> Text {
     else panic("a SET comes first")
   if not @missing(last.number, count.number).is_empty() { return "waiting" }
   is_spoiled = events.any(
-    event => event.kind is :move and count.time < event.time < count.time + count.duration
+    event => (event.kind is :move or event.prep != last.prep)
+      and count.time < event.time < count.time + count.duration
   )
   if last.kind is :move or is_spoiled { return "moving" }
-  if count.kind is :dark { "dark" } else { "used" }
+  if count.kind is :dark { "dark" } else if last.prep == prep { "used" } else { "other" }
 }
 
-fn Ledger.counts_line(self) -> Text {
-  fates = @kept.filter(sent => sent.kind is :count | :dark).map(count => @fate(count))
-  ["used", "dark", "moving", "unset", "waiting"]
+fn Ledger.counts_line(self, prep: Int) -> Text {
+  fates = @kept.filter(sent => sent.kind is :count | :dark).map(count => @fate(count, prep))
+  ["used", "dark", "moving", "unset", "waiting", "other"]
+    .filter(word => word != "other" or fates.has("other"))
     .map(word => "{word} {fates.count(fate => fate == word)}")
     .join(" ")
 }
@@ -679,6 +682,10 @@ test "whatever is refused, lost or sent in its place, just the right counts are 
       if step is not :reuse(_, _) | :lose_power { number += 1 }
       match step {
         :next(kind) => ledger.send(number, kind, now, 2)
+        :prepare(prep) => {
+          ledger.prep = prep
+          ledger.send(number, :set, now, 2)
+        }
         :count => ledger.send(number, :count, now, 2)
         :lose_one => {}
         :overlap(is_dark) => {
@@ -698,9 +705,19 @@ test "whatever is refused, lost or sent in its place, just the right counts are 
       if step is :count | :next(:count | :dark) { counted_until = now }
     }
 
-    reply = ask("STATE north")
-    expect field(reply, "counts") == ledger.counts_line()
-    expect field(reply, "records") == ledger.records_line()
+    sets = ledger.kept.filter(sent => sent.kind is :set)
+    latest = sets.max_by(sent => (sent.time, sent.number))?.prep
+    for prep in 1..=4 {
+      reply = ask("STATE north/monday/{prep}")
+      if not sets.any(sent => sent.prep == prep) {
+        expect reply == "ERR no-data"
+        continue
+      }
+
+      expect field(reply, "counts") == ledger.counts_line(prep)
+      expect field(reply, "records") == ledger.records_line()
+      if latest == prep { expect ask("STATE north") == reply }
+    }
   })
 }
 
@@ -734,5 +751,58 @@ test "a late SET gives counts to their preparation, and leaving off the number i
     kill()
     start([])
     expect ask("STATE north", "after-the-kill") == reply
+  })
+}
+
+// Sends a SET and then a count of one second for each entry, such as "H 2" and its clicks. The
+// first has this number and time.
+fn send_counts(session: Str, number: Int, time: Int, counts: [(Str, Int, Int)]) {
+  for i, (setting, a, b) in counts {
+    send_all([
+      "SET {north} {session} {number + 2 * i} {time + 1000 * i} {setting}",
+      "COUNT {north} {session} {number + 2 * i + 1} {time + 1000 * i} 1000 {a} {b}",
+    ])
+  }
+}
+
+// B is half as efficient as A. The first state is 0.6 along s1, and the second is 0.8 along s2.
+fn send_two_preps() {
+  send_all(["DARK {north} a 1 0 10000 1000 1000"])
+  send_counts("a", number: 2, time: 10_000, [
+    ("H", 8100, 1100),
+    ("V", 2100, 4100),
+    ("D", 5100, 2600),
+    ("A", 5100, 2600),
+    ("R", 5100, 2600),
+    ("H 2", 5100, 2600),
+    ("D 2", 9100, 600),
+    ("R 2", 5100, 2600),
+  ])
+}
+
+test "a student can ask for any preparation that a SET names" {
+  with_server(() => {
+    send_two_preps()
+    first = ask("STATE north/a/1")
+    expect field(first, "session") == "north/a/1"
+    expect field(first, "counts") == "used 5 dark 1 moving 0 unset 0 waiting 0 other 3"
+    expect ask("STATE north/a/2") == ask("STATE north/a")
+    expect ask("STATE north/a/3") == "ERR no-data"
+    expect ask("STATE north/a/{each("0", "100", "", "x", "1/1")}") == "ERR syntax"
+  })
+}
+
+test "a session's title has no number until a SET names a preparation other than 1" {
+  with_server(() => {
+    send_all(["DARK {north} a 1 0 1000 5 5"])
+    expect field(ask("STATE north"), "session") == "north/a"
+    expect ask("STATE north/a/1") == "ERR no-data"
+
+    send_all(["SET {north} a 2 1000 H 1"])
+    expect field(ask("STATE north/a/1"), "session") == "north/a"
+
+    send_all(["SET {north} b 1 0 H 99"])
+    expect field(ask("STATE north"), "session") == "north/b/99"
+    expect ask("STATE north/b/1") == "ERR no-data"
   })
 }

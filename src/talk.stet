@@ -6,7 +6,7 @@ import server/listener
 import server/saved_state
 import server/store
 import ./preps
-import ./records { Name, Prep }
+import ./records { Name, Prep, parse_prep }
 import ./report
 import ./state { State, database }
 import ./target { Target }
@@ -19,7 +19,8 @@ pub const options: listener.Options = listener.Options { idle_timeout: 30m, shut
 type Request =
   | benches
   | sessions(bench: Name)
-  | state(bench: Name, session: Name?, goal: Target?)  // With no session, it's the bench's latest.
+  // What's left out is the latest.
+  | state(bench: Name, session: Name?, prep: Prep?, goal: Target?)
 
 type Refusal = no_data | retry
 
@@ -29,10 +30,12 @@ fn parse(line: [u8]) -> Request? {
     ["BENCHES"] => :benches
     ["SESSIONS", bench] => :sessions(try Name.of(bench))
     ["STATE", place, ..] => {
-      (bench, after) = place.cut('/')
-      session: Name? = if after is some(name) { try Name.of(name) } else { none }
+      parts = place.split('/').list()
+      if parts.size > 3 { return none }
+      session: Name? = if parts.get(1) is some(name) { try Name.of(name) } else { none }
+      prep: Prep? = if parts.get(2) is some(number) { try parse_prep(number) } else { none }
       goal: Target? = if words.size > 2 { try target.parse(words[2..]) } else { none }
-      :state(try Name.of(bench), session, goal)
+      :state(try Name.of(try parts.first()), session, prep, goal)
     }
     else => none
   }
@@ -71,14 +74,18 @@ fn reply_text(lines: [Text]) -> Text { "{(lines + ["END"]).join("\n")}\n" }
 fn respond(request: Request, benches: [Text]) -> List<Text> {
   // **Apart.** A report is made from all of the saved records of the session that it names, at the
   // bench that was asked for, and from no others. Its lines are true to those records.
-  claim if succeeds and request is :state(bench, asked, goal) {
+  claim if succeeds and request is :state(bench, asked, asked_prep, goal) {
     any State.rows(saved, _, session) returned rows {
       saved.has_just(bench, session, rows)
         and (asked is none or asked == session)
         and result.size > 0
         and any report.lines(given, prep, _) returned lines {
           given == rows
-            and preps.is_latest(rows, prep)
+            and (if asked_prep is none {
+              preps.is_latest(rows, prep)
+            } else {
+              asked_prep == prep and preps.is_named(rows, prep)
+            })
             and result[0] == title(bench, session, prep, rows)
             and result[1..] == lines
             and report.is_true_to(lines, timeline.by_the_rules(rows), prep, goal)
@@ -97,14 +104,15 @@ fn respond(request: Request, benches: [Text]) -> List<Text> {
       names = store.read_state(database.state(), state => state.latest_sessions(bench))
       names.map(name => "session {name}")
     }
-    :state(bench, asked, goal) => {
+    :state(bench, asked, asked_prep, goal) => {
       (session, rows) = store.read_state(database.state(), state => {
         name = asked else state.latest_sessions(bench).first() else fail Refusal.no_data
         (name, state.rows(bench, name))
       })
 
       if rows.is_empty() { fail Refusal.no_data }
-      prep = preps.latest(rows)
+      if asked_prep is some(prep) and not preps.named(rows).has(prep) { fail Refusal.no_data }
+      prep = asked_prep else preps.latest(rows)
 
       // This runs on another thread, so that the benches don't wait for it.
       results = cores.compute(() => report.lines(rows, prep, goal)) else fail Refusal.retry
