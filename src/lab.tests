@@ -37,10 +37,22 @@ pub fn Lab.exact(self, setting: Setting?, seconds: Int = 1) -> Judged {
   judged(setting, 0, seconds, whole(a * F64(seconds)), whole(b * F64(seconds)))
 }
 
-// A count of one second, with shot noise.
-pub fn Lab.noisy(self, setting: Setting?, second: Int, edit rng: random.Rng) -> Judged {
+// A count with shot noise.
+pub fn Lab.noisy(
+  self,
+  setting: Setting?,
+  second: Int,
+  edit rng: random.Rng,
+  seconds: Int = 1,
+) -> Judged {
   (a, b) = @rates(setting)
-  judged(setting, second, 1, arrivals(a, edit rng), arrivals(b, edit rng))
+  judged(
+    setting,
+    second,
+    seconds,
+    arrivals(a * F64(seconds), edit rng),
+    arrivals(b * F64(seconds), edit rng),
+  )
 }
 
 // Counts photons one by one, with an exponential wait before each.

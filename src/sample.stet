@@ -49,6 +49,11 @@ pub fn Sample.of(tally: Tally) -> Sample {
 
 pub fn Sample.at(self, setting: Setting) -> Exposure { @light[Int(setting)] }
 
+pub fn Sample.has_pair(self, axis: Axis) -> Bool {
+  (positive, negative) = axis.settings()
+  @at(positive).seconds > 0.0 and @at(negative).seconds > 0.0
+}
+
 // An axis's two settings together.
 pub fn Sample.along(self, axis: Axis) -> Exposure {
   (positive, negative) = axis.settings()
