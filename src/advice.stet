@@ -1,6 +1,6 @@
 // Chooses the most useful thing to do next.
 import ./estimate { Estimate }
-import ./fit { imbalance_doubt }
+import ./fit
 import ./optics { Axis, Setting }
 import ./sample { Exposure, Sample }
 import ./sphere { dot, per_axis }
@@ -82,8 +82,7 @@ fn foresee(sample: Sample, estimate: Estimate, measurement: Measurement) -> Samp
 // Resampling would give about the same, but its own noise could decide between close choices.
 fn total_variance(sample: Sample) -> F64 {
   center = fit.fit(sample).stokes
-  var variance =
-    squared_distance(fit.fit(sample, assumed_imbalance: imbalance_doubt).stokes, center)
+  var variance = squared_distance(fit.fit(sample, fit.assumption.moved_by(1.0)).stokes, center)
   for i, exposure in sample.light {
     for moved in exposure.nudges() {
       var other = sample

@@ -1,4 +1,5 @@
 // The state that a preparation's counts point to, and its uncertainty.
+import ./calibration { Calibration }
 import ./fit
 import ./optics { Axis, Setting }
 import ./resample { spread }
@@ -20,7 +21,8 @@ pub data Estimate {
   ratio_error: F64?,          // This is none until the counts say more than the assumption does.
 }
 
-pub fn Estimate.of(tally: Tally) -> Estimate {
+// With no calibration to share, the imbalance comes from this preparation's own pairs.
+pub fn Estimate.of(tally: Tally, calibration: Calibration? = none) -> Estimate {
   // **Unknown.** A direction is unknown if neither of its settings has a count that was used.
   claim every axis: Axis {
     if (every setting: Setting {
@@ -37,8 +39,11 @@ pub fn Estimate.of(tally: Tally) -> Estimate {
 
   sample = Sample.of(tally)
   is_known = per_axis(i => has_light(tally, Axis.all[i]))
-  best = fit.fit(sample)
-  refits = resample.refits(sample)
+  (best, refits) = match calibration {
+    some(session) => (session.fit(sample), session.refits(sample))
+    none => (fit.fit(sample), resample.refits(sample))
+  }
+
   errors =
     per_axis(i => max(spread(refits.map(refit => refit.stokes[i]), best.stokes[i]), least_error))
   fitted = known_part(best.stokes, is_known)
@@ -64,11 +69,14 @@ pub fn Estimate.of(tally: Tally) -> Estimate {
   }
 }
 
-// **Moving.** Counts that were left out make no difference to the state or its errors.
-pub proof fn left_out_counts_are_ignored(one: Tally, other: Tally) {
+// **Moving.** Counts that were left out make no difference to the state or its errors. Nor
+// do other preparations' counts, except through the calibration. That's made from samples, which
+// are the same too.
+pub proof fn left_out_counts_are_ignored(one: Tally, other: Tally, calibration: Calibration?) {
   require one.prep == other.prep, one.light == other.light, one.dark == other.dark
 
-  claim identical(Estimate.of(one), Estimate.of(other))
+  claim identical(Estimate.of(one, calibration), Estimate.of(other, calibration))
+  claim identical(Sample.of(one), Sample.of(other))
 }
 
 // Counts that can't be told from the background, as when the source is off, measure nothing.

@@ -6,26 +6,39 @@ import ./sphere { per_axis }
 
 // The imbalance is the logarithm of B's efficiency over A's. Before any evidence, it's 0 give or
 // take this much, which is a factor of 1.65.
-pub const imbalance_doubt = 0.5
+const imbalance_doubt = 0.5
+
+pub const assumption: Noisy = Noisy { value: 0.0, variance: imbalance_doubt * imbalance_doubt }
 
 pub data Fit { imbalance: Noisy, stokes: [F64; 3] }
 
 // Whether the counts have more weight than the assumption.
-pub fn Fit.knows_imbalance(self) -> Bool { @imbalance.variance < imbalance_doubt.powi(2) / 2.0 }
+pub fn Fit.knows_imbalance(self) -> Bool { @imbalance.variance < assumption.variance / 2.0 }
+
+pub fn fit(sample: Sample, assumed: Noisy = assumption) -> Fit {
+  Fit.of(sample, imbalance(sample, assumed))
+}
 
 // An axis that saw no light gets a number too, which means nothing.
-pub fn fit(sample: Sample, assumed_imbalance: F64 = 0.0) -> Fit {
-  var weight = 1.0 / imbalance_doubt.powi(2)
-  var sum = weight * assumed_imbalance
-  for axis in Axis.all {
-    evidence = imbalance_from(sample, axis) else continue
-    weight += 1.0 / evidence.variance
-    sum += evidence.value / evidence.variance
-  }
-
-  imbalance = Noisy { value: sum / weight, variance: 1.0 / weight }
+pub fn Fit.of(sample: Sample, imbalance: Noisy) -> Fit {
   ratio = imbalance.value.exp()
   Fit { imbalance, stokes: per_axis(i => stokes_parameter(sample, Axis.all[i], ratio)) }
+}
+
+pub fn imbalance(sample: Sample, assumed: Noisy = assumption) -> Noisy {
+  combine(assumed, Axis.all.filter_map(axis => imbalance_from(sample, axis)))
+}
+
+// Each is weighed by its precision.
+pub fn combine(assumed: Noisy, evidence: [Noisy]) -> Noisy {
+  var weight = 1.0 / assumed.variance
+  var sum = weight * assumed.value
+  for each in evidence {
+    weight += 1.0 / each.variance
+    sum += each.value / each.variance
+  }
+
+  Noisy { value: sum / weight, variance: 1.0 / weight }
 }
 
 // Opposite settings swap the detectors' roles. So the state and the brightness cancel out of

@@ -2,7 +2,7 @@
 // code.
 import random
 import ./optics { Setting }
-import ./records { Count }
+import ./records { Count, Prep }
 import ./tally { Tally }
 import ./timeline { Judged }
 
@@ -91,4 +91,13 @@ fn whole(clicks: F64) -> Int { clicks.round().to_int() else panic("a rate is fin
 
 pub fn is_near(found: [F64; 3], expected: [F64; 3], tolerance: F64) -> Bool {
   [0, 1, 2].all(i => (found[i] - expected[i]).abs() <= tolerance)
+}
+
+// The same count, as it would be used for another preparation.
+pub fn in_prep(prep: Prep, each: Judged) -> Judged {
+  if each.fate is :light(setting, _) {
+    Judged { ..each, fate: :light(setting, prep) }
+  } else {
+    each
+  }
 }

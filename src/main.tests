@@ -806,3 +806,47 @@ test "a session's title has no number until a SET names a preparation other than
     expect ask("STATE north/b/1") == "ERR no-data"
   })
 }
+
+// The value and the error in a line such as "s1 0.6000 +- 0.0049".
+fn measure(reply: Str, label: Str) -> (F64, F64) {
+  line = field(reply, label)
+  [value, "+-", error] = line.words().list() else panic("it's known")
+  (value.to_float() else panic("it's a number"), error.to_float() else panic("it's a number"))
+}
+
+fn is_about(reply: Str, label: Str, expected: F64) -> Bool {
+  (measure(reply, label).0 - expected).abs() <= 0.002
+}
+
+test "a second preparation has its own state, and the first one's background and ratio" {
+  with_server(() => {
+    send_two_preps()
+    second = ask("STATE north")
+    expect second.lines()[..4] == [
+      "session north/a/2",
+      "records 17 missing 0",
+      "counts used 3 dark 1 moving 0 unset 0 waiting 0 other 5",
+      "background 100.00 100.00",
+    ]
+    expect is_about(second, "detectors", 0.5)
+    expect field(second, "drift") == "s1 unknown\ns2 unknown\ns3 unknown"
+
+    first = ask("STATE north/a/1")
+    expect field(first, "detectors") == field(second, "detectors")
+    for (label, in_first, in_second) in [("s1", 0.6, 0.0), ("s2", 0.0, 0.8), ("s3", 0.0, 0.0)] {
+      expect is_about(first, label, in_first) and is_about(second, label, in_second)
+      expect measure(second, label).1 < 0.02
+    }
+  })
+}
+
+test "a direction that only other preparations measured is unknown" {
+  with_server(() => {
+    send_two_preps()
+    send_counts("a", number: 18, time: 18_000, [("H 3", 2100, 4100)])
+    reply = ask("STATE north/a D")
+    expect field(reply, "session") == "north/a/3" and is_about(reply, "s1", -0.6)
+    expect ["s2", "s3", "fidelity"].all(label => field(reply, label) == "unknown")
+    expect field(reply, "next") == "D unmeasured"
+  })
+}

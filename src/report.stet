@@ -3,9 +3,11 @@ part promises, proofs/report
 
 import ./advice { Advice }
 import ./background
+import ./calibration { Calibration }
 import ./drift { Drift }
 import ./estimate { Estimate }
 import ./optics { Axis, Setting }
+import ./preps
 import ./records { Prep }
 import ./sample { Exposure, Sample }
 import ./sphere { Coordinate, Point }
@@ -20,7 +22,7 @@ pub fn lines(rows: [Row], prep: Prep, goal: Target? = none) -> List<Text> {
   }
 
   // The state is estimated from the totals of those same counts, and printed exactly.
-  claim any Estimate.of(tally) returned estimate {
+  claim any Estimate.of(tally, _) returned estimate {
     shows_point(result, estimate.point)
       and tally.prep == prep
       and (not timeline.is_in_number_order(rows) or tally.adds_up(timeline.by_the_rules(rows)))
@@ -35,9 +37,10 @@ pub fn lines(rows: [Row], prep: Prep, goal: Target? = none) -> List<Text> {
   }
 
   judged = timeline.judge(rows)
+  tallies = preps.named(rows).map(each => Tally.of(judged, each))
   tally = Tally.of(judged, prep)
   sample = Sample.of(tally)
-  estimate = Estimate.of(tally)
+  estimate = Estimate.of(tally, Calibration.of(tallies.map(each => Sample.of(each))))
   proof totals_count_fates(tally, judged)
   var report: List<Text> = [
     records_line(rows),

@@ -1,7 +1,7 @@
 // Repeats the experiment on paper, to see how far chance could have moved its result.
 import random
-import ./fit { Fit, imbalance_doubt }
-import ./sample { Exposure, Sample }
+import ./fit { Fit }
+import ./sample { Exposure, Noisy, Sample }
 
 // This many give a standard error to within about 2% of itself.
 const repeats = 1000
@@ -9,26 +9,35 @@ const repeats = 1000
 // The seed is fixed, so the same records always give the same report.
 const seed = 1852
 
-// Redraws every total, including the background's, and fits again. The assumed imbalance is redrawn
-// too, so results stay uncertain until the counts have shown how the detectors compare.
-pub fn refits(sample: Sample) -> List<Fit> {
-  var rng = random.new(seed), fits = List<Fit>()
+// This is Jeffreys' prior. Without it, a detector that happened to see nothing would be certain to
+// see nothing again.
+pub const extra_clicks = 0.5
+
+pub data Redraw { sample: Sample, assumed: Noisy }
+
+// Redraws every total, including the background's. The assumed imbalance is redrawn too, so results
+// stay uncertain until the counts have shown how the detectors compare. Each preparation has its
+// own random numbers, so its luck is independent of the others'.
+pub fn redraws(sample: Sample) -> List<Redraw> {
+  var rng = random.stream(seed, sample.prep - 1), draws = List<Redraw>()
   for _ in 0..repeats {
     var redrawn = sample
     for edit exposure in redrawn.light { redraw(edit exposure, edit rng) }
     redraw(edit redrawn.dark, edit rng)
-    fits.push(fit.fit(redrawn, assumed_imbalance: imbalance_doubt * rng.normal()))
+    draws.push(Redraw { sample: redrawn, assumed: fit.assumption.moved_by(rng.normal()) })
   }
 
-  fits
+  draws
 }
 
-// The extra half click is Jeffreys' prior. Without it, a detector that happened to see nothing
-// would be certain to see nothing again.
+pub fn refits(sample: Sample) -> List<Fit> {
+  redraws(sample).map(draw => fit.fit(draw.sample, draw.assumed))
+}
+
 fn redraw(edit exposure: Exposure, edit rng: random.Rng) {
   if exposure.seconds == 0.0 { return }
-  exposure.a = poisson(exposure.a + 0.5, edit rng)
-  exposure.b = poisson(exposure.b + 0.5, edit rng)
+  exposure.a = poisson(exposure.a + extra_clicks, edit rng)
+  exposure.b = poisson(exposure.b + extra_clicks, edit rng)
 }
 
 fn poisson(mean: F64, edit rng: random.Rng) -> F64 {

@@ -25,6 +25,10 @@ pub data Noisy { value: F64, variance: F64 }
 
 pub fn Noisy.error(self) -> F64 { @variance.sqrt() }
 
+pub fn Noisy.moved_by(self, errors: F64) -> Noisy {
+  Noisy { ..self, value: @value + errors * @error() }
+}
+
 // How many standard errors this is from zero.
 pub fn Noisy.deviations(self) -> F64 { @value.abs() / @error() }
 
