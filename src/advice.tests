@@ -7,7 +7,11 @@ const bench = Lab { stokes: [0.3, -0.5, 0.4], brightness: 20_000.0, background: 
 fn advise(counts: [Judged]) -> Advice {
   tally = Tally.of(counts, prep: 1)
   estimate = Estimate.of(tally)
-  next(Sample.of(tally), estimate, warnings.find(tally, estimate, has_background_changed: false))
+  next(
+    Sample.of(tally),
+    estimate,
+    warnings.find(tally, estimate, [tally], has_background_changed: false),
+  )
 }
 
 fn counts_at(lab: Lab, settings: [Setting?], seconds: Int = 1) -> List<Judged> {

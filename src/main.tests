@@ -832,6 +832,7 @@ test "a second preparation has its own state, and the first one's background and
     expect field(second, "drift") == "s1 unknown\ns2 unknown\ns3 unknown"
 
     first = ask("STATE north/a/1")
+    expect field(first, "warning") == "" and field(second, "warning") == ""
     expect field(first, "detectors") == field(second, "detectors")
     for (label, in_first, in_second) in [("s1", 0.6, 0.0), ("s2", 0.0, 0.8), ("s3", 0.0, 0.0)] {
       expect is_about(first, label, in_first) and is_about(second, label, in_second)
@@ -848,5 +849,28 @@ test "a direction that only other preparations measured is unknown" {
     expect field(reply, "session") == "north/a/3" and is_about(reply, "s1", -0.6)
     expect ["s2", "s3", "fidelity"].all(label => field(reply, label) == "unknown")
     expect field(reply, "next") == "D unmeasured"
+  })
+}
+
+test "opposite settings make a pair only within one preparation, and all pairs are judged" {
+  with_server(() => {
+    send_all(["DARK {north} b 1 0 10000 0 0"])
+    send_counts("b", number: 2, time: 10_000, [("H", 5000, 5000), ("V 2", 1000, 9000)])
+    for (prep, s1) in [(1, 0.0), (2, 0.8)] {
+      reply = ask("STATE north/b/{prep}")
+      expect field(reply, "detectors") == "unknown" and field(reply, "warning") == ""
+      expect is_about(reply, "s1", s1) and measure(reply, "s1").1 > 0.05
+    }
+
+    send_counts("b", number: 6, time: 12_000, [("V", 5000, 5000)])
+    for prep in 1..=2 {
+      reply = ask("STATE north/b/{prep}")
+      expect is_about(reply, "detectors", 1.0) and field(reply, "warning") == "one-pair"
+    }
+
+    send_counts("b", number: 8, time: 13_000, [("H 2", 5000, 5000)])
+    for prep in 1..=2 {
+      expect field(ask("STATE north/b/{prep}"), "warning") == "pairs-disagree"
+    }
   })
 }

@@ -68,7 +68,7 @@ pub fn lines(rows: [Row], prep: Prep, goal: Target? = none) -> List<Text> {
     report.push("drift {axis.name} {drift_text(found)}")
   }
 
-  warned = warnings.find(tally, estimate, background.has_changed(judged))
+  warned = warnings.find(tally, estimate, tallies, background.has_changed(judged))
   for done, warning in warned {
     invariant if warned[..done].has(:no_background) { report.has("warning no-background") }
 

@@ -8,15 +8,17 @@ test "every coordinate is printed exactly" {
   }
 }
 
+type FewPreps = Int where 1 <= it <= 3
+
 // A count at a setting, or with none a background check.
-data Step { setting: Setting?, duration: CountingTime, a: Clicks, b: Clicks }
+data Step { setting: Setting?, duration: CountingTime, a: Clicks, b: Clicks, prep: FewPreps = 1 }
 
 fn rows_of(steps: [Step]) -> List<Row> {
   var sent = List<Record>(), start = 0
   for step in steps {
     count = Count { start, duration: step.duration, a: step.a, b: step.b }
     if step.setting is some(setting) {
-      sent.extend([:set(start, setting, 1), :count(count)])
+      sent.extend([:set(start, setting, step.prep), :count(count)])
     } else {
       sent.push(:dark(count))
     }
@@ -29,14 +31,18 @@ fn rows_of(steps: [Step]) -> List<Row> {
 
 test "whatever was counted, the printed state is possible, and every number is finite" (
   steps: List<Step>,
+  prep: FewPreps,
 ) {
-  report = lines(rows_of(steps), prep: 1, target.parse(["0.1", "0.2", "0.3"]))
+  report = lines(rows_of(steps), prep, target.parse(["0.1", "0.2", "0.3"]))
   expect report.all(line => not line.contains("NaN") and not line.contains("Infinity"))
 
   var squares = 0
   for axis in Axis.all {
     line = report.first_where(each => each.starts_with(axis.name)) else panic("each has a line")
-    if steps.all(step => step.setting?.axis != axis) { expect line == "{axis.name} unknown" }
+    if steps.all(step => step.setting?.axis != axis or step.prep != prep) {
+      expect line == "{axis.name} unknown"
+    }
+
     if line.words().list() is [_, value, "+-", _] {
       units = value.replace(".", "").to_int() else panic("it's a number")
       squares += units * units
@@ -135,12 +141,13 @@ test "a drift's error includes the doubt about the detectors" {
 type Tenths = Int where -10 <= it <= 10
 type Luck = Int where -1 <= it <= 1  // in standard errors
 
-fn step_of(judged: Judged) -> Step {
+fn step_of(judged: Judged, prep: FewPreps = 1) -> Step {
   Step {
     setting: if judged.fate is :light(setting, _) { setting } else { none },
     duration: judged.count.duration,
     a: judged.count.a,
     b: judged.count.b,
+    prep,
   }
 }
 
@@ -395,4 +402,60 @@ test "no-background and one-pair come last, just when the report's other lines c
   if report.has("background unknown") and known.size > 0 { expected.push("no-background") }
   if not report.has("detectors unknown") and pairs < 2 { expected.push("one-pair") }
   expect warnings_in(report) == expected
+}
+
+fn steps_in(prep: FewPreps, bench: Lab, settings: [Setting?]) -> List<Step> {
+  settings.map(setting => step_of(bench.exact(setting), prep))
+}
+
+test "a change between preparations is neither drift nor unequal detectors, from any state to any" (
+  before: [Tenths; 3],
+  after: [Tenths; 3],
+  glare: Glare,
+) {
+  set_time_limit(120s)
+  background = (100_000.0 * F64(glare), 50_000.0 * F64(glare))
+  benches = [before, after].map(tenths => {
+    direction = sphere.per_axis(i => F64(tenths[i]) / 10.0)
+    Lab {
+      stokes: sphere.per_axis(i => direction[i] / max(sphere.length(direction), 1.0)),
+      background,
+    }
+  })
+
+  // The bench goes back and forth, so each count is next to one of the other state.
+  var steps = List<Step>()
+  for setting in lab.everything[..] + lab.everything[..] {
+    for i, bench in benches { steps.append(steps_in(i + 1, bench, [setting])) }
+  }
+
+  for i, bench in benches {
+    report = lines(rows_of(steps), prep: i + 1)
+    expect warnings_in(report) == [] and report[3].starts_with("detectors 0.5000 ")
+    for axis in Axis.all {
+      expect report.has("drift {axis.name} none")
+      expect report[4 + Int(axis)].words().get(1)?.to_float() is some(shown)
+        and (shown - bench.stokes[Int(axis)]).abs() < 0.0002
+    }
+  }
+}
+
+test "a weak detector is named in every preparation, but an impossible state only in its own" {
+  bench = Lab { stokes: [0.0, 0.0, 0.0] }
+  dead = steps_in(1, Lab { ..bench, efficiency: (0.6, 0.0) }, [none, :horizontal, :vertical])
+  report = lines(rows_of(dead + steps_in(2, bench, [:right])), prep: 2)
+  expect warnings_in(report) == ["weak-detector B"] and report.last() == "next REPAIR weak-detector"
+
+  impossible = steps_in(1, Lab { stokes: [1.0, 1.0, 0.0] }, [:horizontal, :diagonal])
+  rows = rows_of(impossible + steps_in(2, Lab { ..bench, brightness: 0.0 }, [:right]))
+  expect warnings_in(lines(rows, prep: 1)) == ["outside-sphere", "no-background"]
+  expect warnings_in(lines(rows, prep: 2)) == []
+}
+
+test "one axis in two preparations makes two pairs, unless the source was off in one" {
+  bench = Lab { stokes: [0.3, 0.0, 0.0] }
+  (brightness, expected) = each((5000.0, ""), (0.0, "one-pair"))
+  steps = steps_in(1, bench, [none, :horizontal, :vertical])
+    + steps_in(2, Lab { ..bench, brightness }, [:horizontal, :vertical])
+  expect warnings_in(lines(rows_of(steps), each(1, 2))).join(" ") == expected
 }

@@ -2,7 +2,7 @@
 // been made. The estimate would still be a tidy point in the sphere, so a student couldn't tell
 // from that.
 import ./drift
-import ./estimate { Estimate }
+import ./estimate { Estimate, has_light }
 import ./fit
 import ./optics { Axis }
 import ./sample { Noisy, Sample }
@@ -23,22 +23,30 @@ pub table Warning    | word: Str {
   background_changed | "background-changed"  // The background checks don't agree.
 }
 
-pub fn find(tally: Tally, estimate: Estimate, has_background_changed: Bool) -> List<Warning> {
+// An axis's two settings, which were both counted within one preparation.
+data Pair { sample: Sample, axis: Axis, is_known: Bool }
+
+// `session` has a tally for each preparation, and all of their pairs are judged.
+pub fn find(
+  tally: Tally,
+  estimate: Estimate,
+  session: [Tally],
+  has_background_changed: Bool,
+) -> List<Warning> {
   claim result.has(:no_background)
     == (tally.dark.counts == 0 and any axis: Axis { estimate.point.along(axis) is not none })
 
-  sample = Sample.of(tally)
   known = Axis.all.filter(axis => estimate.point.along(axis) is not none)
-  misfits = Axis.all.filter_map(axis => misfit(sample, axis, estimate.ratio))
+  pairs = session.flat_map(each => pairs_in(each))
+  misfits = pairs.filter_map(pair => misfit(pair, estimate.ratio))
   Warning.all.filter(warning => {
     is_plain = match warning {
       :outside_sphere => estimate.overshoot > significance
-      :pairs_disagree => do_pairs_disagree(sample)
-      :weak_a => Axis.all.any(axis => holds_at_both(sample, axis, (a, b) => is_far_below(a, b)))
-      :weak_b => Axis.all.any(axis => holds_at_both(sample, axis, (a, b) => is_far_below(b, a)))
+      :pairs_disagree => do_pairs_disagree(pairs)
+      :weak_a => pairs.any(pair => holds_at_both(pair, (a, b) => is_far_below(a, b)))
+      :weak_b => pairs.any(pair => holds_at_both(pair, (a, b) => is_far_below(b, a)))
       :no_background => tally.dark.counts == 0 and not known.is_empty()
-      :one_pair =>
-        estimate.ratio_error is not none and known.count(axis => has_pair(tally, axis)) < 2
+      :one_pair => estimate.ratio_error is not none and pairs.count(pair => pair.is_known) < 2
       :background_changed => has_background_changed
     }
 
@@ -46,34 +54,36 @@ pub fn find(tally: Tally, estimate: Estimate, has_background_changed: Bool) -> L
   })
 }
 
-fn has_pair(tally: Tally, axis: Axis) -> Bool {
-  (positive, negative) = axis.settings()
-  tally.light[Int(positive)].counts > 0 and tally.light[Int(negative)].counts > 0
+fn pairs_in(tally: Tally) -> List<Pair> {
+  sample = Sample.of(tally)
+  Axis.all
+    .filter(axis => sample.has_pair(axis))
+    .map(axis => Pair { sample, axis, is_known: has_light(tally, axis) })
 }
 
 // The fit learns little or nothing from a pair in which a detector saw no light. Such a pair can
 // still contradict the ratio that was used, and then this gives the likeliest reason.
-fn misfit(sample: Sample, axis: Axis, ratio: F64) -> Warning? {
-  gap = try drift.between_opposites(axis, sample, ratio)
+fn misfit(pair: Pair, ratio: F64) -> Warning? {
+  gap = try drift.between_opposites(pair.axis, pair.sample, ratio)
   if gap.deviations() <= significance { return none }
-  if holds_at_both(sample, axis, (a, b) => may_be_far_below(a, b)) { return :weak_a }
-  if holds_at_both(sample, axis, (a, b) => may_be_far_below(b, a)) { return :weak_b }
+  if holds_at_both(pair, (a, b) => may_be_far_below(a, b)) { return :weak_a }
+  if holds_at_both(pair, (a, b) => may_be_far_below(b, a)) { return :weak_b }
   :pairs_disagree
 }
 
 // This is how drift shows if it comes between a setting and its opposite.
-fn do_pairs_disagree(sample: Sample) -> Bool {
-  pairs = Axis.all.filter_map(axis => fit.imbalance_from(sample, axis))
-  pairs.any(one => pairs.any(other => {
+fn do_pairs_disagree(pairs: [Pair]) -> Bool {
+  imbalances = pairs.filter_map(pair => fit.imbalance_from(pair.sample, pair.axis))
+  imbalances.any(one => imbalances.any(other => {
     one.value - other.value > significance * (one.variance + other.variance).sqrt()
   }))
 }
 
 // A pure state can leave a detector dark at one setting, but not at its opposite too.
-fn holds_at_both(sample: Sample, axis: Axis, holds: fn(Noisy, Noisy) -> Bool) -> Bool {
-  (positive, negative) = axis.settings()
+fn holds_at_both(pair: Pair, holds: fn(Noisy, Noisy) -> Bool) -> Bool {
+  (positive, negative) = pair.axis.settings()
   [positive, negative].all(setting => {
-    (a, b) = sample.net(sample.at(setting))
+    (a, b) = pair.sample.net(pair.sample.at(setting))
     holds(a, b)
   })
 }
