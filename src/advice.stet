@@ -1,4 +1,5 @@
 // Chooses the most useful thing to do next.
+import ./calibration
 import ./estimate { Estimate }
 import ./fit
 import ./optics { Axis, Setting }
@@ -17,7 +18,13 @@ pub type Advice =
   | measure(Measurement, Reason)
   | repair  // A detector is weak, so more counting won't help.
 
-pub fn next(sample: Sample, estimate: Estimate, warned: [Warning]) -> Advice {
+// `others` are the samples of the session's other preparations.
+pub fn next(
+  sample: Sample,
+  estimate: Estimate,
+  warned: [Warning],
+  others: [Sample] = [],
+) -> Advice {
   if warned.has(:weak_a) or warned.has(:weak_b) { return :repair }
 
   if Axis.all.first_where(axis => sample.along(axis).seconds == 0.0) is some(axis) {
@@ -45,7 +52,7 @@ pub fn next(sample: Sample, estimate: Estimate, warned: [Warning]) -> Advice {
   }
 
   choices = Setting.all[..].map(setting => Measurement.light(setting)) + [:dark]
-  best = choices.min_by(choice => total_variance(foresee(sample, estimate, choice)))
+  best = choices.min_by(choice => total_variance(foresee(sample, estimate, choice), others))
     else panic("there are seven choices")
   :measure(best, :precision)
 }
@@ -80,19 +87,21 @@ fn foresee(sample: Sample, estimate: Estimate, measurement: Measurement) -> Samp
 
 // The sum of the three axes' variances, found by moving each input by its standard error in turn.
 // Resampling would give about the same, but its own noise could decide between close choices.
-fn total_variance(sample: Sample) -> F64 {
-  center = fit.fit(sample).stokes
-  var variance = squared_distance(fit.fit(sample, fit.assumption.moved_by(1.0)).stokes, center)
+fn total_variance(sample: Sample, others: [Sample]) -> F64 {
+  // A ratio that other preparations have shown needn't be measured again in this one.
+  known = calibration.imbalance_from(others.map(other => Sample { ..other, dark: sample.dark }))
+  center = fit.fit(sample, known).stokes
+  var variance = squared_distance(fit.fit(sample, known.moved_by(1.0)).stokes, center)
   for i, exposure in sample.light {
     for moved in exposure.nudges() {
       var other = sample
       other.light[i] = moved
-      variance += squared_distance(fit.fit(other).stokes, center)
+      variance += squared_distance(fit.fit(other, known).stokes, center)
     }
   }
 
   for dark in sample.dark.nudges() {
-    variance += squared_distance(fit.fit(Sample { ..sample, dark }).stokes, center)
+    variance += squared_distance(fit.fit(Sample { ..sample, dark }, known).stokes, center)
   }
 
   variance

@@ -18,7 +18,7 @@ data Correction { dark: Exposure, imbalance: Noisy }
 // just one preparation, or no pair.
 pub fn Calibration.of(samples: [Sample]) -> Calibration? {
   if samples.size == 1 { return none }
-  paired = samples.filter(sample => Axis.all.any(axis => sample.has_pair(axis)))
+  paired = with_pairs(samples)
 
   // The first of them lends its redraws of the background and the assumption to all.
   first = try paired.first()
@@ -33,6 +33,18 @@ pub fn Calibration.of(samples: [Sample]) -> Calibration? {
       imbalance: fit.imbalance(draw.sample, draw.assumed),
     }),
   }
+}
+
+// What these preparations show of the imbalance, with no resampling.
+pub fn imbalance_from(samples: [Sample]) -> Noisy {
+  paired = with_pairs(samples)
+  if paired is [only] { return fit.imbalance(only) }
+  pool = Pool.of(paired) else return fit.assumption
+  fit.combine(fit.assumption, [pool.imbalance()])
+}
+
+fn with_pairs(samples: [Sample]) -> List<Sample> {
+  samples.filter(sample => Axis.all.any(axis => sample.has_pair(axis)))
 }
 
 // The pairs keep their weights in each resampling. If they were weighed again, what chance gave to

@@ -75,7 +75,8 @@ pub fn lines(rows: [Row], prep: Prep, goal: Target? = none) -> List<Text> {
     report.push("warning {warning.word}")
   }
 
-  report.push(next_line(advice.next(sample, estimate, warned)))
+  others = tallies.filter(each => each.prep != prep).map(each => Sample.of(each))
+  report.push(next_line(advice.next(sample, estimate, warned, others)))
   prove shows_point(report, estimate.point)
   report
 }

@@ -459,3 +459,18 @@ test "one axis in two preparations makes two pairs, unless the source was off in
     + steps_in(2, Lab { ..bench, brightness }, [:horizontal, :vertical])
   expect warnings_in(lines(rows_of(steps), each(1, 2))).join(" ") == expected
 }
+
+test "the advice doesn't ask again for a ratio that other preparations have shown" {
+  // s1 has few clicks, but along a pure state its opposite would show nothing of the detectors.
+  mine = steps_in(3, Lab { stokes: [1.0, 0.0, 0.0] }, [none, :diagonal, :right])
+    + [Step { setting: :horizontal, duration: 1, a: 100, b: 0, prep: 3 }]
+  expect lines(rows_of(mine), prep: 3).last() is some("next A precision" | "next L precision")
+
+  var earlier = List<Step>()
+  for prep in 1..=each(1, 2) {
+    earlier.append(steps_in(prep, Lab { stokes: [0.3, 0.0, 0.0] }, [:horizontal, :vertical]))
+  }
+
+  expect lines(rows_of(earlier + mine), prep: 3).last()
+    is some("next H precision" | "next V precision")
+}
