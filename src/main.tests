@@ -583,6 +583,7 @@ fn check_against_list(actions: [Action]) {
     }
 
     name = "{place.bench()}/{place.session()}"
+    expect ask("PREPS {name} H") == ask("PREPS south/alone-{i} H")
     expect ask("STATE {name} H") == ask("STATE south/alone-{i} H").replace("south/alone-{i}", name)
   }
 }
@@ -849,6 +850,48 @@ test "a direction that only other preparations measured is unknown" {
     expect field(reply, "session") == "north/a/3" and is_about(reply, "s1", -0.6)
     expect ["s2", "s3", "fidelity"].all(label => field(reply, label) == "unknown")
     expect field(reply, "next") == "D unmeasured"
+  })
+}
+
+test "a student follows the fidelity from one preparation to the next" {
+  with_server(() => {
+    send_two_preps()
+    send_counts("a", number: 18, time: 18_000, [("H 3", 2100, 4100)])
+    list = ask("PREPS north/a D")
+    expect is_about(list, "prep 1 used 5 warnings 0 fidelity", 0.5)
+    expect is_about(list, "prep 2 used 3 warnings 0 fidelity", 0.9)
+    expect list.lines()[2..] == ["prep 3 used 1 warnings 0 fidelity unknown", "END"]
+    expect ask("PREPS north D") == list
+    expect ask("STATE north/a/4") == "ERR no-data"
+    expect ask("PREPS north/never") == "ERR no-data" and ask("PREPS south") == "ERR no-data"
+    expect ask("PREPS{each(" north/a/1", " north/", " north 1 1 1", "")}") == "ERR syntax"
+  })
+}
+
+test "a list has no line until there's a SET, and counts a changed background as a warning" {
+  with_server(() => {
+    send_all(["DARK {north} d 1 0 1000 100 60"])
+    expect ask("PREPS north/d") == "END"
+
+    send_counts("d", number: 2, time: 1000, [("H", 2600, 2560)])
+    send_all(["DARK {north} d 4 2000 1000 120 50", "DARK {north} d 5 3000 1000 1520 1210"])
+    expect field(ask("STATE north"), "session") == "north/d"
+    expect field(ask("STATE north"), "warning") == "background-changed"
+    expect ask("PREPS north/d") == "prep 1 used 1 warnings 1\nEND"
+  })
+}
+
+test "a list that's read while a new preparation arrives never has a count under the wrong one" {
+  with_server(() => {
+    send_counts("a", number: 1, time: 0, [("H", 800, 200)])
+    records = ["SET {north} a 3 1000 H 2", "COUNT {north} a 4 1000 1000 200 800"]
+    replies = simulate(only: [], () => tasks.map_index(4, i => {
+      if i < 2 { send(records[i], "socket-{i}") } else { ask("PREPS north", "student-{i}") }
+    }))
+
+    expect replies[..2] == ["OK a 3", "OK a 4"]
+    expect replies[2..].all(list => field(list, "prep 1") == "used 1 warnings 1")
+    expect field(ask("PREPS north"), "prep") == "1 used 1 warnings 1\n2 used 1 warnings 1"
   })
 }
 

@@ -20,6 +20,15 @@ pub spec fn is_true_to(report: [Text], fates: [Judged], prep: Prep, goal: Target
     }
 }
 
+// Each of these preparations has its line, in turn, and there's no other.
+pub spec fn lists_preps(list: [Text], named: [Prep], fates: [Judged]) -> Bool {
+  list.size == named.size and every i in 0..list.size { says_used(list[i], named[i], fates) }
+}
+
+spec fn says_used(line: Text, prep: Prep, fates: [Judged]) -> Bool {
+  "prep {prep} used {count_used(fates, prep)} warnings ".bytes.is_prefix_of(line.bytes)
+}
+
 // The fidelity is unknown just if it depends on an axis that's shown as unknown.
 spec fn says_fidelity(report: [Text], goal: Target?) -> Bool {
   given = goal else return true

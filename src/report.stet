@@ -2,19 +2,17 @@
 part promises, proofs/report
 
 import ./advice { Advice }
-import ./background
-import ./calibration { Calibration }
 import ./drift { Drift }
 import ./estimate { Estimate }
 import ./optics { Axis, Setting }
 import ./preps
 import ./records { Prep }
 import ./sample { Exposure, Sample }
+import ./session { Session }
 import ./sphere { Coordinate, Point }
 import ./tally { Tally }
 import ./target { Target }
 import ./timeline { Fate, Judged, Row }
-import ./warnings
 
 pub fn lines(rows: [Row], prep: Prep, goal: Target? = none) -> List<Text> {
   claim if timeline.is_in_number_order(rows) {
@@ -28,19 +26,14 @@ pub fn lines(rows: [Row], prep: Prep, goal: Target? = none) -> List<Text> {
       and (not timeline.is_in_number_order(rows) or tally.adds_up(timeline.by_the_rules(rows)))
   }
 
-  // **Once.** No click is in two counts. That they're refused rests on an index that a proof can't
-  // see into, so it's checked again here.
+  // **Once.** No click is in two counts.
   claim records.are_apart(rows.filter_map(row => row.clicks()))
 
-  if records.has_overlap(rows.filter_map(row => row.clicks())) {
-    panic("counts that overlap are never saved")
-  }
-
-  judged = timeline.judge(rows)
-  tallies = preps.named(rows).map(each => Tally.of(judged, each))
+  session = Session.of(rows)
+  judged = session.judged
   tally = Tally.of(judged, prep)
   sample = Sample.of(tally)
-  estimate = Estimate.of(tally, Calibration.of(tallies.map(each => Sample.of(each))))
+  estimate = Estimate.of(tally, session.calibration)
   proof totals_count_fates(tally, judged)
   var report: List<Text> = [
     records_line(rows),
@@ -68,17 +61,36 @@ pub fn lines(rows: [Row], prep: Prep, goal: Target? = none) -> List<Text> {
     report.push("drift {axis.name} {drift_text(found)}")
   }
 
-  warned = warnings.find(tally, estimate, tallies, background.has_changed(judged))
+  warned = session.warnings(tally, estimate)
   for done, warning in warned {
     invariant if warned[..done].has(:no_background) { report.has("warning no-background") }
 
     report.push("warning {warning.word}")
   }
 
-  others = tallies.filter(each => each.prep != prep).map(each => Sample.of(each))
+  others = session.tallies.filter(each => each.prep != prep).map(each => Sample.of(each))
   report.push(next_line(advice.next(sample, estimate, warned, others)))
   prove shows_point(report, estimate.point)
   report
+}
+
+// A line for each preparation that a SET names.
+pub fn progress(rows: [Row], goal: Target? = none) -> List<Text> {
+  claim if timeline.is_in_number_order(rows) {
+    lists_preps(result, preps.named(rows), timeline.by_the_rules(rows))
+  }
+
+  session = Session.of(rows)
+  session.tallies.map(tally => progress_line(session, tally, goal))
+}
+
+fn progress_line(session: Session, tally: Tally, goal: Target?) -> Text {
+  claim if tally.adds_up(session.judged) { says_used(result, tally.prep, session.judged) }
+
+  estimate = Estimate.of(tally, session.calibration)
+  warned = session.warnings(tally, estimate)
+  line = "prep {tally.prep} used {tally.used()} warnings {warned.size}"
+  if goal is some(given) { "{line} {fidelity_line(estimate, given)}" } else { line }
 }
 
 // A record that's lost from the very end can't be noticed until a later one arrives.
@@ -90,9 +102,9 @@ fn records_line(rows: [Row]) -> Text {
 }
 
 fn counts_line(tally: Tally) -> Text {
-  used = tally.light.sum(total => total.counts)
   left_out = "moving {tally.moving.counts} unset {tally.unset.counts}"
-  line = "counts used {used} dark {tally.dark.counts} {left_out} waiting {tally.waiting.counts}"
+  line =
+    "counts used {tally.used()} dark {tally.dark.counts} {left_out} waiting {tally.waiting.counts}"
   if tally.other == 0 { line } else { "{line} other {tally.other}" }
 }
 

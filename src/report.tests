@@ -474,3 +474,33 @@ test "the advice doesn't ask again for a ratio that other preparations have show
   expect lines(rows_of(earlier + mine), prep: 3).last()
     is some("next H precision" | "next V precision")
 }
+
+test "the list repeats each preparation's own report, and all have one background and ratio" (
+  counts: List<(Setting?, FewPreps, Light, Light)>,
+  has_target: Bool,
+) {
+  set_time_limit(120s)
+  steps = counts.map(((setting, prep, a, b)) => Step {
+    setting,
+    duration: 1000,
+    a: light_levels[a],
+    b: light_levels[b],
+    prep,
+  })
+
+  rows = rows_of(steps)
+  goal = if has_target { target.parse(["D"]) } else { none }
+  var expected = List<Text>(), shared = Set<List<Text>>()
+  for prep in 1..=3 {
+    used = steps.count(step => step.setting is not none and step.prep == prep)
+    if used == 0 { continue }
+    report = lines(rows, prep, goal)
+    ending = if has_target { " {report[7]}" } else { "" }
+    expected.push("prep {prep} used {used} warnings {warnings_in(report).size}{ending}")
+    of_session = warnings_in(report).filter(word => word is not "outside-sphere" | "no-background")
+    shared.add(of_session + report[2..4])
+  }
+
+  expect progress(rows, goal) == expected
+  expect shared.size <= 1
+}

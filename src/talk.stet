@@ -16,11 +16,12 @@ const max_line_size = 512
 
 pub const options: listener.Options = listener.Options { idle_timeout: 30m, shutdown_timeout: 4s }
 
+// A session or a preparation that's left out is the latest.
 type Request =
   | benches
   | sessions(bench: Name)
-  // What's left out is the latest.
   | state(bench: Name, session: Name?, prep: Prep?, goal: Target?)
+  | preps(bench: Name, session: Name?, goal: Target?)
 
 type Refusal = no_data | retry
 
@@ -29,13 +30,17 @@ fn parse(line: [u8]) -> Request? {
   match words {
     ["BENCHES"] => :benches
     ["SESSIONS", bench] => :sessions(try Name.of(bench))
-    ["STATE", place, ..] => {
+    [verb, place, ..] => {
       parts = place.split('/').list()
-      if parts.size > 3 { return none }
+      bench = try Name.of(try parts.first())
       session: Name? = if parts.get(1) is some(name) { try Name.of(name) } else { none }
-      prep: Prep? = if parts.get(2) is some(number) { try parse_prep(number) } else { none }
       goal: Target? = if words.size > 2 { try target.parse(words[2..]) } else { none }
-      :state(try Name.of(try parts.first()), session, prep, goal)
+      match (verb, parts.size) {
+        ("STATE", 1 | 2) => :state(bench, session, none, goal)
+        ("STATE", 3) => :state(bench, session, try parse_prep(parts[2]), goal)
+        ("PREPS", 1 | 2) => :preps(bench, session, goal)
+        else => none
+      }
     }
     else => none
   }
@@ -93,6 +98,15 @@ fn respond(request: Request, benches: [Text]) -> List<Text> {
     }
   }
 
+  // So is a list of preparations.
+  claim if succeeds and request is :preps(bench, asked, _) {
+    any State.rows(saved, _, session) returned rows {
+      saved.has_just(bench, session, rows)
+        and (asked is none or asked == session)
+        and report.lists_preps(result, preps.named(rows), timeline.by_the_rules(rows))
+    }
+  }
+
   // Those are the records that are on disk.
   claim before State.rows(saved, _, _) {
     any saved_state.Database<State>.state(_) returned synced { identical(saved, synced) }
@@ -105,12 +119,7 @@ fn respond(request: Request, benches: [Text]) -> List<Text> {
       names.map(name => "session {name}")
     }
     :state(bench, asked, asked_prep, goal) => {
-      (session, rows) = store.read_state(database.state(), state => {
-        name = asked else state.latest_sessions(bench).first() else fail Refusal.no_data
-        (name, state.rows(bench, name))
-      })
-
-      if rows.is_empty() { fail Refusal.no_data }
+      (session, rows) = read_session(bench, asked)
       if asked_prep is some(prep) and not preps.named(rows).has(prep) { fail Refusal.no_data }
       prep = asked_prep else preps.latest(rows)
 
@@ -118,7 +127,21 @@ fn respond(request: Request, benches: [Text]) -> List<Text> {
       results = cores.compute(() => report.lines(rows, prep, goal)) else fail Refusal.retry
       [title(bench, session, prep, rows)] + results
     }
+    :preps(bench, asked, goal) => {
+      (_, rows) = read_session(bench, asked)
+      cores.compute(() => report.progress(rows, goal)) else fail Refusal.retry
+    }
   }
+}
+
+fn read_session(bench: Name, asked: Name?) -> (Name, List<Row>) {
+  (session, rows) = store.read_state(database.state(), state => {
+    name = asked else state.latest_sessions(bench).first() else fail Refusal.no_data
+    (name, state.rows(bench, name))
+  })
+
+  if rows.is_empty() { fail Refusal.no_data }
+  (session, rows)
 }
 
 fn title(bench: Name, session: Name, prep: Prep, rows: [Row]) -> Text {

@@ -51,6 +51,8 @@ pub fn Tally.of(judged: [Judged], prep: Prep) -> Tally {
   tally
 }
 
+pub fn Tally.used(self) -> Int { @light.sum(total => total.counts) }
+
 pub spec fn Tally.adds_up(self, judged: [Judged]) -> Bool {
   (every setting: Setting {
     is_total(@light[Int(setting)], judged, :light(setting, @prep))

@@ -1,0 +1,41 @@
+// All that's worked out once for a session, whichever of its preparations is reported on.
+import ./background
+import ./calibration { Calibration }
+import ./estimate { Estimate }
+import ./preps
+import ./records
+import ./sample { Sample }
+import ./tally { Tally }
+import ./timeline { Judged, Row }
+import ./warnings { Warning }
+
+pub data Session {
+  judged: List<Judged>,
+  tallies: List<Tally>,  // for each preparation that a SET names, in number order
+  calibration: Calibration?,
+  has_background_changed: Bool,
+}
+
+pub fn Session.of(rows: [Row]) -> Session {
+  claim if timeline.is_in_number_order(rows) { result.judged == timeline.by_the_rules(rows) }
+  claim result.tallies.map(tally => tally.prep) == preps.named(rows)
+  claim every tally in result.tallies { tally.adds_up(result.judged) }
+
+  // **Once.** No click is in two counts. That they're refused rests on an index that a proof can't
+  // see into, so it's checked again here.
+  claim records.are_apart(rows.filter_map(row => row.clicks()))
+
+  if records.has_overlap(rows.filter_map(row => row.clicks())) {
+    panic("counts that overlap are never saved")
+  }
+
+  judged = timeline.judge(rows)
+  tallies = preps.named(rows).map(prep => Tally.of(judged, prep))
+  calibration = Calibration.of(tallies.map(tally => Sample.of(tally)))
+  has_background_changed = background.has_changed(judged)
+  Session { judged, tallies, calibration, has_background_changed }
+}
+
+pub fn Session.warnings(self, tally: Tally, estimate: Estimate) -> List<Warning> {
+  warnings.find(tally, estimate, @tallies, @has_background_changed)
+}
