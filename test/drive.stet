@@ -36,9 +36,9 @@ pub fn deliver(socket: net.Socket, numbers: [Int], answer: Str, datagram: fn(Int
   panic("some records were never answered")
 }
 
-pub fn ask(port: net.Port) -> List<Text> {
+pub fn ask(port: net.Port, request: Str = "STATE north 0.6 0 -0.8") -> List<Text> {
   connection = net.connect("127.0.0.1", port)
-  connection.add("STATE north 0.6 0 -0.8\n")
+  connection.add("{request}\n")
   var reader = streams.LineReader.new(512), lines = List<Text>()
   while connection.next_line(edit reader) and reader.line() != "END" {
     if reader.line().starts_with("ERR") { panic("a request was refused") }
