@@ -10,12 +10,16 @@ pub fn named(rows: [Row]) -> List<Prep> {
   }
 
   var is_seen = [false; 100]
-  for row in rows {
+  for done, row in rows {
+    invariant every each: Prep { is_seen[each] == is_named(rows[..done], each) }
+
     if row.record is some(:set(_, _, prep)) { is_seen[prep] = true }
   }
 
   var found = List<Prep>()
   for prep in 1..100 {
+    invariant every each: Prep { found.has(each) == (each < prep and is_seen[each]) }
+
     if is_seen[prep] { found.push(prep) }
   }
 
@@ -27,10 +31,23 @@ pub fn latest(rows: [Row]) -> Prep {
   claim if timeline.is_in_number_order(rows) { is_latest(rows, result) }
 
   var found: Prep = 1, since: BenchTime = 0
-  for row in rows {
+  spec var at = -1
+  for done, row in rows {
+    invariant -1 <= at < done
+    invariant if at < 0 {
+      found == 1 and since == 0
+    } else {
+      rows[at].record is some(:set(time, _, given)) and time == since and given == found
+    }
+
+    invariant every i in 0..done {
+      if rows[i].record is some(:set(time, _, _)) { time < since or (time == since and i <= at) }
+    }
+
     if row.record is some(:set(time, _, prep)) and time >= since {
       found = prep
       since = time
+      spec at = done
     }
   }
 

@@ -89,8 +89,13 @@ fn progress_line(session: Session, tally: Tally, goal: Target?) -> Text {
 
   estimate = Estimate.of(tally, session.calibration)
   warned = session.warnings(tally, estimate)
-  line = "prep {tally.prep} used {tally.used()} warnings {warned.size}"
-  if goal is some(given) { "{line} {fidelity_line(estimate, given)}" } else { line }
+  used = tally.used()
+  ending = if goal is some(given) { " {fidelity_line(estimate, given)}" } else { "" }
+  prove if tally.adds_up(session.judged) { used == count_used(session.judged, tally.prep) } by {
+    totals_count_fates(tally, session.judged)
+  }
+
+  "prep {tally.prep} used {used} warnings {warned.size}{ending}"
 }
 
 // A record that's lost from the very end can't be noticed until a later one arrives.

@@ -103,7 +103,7 @@ fn respond(request: Request, benches: [Text]) -> List<Text> {
     any State.rows(saved, _, session) returned rows {
       saved.has_just(bench, session, rows)
         and (asked is none or asked == session)
-        and report.lists_preps(result, preps.named(rows), timeline.by_the_rules(rows))
+        and any report.progress(given, _) returned lines { given == rows and result == lines }
     }
   }
 
@@ -145,6 +145,13 @@ fn read_session(bench: Name, asked: Name?) -> (Name, List<Row>) {
 }
 
 fn title(bench: Name, session: Name, prep: Prep, rows: [Row]) -> Text {
+  claim result
+    == if any other: Prep { other != 1 and preps.is_named(rows, other) } {
+      "session {bench}/{session}/{prep}"
+    } else {
+      "session {bench}/{session}"
+    }
+
   has_others = preps.named(rows).any(named => named != 1)
   if has_others { "session {bench}/{session}/{prep}" } else { "session {bench}/{session}" }
 }

@@ -1,4 +1,6 @@
 // A session's counts, added up by what became of them, as one of its preparations sees them.
+part proofs/tally
+
 import ./optics { Setting }
 import ./records { Count, Prep }
 import ./timeline { Fate, Judged }
@@ -36,8 +38,17 @@ pub fn Tally.of(judged: [Judged], prep: Prep) -> Tally {
 
   var tally = Tally { prep }
   for done, each in judged {
-    invariant tally.prep == prep and tally.adds_up(judged[..done])
+    invariant tally.prep == prep and tally.other == count_others(judged[..done], prep)
+    invariant every setting: Setting {
+      is_total(tally.light[Int(setting)], judged[..done], :light(setting, prep))
+    }
 
+    invariant is_total(tally.dark, judged[..done], :dark)
+    invariant is_total(tally.moving, judged[..done], :moving)
+    invariant is_total(tally.unset, judged[..done], :unset)
+    invariant is_total(tally.waiting, judged[..done], :waiting)
+
+    spec before = tally
     match each.fate {
       :light(setting, used_for) if used_for == prep => tally.light[Int(setting)].add(each.count)
       :light(_, _) => tally.other += 1
@@ -46,6 +57,23 @@ pub fn Tally.of(judged: [Judged], prep: Prep) -> Tally {
       :unset => tally.unset.add(each.count)
       :waiting => tally.waiting.add(each.count)
     }
+
+    prove every setting: Setting {
+      is_total(tally.light[Int(setting)], judged[..done + 1], :light(setting, prep))
+    } by {
+      one_more(
+        before.light[Int(setting)],
+        tally.light[Int(setting)],
+        judged,
+        done,
+        :light(setting, prep),
+      )
+    }
+
+    proof one_more(before.dark, tally.dark, judged, done, :dark)
+    proof one_more(before.moving, tally.moving, judged, done, :moving)
+    proof one_more(before.unset, tally.unset, judged, done, :unset)
+    proof one_more(before.waiting, tally.waiting, judged, done, :waiting)
   }
 
   tally
@@ -57,14 +85,19 @@ pub spec fn Tally.adds_up(self, judged: [Judged]) -> Bool {
   (every setting: Setting {
     is_total(@light[Int(setting)], judged, :light(setting, @prep))
   })
-    and @other == judged.count(each => each.fate is :light(_, prep) and prep != @prep)
+    and @other == count_others(judged, @prep)
     and is_total(@dark, judged, :dark)
     and is_total(@moving, judged, :moving)
     and is_total(@unset, judged, :unset)
     and is_total(@waiting, judged, :waiting)
 }
 
+spec fn count_others(judged: [Judged], prep: Prep) -> Int {
+  judged.count(each => each.fate is :light(_, used_for) and used_for != prep)
+}
+
 spec fn is_total(total: Total, judged: [Judged], fate: Fate) -> Bool {
+  opaque
   mine = judged.filter(each => each.fate == fate)
   total.counts == mine.size
     and total.duration == mine.sum(each => each.count.duration)
