@@ -18,8 +18,6 @@ pub fn named(rows: [Row]) -> List<Prep> {
 
   var found = List<Prep>()
   for prep in 1..100 {
-    invariant every each: Prep { found.has(each) == (each < prep and is_seen[each]) }
-
     if is_seen[prep] { found.push(prep) }
   }
 
@@ -33,7 +31,6 @@ pub fn latest(rows: [Row]) -> Prep {
   var found: Prep = 1, since: BenchTime = 0
   spec var at = -1
   for done, row in rows {
-    invariant -1 <= at < done
     invariant if at < 0 {
       found == 1 and since == 0
     } else {

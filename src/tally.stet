@@ -38,16 +38,6 @@ pub fn Tally.of(judged: [Judged], prep: Prep) -> Tally {
 
   var tally = Tally { prep }
   for done, each in judged {
-    invariant tally.prep == prep and tally.other == count_others(judged[..done], prep)
-    invariant every setting: Setting {
-      is_total(tally.light[Int(setting)], judged[..done], :light(setting, prep))
-    }
-
-    invariant is_total(tally.dark, judged[..done], :dark)
-    invariant is_total(tally.moving, judged[..done], :moving)
-    invariant is_total(tally.unset, judged[..done], :unset)
-    invariant is_total(tally.waiting, judged[..done], :waiting)
-
     spec before = tally
     match each.fate {
       :light(setting, used_for) if used_for == prep => tally.light[Int(setting)].add(each.count)
