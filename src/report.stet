@@ -26,6 +26,13 @@ pub fn lines(rows: [Row], prep: Prep, goal: Target? = none) -> List<Text> {
       and (not timeline.is_in_number_order(rows) or tally.adds_up(timeline.by_the_rules(rows)))
   }
 
+  // It's corrected by this session's calibration.
+  claim before Estimate.of(_, calibration) {
+    any Session.of(given) returned session {
+      given == rows and identical(calibration, session.calibration)
+    }
+  }
+
   // **Once.** No click is in two counts.
   claim records.are_apart(rows.filter_map(row => row.clicks()))
 

@@ -21,6 +21,13 @@ pub fn Session.of(rows: [Row]) -> Session {
   claim result.tallies.map(tally => tally.prep) == preps.named(rows)
   claim every tally in result.tallies { tally.adds_up(result.judged) }
 
+  // The calibration is made from the used counts in those tallies, and from nothing else.
+  claim any Calibration.of(samples) returned calibration {
+    identical(result.calibration, calibration)
+      and samples.size == result.tallies.size
+      and every i in 0..samples.size { identical(samples[i], Sample.of(result.tallies[i])) }
+  }
+
   // **Once.** No click is in two counts. That they're refused rests on an index that a proof can't
   // see into, so it's checked again here.
   claim records.are_apart(rows.filter_map(row => row.clicks()))
