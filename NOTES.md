@@ -38,6 +38,7 @@ None.
 - `background-changed` is given just when, at some boundary between the used background checks in time order, a detector's rate over all those before differs from its rate over all those after by more than five standard errors. It's the last warning, appears for every preparation, and changes neither a number nor `next`.
 - That standard error is the larger of two: the one from each side's own clicks, and the one that a steady rate would give. So a very short check doesn't set it off by chance.
 - The detectors' ratio is learned from all of a session's pairs, and is taken to be fixed for the session. A pair is an axis's two settings within one preparation, so one axis in two preparations makes two pairs.
+- Once two or more preparations have pairs, `detectors` is `unknown` until the pairs together show light in both detectors at both settings, by three standard errors. That takes a little more than in one preparation.
 - Until the counts show otherwise, the detectors' ratio is taken to be 1, give or take a factor of 1.65.
 - The source isn't taken to be steady. So with just one pair of opposite settings, a change of state between the two can pass for unequal detectors.
 - A pair that saw light at both settings gets a warning if it's five standard errors from the ratio in use. That's `weak-detector` if one detector may have under a twentieth of the other's light at both, and otherwise `pairs-disagree`, even with just one pair.

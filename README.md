@@ -1,6 +1,6 @@
 # A quantum state from clicks
 
-A server for a teaching lab. Benches stream their filter settings and detector counts to it over UDP. Students connect over TCP, and read the polarization state at their bench, its uncertainty, its closeness to their target, any drift, and what to measure next.
+A server for a teaching lab. Benches stream their filter settings and detector counts to it over UDP. Students connect over TCP, and read the polarization state at their bench, its uncertainty, its closeness to their target, any drift, and what to measure next. A session can hold several prepared states, which share one calibration.
 
 ## Running it
 
@@ -8,7 +8,7 @@ A server for a teaching lab. Benches stream their filter settings and detector c
     KEY=$(od -An -N16 -tx1 /dev/urandom | tr -d ' ')
     BENCH_KEYS=north:$KEY tmp/main --benches 127.0.0.1:9000 --students 127.0.0.1:9000 &
 
-`BENCH_KEYS` lists the benches, as `name:key,name:key`. A key has to be one word of a datagram. If it's empty, has white space in it, or is too long for any record, the server names its bench and exits with 2. Records are saved in the folder that `DATA` names, or in ./data. Keys travel unencrypted and guesses aren't slowed, so use random ones, on the lab's own network.
+`BENCH_KEYS` lists the benches, as `name:key,name:key`. A key has to be one word of a datagram. If it's empty, has white space in it, or is too long for any record, the server names its bench and exits with 2. Records are saved in the folder that `DATA` names, or in ./data. A build from before there were preparations won't start on a folder that this one has opened, so copy it first if you may go back. Keys travel unencrypted and guesses aren't slowed, so use random ones, on the lab's own network.
 
 Once it prints `ready`, play a bench and a student from bash:
 
@@ -44,15 +44,31 @@ The student gets this:
     next D unmeasured
     END
 
+The student turns a wave plate to get nearer to H, and measures this second preparation. It keeps the session's background and the detectors' ratio, so one count is enough:
+
+    send MOVE  9 15000
+    send SET   10 40000 H 2
+    send COUNT 11 40000 1000 9600 290
+
+    echo "PREPS north H" >&4; sed '/^END/q' <&4
+
+That lists both. `STATE north` now reports on the second, and `STATE north/monday/1` on the first.
+
+    prep 1 used 3 warnings 1 fidelity 0.8008 +- 0.0025
+    prep 2 used 1 warnings 1 fidelity 0.9498 +- 0.0035
+    END
+
 ## What benches send
 A bench has a filter, and detectors A and B behind a polarizing beam splitter. The filter's setting is H, V, D, A, R or L, and sends that polarization to detector A and the opposite one to B. Each datagram is one record, of at most 512 bytes:
 
     MOVE  key session number time                  the filter began to move
-    SET   key session number time setting          it came to rest
+    SET   key session number time setting [prep]   it came to rest
     COUNT key session number start duration a b    A and B clicked this many times
     DARK  key session number start duration a b    the same with the beam blocked
 
-- A session is one experiment on one state, and begins with its first record. Its name, like a bench's, is 1 to 64 letters, digits, `-`, `_` or `.`. Start a new one if the bench's clock restarts.
+- A session is one experiment with one background and one pair of detectors, and begins with its first record. Its name, like a bench's, is 1 to 64 letters, digits, `-`, `_` or `.`. Start a new one if the bench's clock restarts.
+- `prep` numbers the state that's prepared, from 1 to 99. **Leaving it off means 1,** and not the current one, so give it in every SET. A count belongs to the preparation of the SET that it's used under, and a bench may return to an earlier one.
+- **Send MOVE when a student begins to adjust the state,** and a SET with the new preparation once they've finished. A SET that changes the preparation is an instant move, so without the MOVE, the counts taken during the adjustment go to the old one.
 - Number a session's records from 1, up to 200,000, in the order that they happen. A count happens when it ends.
 - Times are whole milliseconds on the bench's clock, up to 10¹⁴. A count lasts up to a day, and has up to 10¹² clicks in each detector.
 - Send each record again until it's answered. There's no need to wait before sending the next.
@@ -69,22 +85,26 @@ A bench has a filter, and detectors A and B behind a polarizing beam splitter. T
 ## What students ask
 A request is one line, and its answer ends with the line `END`. A refusal is the one line `ERR no-data`, `ERR retry` or `ERR syntax`, and the last of those closes the connection.
 
-    BENCHES                           the benches' names
-    SESSIONS bench                    its latest 100 sessions, newest first
-    STATE bench[/session] [target]    a report, by default on the latest session
+    BENCHES                                  the benches' names
+    SESSIONS bench                           its latest 100 sessions, newest first
+    STATE bench[/session[/prep]] [target]    a report on one preparation
+    PREPS bench[/session] [target]           a line for each preparation, in number order
+
+The session is by default the bench's latest, and the preparation is that of the session's latest SET. One that no SET names gets `ERR no-data`. A line of `PREPS` has the preparation's `used` counts, how many `warnings` its report has, and with a target, that report's fidelity.
 
 A target is a setting's letter, or three Stokes parameters such as `0.6 0 -0.8`. In a report, `+-` gives one standard error. Apart from a drift's, it comes from 1,000 resamplings.
 
 | Line | What it says |
 |-|-|
+| `session` | The bench and the session, and also the preparation once any SET names one other than 1. The state, fidelity, drift and advice go by that preparation's own counts. |
 | `records` | How many have arrived, and how many with lower numbers are `missing`. It ends in `refused N` if N numbers got `ERR overlap` and no record has taken them since. Those are neither arrived nor missing, and aren't in the `counts` line. |
-| `counts` | How many were `used` for the state, or as `dark` background checks. Those left out were taken while the filter was `moving`, or while it was still `unset`, or are `waiting` for a missing record that might be a move. |
-| `background` | A's and B's clicks a second with the beam blocked. While it's `unknown`, nothing is subtracted, and the errors don't allow for it. |
-| `detectors` | B's efficiency over A's, which opposite settings such as H and V reveal. While it's `unknown`, the estimate leans on their being about equal, and the errors are wider. |
+| `counts` | How many were `used` for this preparation, or as `dark` background checks. Those left out were taken while the filter was `moving`, or while it was still `unset`, or are `waiting` for a missing record that might be a move. It ends in `other N` if N were used for other preparations. All but `used` and `other` are the session's. |
+| `background` | A's and B's clicks a second with the beam blocked, over the whole session. While it's `unknown`, nothing is subtracted, and the errors don't allow for it. |
+| `detectors` | B's efficiency over A's, for the whole session. It's learned from every pair, which is two opposite settings such as H and V within one preparation. While it's `unknown`, the estimate leans on their being about equal, and the errors are wider. |
 | `s1` `s2` `s3` | The state: H is +1 and V is −1 on `s1`, and likewise D and A on `s2`, and R and L on `s3`. An axis is `unknown` until light has been seen along it. A fit outside the sphere is moved to the nearest point on it, weighed by the errors. |
 | `fidelity` | The closeness to the target, from 0 to 1. It's `unknown` if it depends on an unknown axis. |
 | `drift` | For each axis, the clearest change between earlier and later counts at one setting, and the bench's time `at` which it came. It's `none` under five standard errors of the counts, and `unknown` until a setting has been counted twice. The error that's shown also has the doubt about the detectors and the background. |
-| `warning` | A reason not to trust the estimate yet. They come in the order of the table below. |
+| `warning` | A reason not to trust the estimate yet. They come in the order of the table below. `outside-sphere` and `no-background` are about this preparation, and the others appear for every one. |
 | `next` | The setting to try, or `DARK`. That's because it's `unmeasured`, or an axis's light was too `faint`, or it should do most for `precision`. A faint axis gets whichever of its two settings has had less time. After `outside-sphere` or `pairs-disagree`, it asks for each setting that has no used count, to find the cause. With a `weak-detector`, it's `REPAIR weak-detector`, since more counting won't help. |
 
 | Warning | What it means | What to do |
@@ -93,29 +113,33 @@ A target is a setting's letter, or three Stokes parameters such as `0.6 0 -0.8`.
 | `pairs-disagree` | Opposite settings don't fit one ratio for the detectors. That's how drift shows if it comes between a setting and its opposite. | Count the settings that `next` asks for. If the bench was knocked, steady it and start a new session. |
 | `weak-detector A` or `B` | That detector sees little or none of the light. | Check its cable, power and alignment, and then start a new session. |
 | `no-background` | A state is shown, but the background is unknown. Even 1% of it can put the state many errors out. | Block the beam and take a DARK. It corrects the earlier counts too. |
-| `one-pair` | The `detectors` number rests on one pair of opposite settings. A knock between the two would pass for unequal detectors, and mislead on every axis. | Count both settings of a second axis, such as D and A, with the source on. If there was a knock, you should then get `pairs-disagree`. |
+| `one-pair` | The `detectors` number rests on one pair of opposite settings. A knock between the two would pass for unequal detectors, and mislead on every axis. | Count both settings of a second axis, such as D and A, or of any axis in another preparation, with the source on. If there was a knock, you should then get `pairs-disagree`. |
 | `background-changed` | A detector's rate with the beam blocked was over five standard errors higher or lower after some time than before it. The checks are still pooled, so every state in the session may be many errors out. | Find what changed, such as the room lights, a door or a screen, and keep it steady. Then start a new session, with a DARK before and after the counts. More DARKs won't mend this one. |
 
 ## Limits
 - A very weak detector with few clicks can mislead with no warning. Detectors are assumed to be within a factor of two or three, and a few clicks don't outweigh that. If one has a tenth of the other's efficiency, an axis can be five errors out. Count for longer, at opposite settings.
 - After a DARK of only a few clicks, background alone can pass for light, and an axis is then shown as known with the source off. Make the DARK long enough to see plenty of clicks.
+- A pair along a pure state, such as H and V in pure H, shows nothing of the detectors, however often it's repeated. If `detectors` stays `unknown`, count both settings of another axis.
 
 ## How sure you can be
 The proofs cover calls that return. They trust the libraries for the store, the network and the keys.
 
 ### Proved
-**What a student reads** (talk.stet, promises.stet). A report is made from all of the saved records and refusals of the session that it names, at the bench that was asked for, and from no others. In the lines that are sent:
+**What a student reads** (talk.stet, promises.stet). A report is made from all of the saved records and refusals of the session that it names, at the bench that was asked for, and from no others. It's on the preparation that was asked for, which some SET names, or else on that of the latest SET, and its first line names it as described above. In the lines that are sent:
 - The three coordinates, as printed, are within the unit sphere.
-- An axis and its drift are `unknown` if neither of its settings has a used count.
+- An axis and its drift are `unknown` if neither of its settings has a count that was used for this preparation.
 - The fidelity is `unknown` just if it depends on an axis that's shown as unknown. Otherwise no value of an unknown axis could change it, beyond rounding (target.stet).
 - If any coordinate is shown and no background check was used, there's a `warning no-background`.
-- The `counts` line tallies each count once, under its fate.
-- The state is estimated from totals that hold each used count once. The counts that were left out make no difference to the estimate. With no background check, an axis whose used counts have 100 clicks is known (estimate.stet).
+- The `counts` line tallies each count once, under its fate, and as `used` only if it was used for this preparation.
+- The state is estimated from totals that hold each of this preparation's used counts once, and each used background check. Other preparations' counts reach the estimate only through the session's calibration (calibration.stet), which is made from the used counts' totals. The counts that were left out make no difference. That the calibration carries only the ratio and the background is only tested.
+- With no background check, an axis whose used counts have 100 clicks is known (estimate.stet).
+
+`PREPS` is made from the same records. It has one line for each preparation that a SET names, in number order, with the right number of `used` counts.
 
 **What becomes of a count** (timeline.stet). Its fate is exactly the one that NOTES.md gives it, as written out in fates.stet, even with ties, missing records and refusals. A refused number isn't a missing record. Apart from that:
-- A count is used for a setting only if the saved records put the filter there from the count's start to its end. If no record is missing and they do put it there, the count is used.
+- A count is used for at most one setting and one preparation, and only if the saved records put the bench at both from the count's start to its end. If no record is missing and they do put it there, the count is used.
 - A background check is left out if it begins during a move, or a move begins during it. If no record is missing, one that ends before the filter is first touched is used.
-- A count is held back while a missing record might be its move: one that isn't `waiting` keeps its fate, whatever arrives later under a missing or a higher number. This supposes that the bench numbers its records in the order that they happen, which the server doesn't check. If no record is missing, no count waits.
+- A count is held back while a missing record might be its move: one that isn't `waiting` keeps its fate, including its preparation, whatever arrives later under a missing or a higher number. This supposes that the bench numbers its records in the order that they happen, which the server doesn't check. If no record is missing, no count waits.
 - A count that takes a refused number changes no other count's fate, whatever its time.
 
 **What's saved** (collector.stet, state.stet).
@@ -133,10 +157,13 @@ The proofs cover calls that return. They trust the libraries for the store, the 
 
 ### Only tested
 - The rest of the floating-point work, which is the corrections, the errors, and the values of the state, the fidelity, drift, the other warnings and advice. Those tests use a simulated bench, and no real one has been tried.
+- That other preparations affect a state only through the ratio that their pairs show, and that the errors stay honest with many of them (calibration.tests, pool.tests).
+- That the warnings and the fidelity in `PREPS` are those of each report, and that all reports have the same `background` and `detectors`.
+- That a record is read back from its saved form, and that an older SET is in preparation 1.
 - The check of the keys at startup.
 - Reading the fields of datagrams and requests, and that a good one gets an answer.
 - The list of sessions, and which is the latest.
 - Printing the rest of a report, including the `records` line, and joining its lines.
 - That acknowledged records and refusals survive crashes and power failures.
 
-src/main.tests compares the whole server with a plain list of records. test/run.stet sends the largest session through the built server, and test/refusals.stet one that's nearly all refused.
+src/main.tests compares the whole server with a plain list of records. test/run.stet sends the largest session through the built server, test/refusals.stet one that's nearly all refused, and test/preps.stet one with 99 preparations.
