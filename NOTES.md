@@ -15,6 +15,7 @@ None.
 9. Another preparation's counts reach my state only through the detectors' ratio, so a direction that I didn't measure in this preparation is unknown.
 10. Each good count is used for exactly one preparation, and never the wrong one, however records were lost, repeated or reordered.
 11. A change between preparations never passes for drift or for unequal detectors, and the errors stay honest however many preparations there are.
+12. My density matrix is of the same preparation, and from the same counts, as the report that I'd get at that moment. Asking for it changes nothing.
 
 ## Other rules
 - A bench has just the six settings H, V, D, A, R and L. Other wave-plate angles aren't accepted.
@@ -53,8 +54,12 @@ None.
   4. An unknown axis is `faint`. That asks for DARK if the background has had less time than the axis, and otherwise for whichever of the axis's two settings has had less time, or H, D or R on a tie.
   5. Whatever should do most for `precision`.
 - The state is the average over all of a preparation's counts, even if it drifted. Its errors don't allow for the drift.
+- A density matrix is a state that's shown, so rules 1, 2, 6 and 8 hold for it too:
+  - An entry that falls between two last digits is rounded toward the unpolarized state, and not to the nearest. So the matrix, as printed, never has a negative eigenvalue.
+  - An entry is `unknown` just when its axis is in the report.
+  - All of the report's `warning` lines follow the four entries, in the same order.
 - A target whose length is within 0.01 of 1 is taken as a pure state, and a longer one is refused.
-- If a session's saved counts were ever found to overlap, a student who asked for its report would be disconnected, and the fault logged.
+- If a session's saved counts were ever found to overlap, a student who asked for its report or its matrix would be disconnected, and the fault logged.
 - The same records and refusals always give the same report.
 - A bench needs its key to send. Anyone who can reach the students' port may read every bench.
 - A key is refused at startup if it's over 501 bytes, since even the shortest MOVE couldn't hold it. A shorter one may still leave too little room for a bench's other records.
