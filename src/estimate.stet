@@ -103,6 +103,8 @@ pub fn Estimate.error_of(self, quantity: fn([F64; 3]) -> F64) -> F64 {
   spread(@resampled.map(stokes => quantity(stokes)), quantity(@stokes))
 }
 
+pub fn Estimate.error_along(self, axis: Axis) -> F64 { @error_of(stokes => stokes[Int(axis)]) }
+
 spec fn has_plenty(tally: Tally, axis: Axis) -> Bool {
   (positive, negative) = axis.settings()
   (one, other) = (tally.light[Int(positive)], tally.light[Int(negative)])

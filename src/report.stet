@@ -2,6 +2,7 @@
 part promises, proofs/report
 
 import ./advice { Advice }
+import ./density { Entry }
 import ./drift { Drift }
 import ./estimate { Estimate }
 import ./optics { Axis, Setting }
@@ -13,6 +14,7 @@ import ./sphere { Coordinate, Point }
 import ./tally { Tally }
 import ./target { Target }
 import ./timeline { Fate, Judged, Row }
+import ./warnings { Warning }
 
 pub fn lines(rows: [Row], prep: Prep, goal: Target? = none) -> List<Text> {
   claim if timeline.is_in_number_order(rows) {
@@ -72,13 +74,23 @@ pub fn lines(rows: [Row], prep: Prep, goal: Target? = none) -> List<Text> {
   for done, warning in warned {
     invariant if warned[..done].has(:no_background) { report.has("warning no-background") }
 
-    report.push("warning {warning.word}")
+    report.push(warning_line(warning))
   }
 
   others = session.tallies.filter(each => each.prep != prep).map(each => Sample.of(each))
   report.push(next_line(advice.next(sample, estimate, warned, others)))
   prove shows_point(report, estimate.point)
   report
+}
+
+// The state that `lines` reports, as a density matrix. A student may copy this and never read the
+// report, so it has the same warnings.
+pub fn matrix(rows: [Row], prep: Prep) -> List<Text> {
+  session = Session.of(rows)
+  tally = Tally.of(session.judged, prep)
+  estimate = Estimate.of(tally, session.calibration)
+  entries = Entry.all.map(entry => entry_line(estimate, entry))
+  entries + session.warnings(tally, estimate).map(warning => warning_line(warning))
 }
 
 // A line for each preparation that a SET names.
@@ -136,8 +148,14 @@ fn axis_line(estimate: Estimate, axis: Axis) -> Text {
   claim (result == "{axis.name} unknown") == (estimate.point.along(axis) is none)
 
   coordinate = estimate.point.along(axis) else return "{axis.name} unknown"
-  error = estimate.error_of(stokes => stokes[Int(axis)])
-  "{axis.name} {coordinate_text(coordinate)} +- {error_text(error)}"
+  "{axis.name} {coordinate_text(coordinate)} +- {error_text(estimate.error_along(axis))}"
+}
+
+// Halving the error and rounding it up gives just what halving the axis's printed error would.
+fn entry_line(estimate: Estimate, entry: Entry) -> Text {
+  value = entry.of_point(estimate.point) else return "{entry.label} unknown"
+  error = estimate.error_along(entry.axis) / 2.0
+  "{entry.label} {coordinate_text(value)} +- {error_text(error)}"
 }
 
 fn fidelity_line(estimate: Estimate, goal: Target) -> Text {
@@ -157,6 +175,8 @@ fn drift_text(found: Drift) -> Text {
       "{value_text(shift.change.value)} +- {error_text(shift.change.error())} at {shift.at}"
   }
 }
+
+fn warning_line(warning: Warning) -> Text { "warning {warning.word}" }
 
 fn next_line(next: Advice) -> Text {
   match next {

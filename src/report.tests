@@ -504,3 +504,79 @@ test "the list repeats each preparation's own report, and all have one backgroun
   expect progress(rows, goal) == expected
   expect shared.size <= 1
 }
+
+// ## The density matrix
+
+// The value and the error in a line such as "s1 0.6000 +- 0.0049", in ten-thousandths. This is none
+// if the line says that they're unknown.
+fn units_in(line: Str, label: Str) -> (Int, Int)? {
+  if line == "{label} unknown" { return none }
+  [first, value, "+-", error] = line.words().list() else panic("it has a value and an error")
+  expect first == label and value != "-0.0000"
+  (units_of(value), units_of(error))
+}
+
+fn units_of(number: Str) -> Int {
+  expect number.cut('.').1?.size == 4
+  number.replace(".", "").to_int() else panic("it's a number")
+}
+
+// Compares a matrix with what a student would work out by hand from the printed report.
+fn check_matrix(rows: [Row], prep: Prep) {
+  (report, answer) = (lines(rows, prep), matrix(rows, prep))
+  by_hand = [
+    ("hh", 1, 10_000, 1),
+    ("vv", 1, 10_000, -1),
+    ("hv-real", 2, 0, 1),
+    ("hv-imag", 3, 0, -1),
+  ]
+  var values = List<Int?>()
+  for i, (label, axis, offset, sign) in by_hand {
+    entry = units_in(answer[i], label)
+    values.push(entry.map(((value, _)) => value))
+    if units_in(report[3 + axis], "s{axis}") is some((stokes, stokes_error)) {
+      expect entry is some((value, error))
+        and (2 * value - (offset + sign * stokes)).abs() <= 1
+        and error == (stokes_error + 1) / 2
+    } else {
+      expect entry is none
+    }
+  }
+
+  // It's possible if the unknown entries are those of unpolarized light.
+  (hh, vv) = (values[0] else 5000, values[1] else 5000)
+  (real, imag) = (values[2] else 0, values[3] else 0)
+  expect hh + vv == 10_000 and hh * vv >= real * real + imag * imag
+  expect answer[4..] == report.filter(line => line.starts_with("warning "))
+}
+
+test "whatever was counted, the matrix is possible, and has the report's state and warnings" (
+  steps: List<Step>,
+  prep: FewPreps,
+) {
+  set_time_limit(120s)
+  check_matrix(rows_of(steps), prep)
+}
+
+test "so it is for a pure state in any direction, in dim light or bright" (
+  raw: [i8; 3],
+  level: Light,
+  prep: FewPreps,
+) {
+  set_time_limit(120s)
+  direction = sphere.per_axis(i => F64(raw[i]))
+  stokes = sphere.per_axis(i => direction[i] / max(sphere.length(direction), 1.0))
+  bench = Lab { stokes, brightness: [1e2, 1e4, 1e7, 1e11][level] }
+  other = Lab { stokes: [0.3, 0.0, 0.0] }
+  steps = steps_in(1, other, [:horizontal, :vertical]) + steps_in(2, bench, lab.everything)
+  check_matrix(rows_of(steps), prep)
+}
+
+test "half an error is half of the printed one, rounded up, even at the edge of a digit" {
+  for units in 0..=20_000 {
+    edge = F64(units) / 10_000.0
+    for error in [edge, edge * (1.0 - F64.epsilon()), edge * (1.0 + F64.epsilon()), edge + 5e-5] {
+      expect units_of(error_text(error / 2.0)) == (units_of(error_text(error)) + 1) / 2
+    }
+  }
+}
