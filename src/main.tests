@@ -584,6 +584,7 @@ fn check_against_list(actions: [Action]) {
 
     name = "{place.bench()}/{place.session()}"
     expect ask("PREPS {name} H") == ask("PREPS south/alone-{i} H")
+    expect ask("MATRIX {name}") == ask("MATRIX south/alone-{i}").replace("south/alone-{i}", name)
     expect ask("STATE {name} H") == ask("STATE south/alone-{i} H").replace("south/alone-{i}", name)
   }
 }
@@ -710,6 +711,8 @@ test "whatever is refused, lost or sent in its place, just the right counts are 
     latest = sets.max_by(sent => (sent.time, sent.number))?.prep
     for prep in 1..=4 {
       reply = ask("STATE north/monday/{prep}")
+      matrix = ask("MATRIX north/monday/{prep}")
+      expect matrix.lines()[0] == reply.lines()[0]
       if not sets.any(sent => sent.prep == prep) {
         expect reply == "ERR no-data"
         continue
@@ -717,7 +720,9 @@ test "whatever is refused, lost or sent in its place, just the right counts are 
 
       expect field(reply, "counts") == ledger.counts_line(prep)
       expect field(reply, "records") == ledger.records_line()
-      if latest == prep { expect ask("STATE north") == reply }
+      if latest == prep {
+        expect ask("STATE north") == reply and ask("MATRIX north") == matrix
+      }
     }
   })
 }
@@ -915,5 +920,147 @@ test "opposite settings make a pair only within one preparation, and all pairs a
     for prep in 1..=2 {
       expect field(ask("STATE north/b/{prep}"), "warning") == "pairs-disagree"
     }
+  })
+}
+
+// ## The density matrix
+
+// The state is (0.6, 0.2, -0.4), and B is half as efficient as A.
+fn send_mixed_state() {
+  send_all(["DARK {north} m 1 0 10000 1000 1000"])
+  send_counts("m", number: 2, time: 10_000, [
+    ("H 1", 8100, 1100),
+    ("V 1", 2100, 4100),
+    ("D 1", 6100, 2100),
+    ("A 1", 4100, 3100),
+    ("R 1", 3100, 3600),
+    ("L 1", 7100, 1600),
+  ])
+}
+
+const mixed_entries: [Str; 5] = [
+  "hh 0.8000 +- 0.0036",
+  "vv 0.2000 +- 0.0036",
+  "hv-real 0.1000 +- 0.0043",
+  "hv-imag 0.2000 +- 0.0044",
+  "END",
+]
+
+fn send_second_state() {
+  send_counts("m", number: 14, time: 16_000, [
+    ("H 2", 4100, 3100),
+    ("D 2", 2100, 4100),
+    ("R 2", 7600, 1350),
+  ])
+}
+
+fn send_unpolarized() {
+  send_all(["DARK {north} u 1 0 10000 1000 1000"])
+  counts = ["H 1", "V 1", "D 1", "A 1", "R 1", "L 1"].map(setting => (setting, 5100, 5100))
+  send_counts("u", number: 2, time: 10_000, counts)
+}
+
+test "a student reads the state as a density matrix" {
+  with_server(() => {
+    send_mixed_state()
+    expect ask("STATE north").lines()[5..8]
+      == ["s1 0.6000 +- 0.0072", "s2 0.2000 +- 0.0085", "s3 -0.4000 +- 0.0087"]
+    answer = ask("MATRIX north")
+    expect answer.lines()[0] == "session north/m" and answer.lines()[1..] == mixed_entries
+  })
+}
+
+test "each preparation has its own matrix, and asking for one changes nothing" {
+  with_server(() => {
+    send_mixed_state()
+    send_second_state()
+    before = (ask("STATE north/m"), ask("PREPS north/m H"))
+
+    second = ask("MATRIX north/m")
+    expect field(second, "session") == "north/m/2" and second.lines().size == 6
+    for (label, value) in [("hh", 0.4), ("vv", 0.6), ("hv-real", -0.3), ("hv-imag", -0.25)] {
+      expect (measure(second, label).0 - value).abs() <= 0.001
+    }
+
+    first = ask("MATRIX north/m/1")
+    expect first.lines()[0] == "session north/m/1" and first.lines()[1..] == mixed_entries
+    expect (ask("STATE north/m"), ask("PREPS north/m H")) == before
+  })
+}
+
+test "unpolarized light has zeros with no minus sign" {
+  with_server(() => {
+    send_mixed_state()
+    send_unpolarized()
+    expect ask("MATRIX north").lines() == [
+      "session north/u",
+      "hh 0.5000 +- 0.0037",
+      "vv 0.5000 +- 0.0037",
+      "hv-real 0.0000 +- 0.0036",
+      "hv-imag 0.0000 +- 0.0038",
+      "END",
+    ]
+  })
+}
+
+test "a matrix is refused as a report is, and takes no target" {
+  with_server(() => {
+    send_mixed_state()
+    send_second_state()
+    for place in ["north/m/3", "north/never", "south", "west"] {
+      expect ask("MATRIX {place}") == "ERR no-data"
+    }
+
+    rest = each("", " north/m/0", " north/m H", " north/m/1 0 0 1", " north/", " north/m/1/1")
+    reply = write_bytes("student", "MATRIX{rest}\nBENCHES\n", 1s)
+    expect reply.bytes() == "ERR syntax\n" and reply.is_closed()
+  })
+}
+
+test "a matrix is the same after a kill" {
+  with_server(() => {
+    send_mixed_state()
+    send_second_state()
+    send_unpolarized()
+    requests = ["MATRIX north/m/2", "MATRIX north/u"]
+    before = requests.map(request => ask(request))
+    expect before.map(answer => field(answer, "session")) == ["north/m/2", "north/u"]
+
+    kill()
+    start([])
+    expect requests.map(request => ask(request, "after-the-kill")) == before
+  })
+}
+
+test "a matrix shows what wasn't measured as unknown, and warns until the background is checked" {
+  with_server(() => {
+    send_all(["MOVE {north} w 1 0"])
+    expect ask("MATRIX north")
+      == "session north/w\nhh unknown\nvv unknown\nhv-real unknown\nhv-imag unknown\nEND"
+
+    send_counts("w", number: 2, time: 1000, [("D", 8000, 2000), ("A", 2000, 8000)])
+    answer = ask("MATRIX north")
+    expect is_about(answer, "hv-real", 0.3)
+    expect ["hh", "vv", "hv-imag"].all(label => field(answer, label) == "unknown")
+    expect answer.lines()[5..] == ["warning no-background", "warning one-pair", "END"]
+
+    send_all(["DARK {north} w 6 3000 10000 0 0"])
+    expect ask("MATRIX north").lines()[5..] == ["warning one-pair", "END"]
+  })
+}
+
+test "a matrix that's read while a new preparation arrives is of the one that it names" {
+  with_server(() => {
+    send_counts("a", number: 1, time: 0, [("H", 800, 200)])
+    before = ask("MATRIX north")
+    send_all(["COUNT {north} a 4 1000 1000 200 800"])
+    replies = simulate(only: [], () => tasks.map_index(3, i => {
+      if i == 0 { send("SET {north} a 3 1000 H 2") } else { ask("MATRIX north", "student-{i}") }
+    }))
+
+    after = ask("MATRIX north")
+    expect field(before, "session") == "north/a" and is_about(before, "hh", 0.8)
+    expect field(after, "session") == "north/a/2" and is_about(after, "hh", 0.2)
+    expect replies[0] == "OK a 3" and replies[1..].all(reply => reply == before or reply == after)
   })
 }

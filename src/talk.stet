@@ -21,6 +21,7 @@ type Request =
   | benches
   | sessions(bench: Name)
   | state(bench: Name, session: Name?, prep: Prep?, goal: Target?)
+  | matrix(bench: Name, session: Name?, prep: Prep?)
   | preps(bench: Name, session: Name?, goal: Target?)
 
 type Refusal = no_data | retry
@@ -35,9 +36,10 @@ fn parse(line: [u8]) -> Request? {
       bench = try Name.of(try parts.first())
       session: Name? = if parts.get(1) is some(name) { try Name.of(name) } else { none }
       goal: Target? = if words.size > 2 { try target.parse(words[2..]) } else { none }
+      prep: Prep? = if parts.get(2) is some(number) { try parse_prep(number) } else { none }
       match (verb, parts.size) {
-        ("STATE", 1 | 2) => :state(bench, session, none, goal)
-        ("STATE", 3) => :state(bench, session, try parse_prep(parts[2]), goal)
+        ("STATE", 1..=3) => :state(bench, session, prep, goal)
+        ("MATRIX", 1..=3) if goal is none => :matrix(bench, session, prep)
         ("PREPS", 1 | 2) => :preps(bench, session, goal)
         else => none
       }
@@ -120,11 +122,16 @@ fn respond(request: Request, benches: [Text]) -> List<Text> {
     }
     :state(bench, asked, asked_prep, goal) => {
       (session, rows) = read_session(bench, asked)
-      if asked_prep is some(prep) and not preps.named(rows).has(prep) { fail Refusal.no_data }
-      prep = asked_prep else preps.latest(rows)
+      prep = choose_prep(rows, asked_prep)
 
       // This runs on another thread, so that the benches don't wait for it.
       results = cores.compute(() => report.lines(rows, prep, goal)) else fail Refusal.retry
+      [title(bench, session, prep, rows)] + results
+    }
+    :matrix(bench, asked, asked_prep) => {
+      (session, rows) = read_session(bench, asked)
+      prep = choose_prep(rows, asked_prep)
+      results = cores.compute(() => report.matrix(rows, prep)) else fail Refusal.retry
       [title(bench, session, prep, rows)] + results
     }
     :preps(bench, asked, goal) => {
@@ -142,6 +149,12 @@ fn read_session(bench: Name, asked: Name?) -> (Name, List<Row>) {
 
   if rows.is_empty() { fail Refusal.no_data }
   (session, rows)
+}
+
+fn choose_prep(rows: [Row], asked: Prep?) -> Prep {
+  prep = asked else return preps.latest(rows)
+  if not preps.named(rows).has(prep) { fail Refusal.no_data }
+  prep
 }
 
 fn title(bench: Name, session: Name, prep: Prep, rows: [Row]) -> Text {
