@@ -1,5 +1,5 @@
 // Runs the built server on the largest session that's allowed, spread over all 99 preparations, and
-// times a report and the list.
+// times a report, a density matrix and the list.
 import exec
 import net
 import settings
@@ -53,6 +53,16 @@ fn main() {
     "drift s1 none",
   ]
   if not expected.all(line => report.has(line)) { panic("the report lacks a line") }
+
+  matrix = ask_in_time(port, "MATRIX north/tuning/99")
+  entries: List<Text> = [
+    "session north/tuning/99",
+    "hh 0.8000 +- 0.0002",
+    "vv 0.2000 +- 0.0002",
+    "hv-real 0.0000 +- 0.0003",
+    "hv-imag 0.4000 +- 0.0002",
+  ]
+  if matrix != entries { panic("the matrix is wrong") }
 
   list = ask_in_time(port, "PREPS north 0.6 0 -0.8")
   if list.size != 99 { panic("a preparation isn't listed") }
