@@ -20,6 +20,21 @@ pub spec fn is_true_to(report: [Text], fates: [Judged], prep: Prep, goal: Target
     }
 }
 
+// The same rules, for a density matrix.
+pub spec fn is_matrix_true_to(matrix: [Text], fates: [Judged], prep: Prep) -> Bool {
+  matrix.size >= 4
+    // **The sphere.** density.stet shows that every Point's matrix is possible.
+    and (any point: Point { shows_matrix(matrix, point) })
+    // **The background.**
+    and (count_with(fates, :dark) > 0
+      or matrix.has("warning no-background")
+      or every entry: Entry { matrix[Int(entry)] == "{entry.label} unknown" })
+    // **Unknown.**
+    and every entry: Entry {
+      is_measured(entry.axis, fates, prep) or matrix[Int(entry)] == "{entry.label} unknown"
+    }
+}
+
 // Each of these preparations has its line, in turn, and there's no other.
 pub spec fn lists_preps(list: [Text], named: [Prep], fates: [Judged]) -> Bool {
   list.size == named.size and every i in 0..list.size { says_used(list[i], named[i], fates) }
@@ -79,6 +94,17 @@ spec fn says_coordinate(line: Text, axis: Axis, coordinate: Coordinate?) -> Bool
   opaque
   units = coordinate else return line == "{axis.name} unknown"
   ("{axis.name} ".bytes + in_decimals(units) + " +- ".bytes).is_prefix_of(line.bytes)
+}
+
+spec fn shows_matrix(matrix: [Text], point: Point) -> Bool {
+  matrix.size >= 4
+    and every entry: Entry { says_entry(matrix[Int(entry)], entry, entry.of_point(point)) }
+}
+
+spec fn says_entry(line: Text, entry: Entry, value: Coordinate?) -> Bool {
+  opaque
+  units = value else return line == "{entry.label} unknown"
+  ("{entry.label} ".bytes + in_decimals(units) + " +- ".bytes).is_prefix_of(line.bytes)
 }
 
 // Spells out a number of ten-thousandths.

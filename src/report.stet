@@ -28,6 +28,9 @@ pub fn lines(rows: [Row], prep: Prep, goal: Target? = none) -> List<Text> {
       and (not timeline.is_in_number_order(rows) or tally.adds_up(timeline.by_the_rules(rows)))
   }
 
+  // **The same state.** That's the point that the matrix is of.
+  claim shows_point(result, point_of(rows, prep))
+
   // It's corrected by this session's calibration.
   claim before Estimate.of(_, calibration) {
     any Session.of(given) returned session {
@@ -86,11 +89,32 @@ pub fn lines(rows: [Row], prep: Prep, goal: Target? = none) -> List<Text> {
 // The state that `lines` reports, as a density matrix. A student may copy this and never read the
 // report, so it has the same warnings.
 pub fn matrix(rows: [Row], prep: Prep) -> List<Text> {
+  claim if timeline.is_in_number_order(rows) {
+    is_matrix_true_to(result, timeline.by_the_rules(rows), prep)
+  }
+
+  // **The same state.** It's of the point that the report shows.
+  claim shows_matrix(result, point_of(rows, prep))
+
   session = Session.of(rows)
   tally = Tally.of(session.judged, prep)
   estimate = Estimate.of(tally, session.calibration)
+  proof totals_count_fates(tally, session.judged)
   entries = Entry.all.map(entry => entry_line(estimate, entry))
-  entries + session.warnings(tally, estimate).map(warning => warning_line(warning))
+  warned = session.warnings(tally, estimate)
+  report = entries + warned.map(warning => warning_line(warning))
+  prove if warned.find(:no_background) is some(at) { report[4 + at] == "warning no-background" }
+  prove if warned.has(:no_background) { report.has("warning no-background") }
+  prove every entry: Entry { report[Int(entry)] == entry_line(estimate, entry) }
+  prove shows_matrix(report, estimate.point)
+  prove identical(point_of(rows, prep), estimate.point)
+  report
+}
+
+// For the claims, the state that these records give for this preparation.
+fn point_of(rows: [Row], prep: Prep) -> Point {
+  session = Session.of(rows)
+  Estimate.of(Tally.of(session.judged, prep), session.calibration).point
 }
 
 // A line for each preparation that a SET names.
@@ -153,6 +177,9 @@ fn axis_line(estimate: Estimate, axis: Axis) -> Text {
 
 // Halving the error and rounding it up gives just what halving the axis's printed error would.
 fn entry_line(estimate: Estimate, entry: Entry) -> Text {
+  claim says_entry(result, entry, entry.of_point(estimate.point))
+  claim (result == "{entry.label} unknown") == (estimate.point.along(entry.axis) is none)
+
   value = entry.of_point(estimate.point) else return "{entry.label} unknown"
   error = estimate.error_along(entry.axis) / 2.0
   "{entry.label} {coordinate_text(value)} +- {error_text(error)}"

@@ -88,14 +88,26 @@ fn respond(request: Request, benches: [Text]) -> List<Text> {
         and result.size > 0
         and any report.lines(given, prep, _) returned lines {
           given == rows
-            and (if asked_prep is none {
-              preps.is_latest(rows, prep)
-            } else {
-              asked_prep == prep and preps.is_named(rows, prep)
-            })
+            and is_chosen(prep, asked_prep, rows)
             and result[0] == title(bench, session, prep, rows)
             and result[1..] == lines
             and report.is_true_to(lines, timeline.by_the_rules(rows), prep, goal)
+        }
+    }
+  }
+
+  // So is a density matrix, whose preparation is chosen in the same way.
+  claim if succeeds and request is :matrix(bench, asked, asked_prep) {
+    any State.rows(saved, _, session) returned rows {
+      saved.has_just(bench, session, rows)
+        and (asked is none or asked == session)
+        and result.size > 0
+        and any report.matrix(given, prep) returned lines {
+          given == rows
+            and is_chosen(prep, asked_prep, rows)
+            and result[0] == title(bench, session, prep, rows)
+            and result[1..] == lines
+            and report.is_matrix_true_to(lines, timeline.by_the_rules(rows), prep)
         }
     }
   }
@@ -155,6 +167,14 @@ fn choose_prep(rows: [Row], asked: Prep?) -> Prep {
   prep = asked else return preps.latest(rows)
   if not preps.named(rows).has(prep) { fail Refusal.no_data }
   prep
+}
+
+spec fn is_chosen(prep: Prep, asked: Prep?, rows: [Row]) -> Bool {
+  if asked is none {
+    preps.is_latest(rows, prep)
+  } else {
+    asked == prep and preps.is_named(rows, prep)
+  }
 }
 
 fn title(bench: Name, session: Name, prep: Prep, rows: [Row]) -> Text {
