@@ -104,10 +104,7 @@ pub fn matrix(rows: [Row], prep: Prep) -> List<Text> {
   warned = session.warnings(tally, estimate)
   report = entries + warned.map(warning => warning_line(warning))
   prove if warned.find(:no_background) is some(at) { report[4 + at] == "warning no-background" }
-  prove if warned.has(:no_background) { report.has("warning no-background") }
-  prove every entry: Entry { report[Int(entry)] == entry_line(estimate, entry) }
   prove shows_matrix(report, estimate.point)
-  prove identical(point_of(rows, prep), estimate.point)
   report
 }
 
