@@ -1,6 +1,6 @@
 # A quantum state from clicks
 
-A server for a teaching lab. Benches stream their filter settings and detector counts to it over UDP. Students connect over TCP, and read the polarization state at their bench, its uncertainty, its closeness to their target, any drift, and what to measure next. A session can hold several prepared states, which share one calibration.
+A server for a teaching lab. Benches stream their filter settings and detector counts to it over UDP. Students connect over TCP, and read the polarization state at their bench, its uncertainty, its density matrix, its closeness to their target, any drift, and what to measure next. A session can hold several prepared states, which share one calibration.
 
 ## Running it
 
@@ -88,6 +88,7 @@ A request is one line, and its answer ends with the line `END`. A refusal is the
     BENCHES                                  the benches' names
     SESSIONS bench                           its latest 100 sessions, newest first
     STATE bench[/session[/prep]] [target]    a report on one preparation
+    MATRIX bench[/session[/prep]]            that preparation's density matrix
     PREPS bench[/session] [target]           a line for each preparation, in number order
 
 The session is by default the bench's latest, and the preparation is that of the session's latest SET. One that no SET names gets `ERR no-data`. A line of `PREPS` has the preparation's `used` counts, how many `warnings` its report has, and with a target, that report's fidelity.
@@ -116,6 +117,30 @@ A target is a setting's letter, or three Stokes parameters such as `0.6 0 -0.8`.
 | `one-pair` | The `detectors` number rests on one pair of opposite settings. A knock between the two would pass for unequal detectors, and mislead on every axis. | Count both settings of a second axis, such as D and A, or of any axis in another preparation, with the source on. If there was a knock, you should then get `pairs-disagree`. |
 | `background-changed` | A detector's rate with the beam blocked was over five standard errors higher or lower after some time than before it. The checks are still pooled, so every state in the session may be many errors out. | Find what changed, such as the room lights, a door or a screen, and keep it steady. Then start a new session, with a DARK before and after the counts. More DARKs won't mend this one. |
 
+### The density matrix
+`MATRIX` gives the state that `STATE` would report, as a matrix in the H, V basis. For a state of 0.6, 0.2 and −0.4, `MATRIX north` gets this:
+
+    session north/m
+    hh 0.8000 +- 0.0036
+    vv 0.2000 +- 0.0036
+    hv-real 0.1000 +- 0.0043
+    hv-imag 0.2000 +- 0.0044
+    END
+
+| Line | Entry |
+|-|-|
+| `hh` | The top left, (1 + s1) / 2. |
+| `vv` | The bottom right, (1 − s1) / 2. |
+| `hv-real` | The real part of the top right, s2 / 2. |
+| `hv-imag` | Its imaginary part, −s3 / 2. |
+
+Textbooks differ on the sign of s3. Here R has s3 = +1, so its top right is −i/2. The bottom left is the conjugate of the top right, and isn't printed.
+
+- An entry's error is half of its axis's in the report, rounded up.
+- Half a last digit is rounded toward unpolarized light. So as printed, `hh` and `vv` add up to exactly 1, and no eigenvalue is negative.
+- If an axis is unknown, so are its entries, as in `hv-imag unknown`. Measure it before you work out eigenvalues, and don't take it for zero.
+- The report's `warning` lines, if it has any, come between the entries and `END`. Drift and advice are only in the report.
+
 ## Limits
 - A very weak detector with few clicks can mislead with no warning. Detectors are assumed to be within a factor of two or three, and a few clicks don't outweigh that. If one has a tenth of the other's efficiency, an axis can be five errors out. Count for longer, at opposite settings.
 - After a DARK of only a few clicks, background alone can pass for light, and an axis is then shown as known with the source off. Make the DARK long enough to see plenty of clicks.
@@ -133,6 +158,11 @@ The proofs cover calls that return. They trust the libraries for the store, the 
 - The `counts` line tallies each count once, under its fate, and as `used` only if it was used for this preparation.
 - The state is estimated from totals that hold each of this preparation's used counts once, and each used background check. Other preparations' counts reach the estimate only through the session's calibration (calibration.stet), which is made from the used counts' totals. The counts that were left out make no difference. That the calibration carries only the ratio and the background is only tested.
 - With no background check, an axis whose used counts have 100 clicks is known (estimate.stet).
+
+`MATRIX` chooses its preparation from the same records by the same rule, and has the same first line. In the lines that are sent (promises.stet, density.stet):
+- The entries are of the very point that a report on those records prints. Each is within 0.00005 of the table's value, and is `unknown` just if its axis is.
+- As printed, `hh` and `vv` add up to 1, and no eigenvalue is negative. If some entries are unknown, that holds with those of unpolarized light in their place.
+- If any entry is shown and no background check was used, there's a `warning no-background`.
 
 `PREPS` is made from the same records. It has one line for each preparation that a SET names, in number order, with the right number of `used` counts.
 
@@ -159,6 +189,7 @@ The proofs cover calls that return. They trust the libraries for the store, the 
 - The rest of the floating-point work, which is the corrections, the errors, and the values of the state, the fidelity, drift, the other warnings and advice. Those tests use a simulated bench, and no real one has been tried.
 - That other preparations affect a state only through the ratio that their pairs show, and that the errors stay honest with many of them (calibration.tests, pool.tests).
 - That the warnings and the fidelity in `PREPS` are those of each report, and that all reports have the same `background` and `detectors`.
+- The matrix's labels, their order and its errors, that it has all of the report's warnings, and that asking for it changes nothing.
 - That a record is read back from its saved form, and that an older SET is in preparation 1.
 - The check of the keys at startup.
 - Reading the fields of datagrams and requests, and that a good one gets an answer.
