@@ -147,17 +147,18 @@ Textbooks differ on the sign of s3. Here R has s3 = +1, so its top right is −i
 - A pair along a pure state, such as H and V in pure H, shows nothing of the detectors, however often it's repeated. If `detectors` stays `unknown`, count both settings of another axis.
 
 ## How sure you can be
-The proofs cover calls that return. They trust the libraries for the store, the network and the keys.
+The proofs cover calls that return. They trust the libraries for the store, the network and the keys. They show which counts are used, and that the state is a possible one. That it's near the true state, and that its errors are honest, is only tested. REVIEWS.md has cases where the errors and the warnings mislead.
 
 ### Proved
-**What a student reads** (talk.stet, promises.stet). A report is made from all of the saved records and refusals of the session that it names, at the bench that was asked for, and from no others. It's on the preparation that was asked for, which some SET names, or else on that of the latest SET, and its first line names it as described above. In the lines that are sent:
+**What a student reads** (talk.stet, promises.stet). A report is made from all of the saved records and refusals of the session that it names, at the bench that was asked for, and from no others. It's on the preparation that was asked for, or if none was, on that of the latest SET. Its first line names it as described above. In the lines that are sent:
 - The three coordinates, as printed, are within the unit sphere.
 - An axis and its drift are `unknown` if neither of its settings has a count that was used for this preparation.
 - The fidelity is `unknown` just if it depends on an axis that's shown as unknown. Otherwise no value of an unknown axis could change it, beyond rounding (target.stet).
 - If any coordinate is shown and no background check was used, there's a `warning no-background`.
-- The `counts` line tallies each count once, under its fate, and as `used` only if it was used for this preparation.
-- The state is estimated from totals that hold each of this preparation's used counts once, and each used background check. Other preparations' counts reach the estimate only through the session's calibration (calibration.stet), which is made from the used counts' totals. The counts that were left out make no difference. That the calibration carries only the ratio and the background is only tested.
-- With no background check, an axis whose used counts have 100 clicks is known (estimate.stet).
+- The `counts` line tallies each count once, under what became of it, and as `used` only if it was used for this preparation.
+- The state is estimated from each of this preparation's used counts once, and each used background check once. The counts that were left out make no difference to it.
+- Other preparations' used counts reach the state only through the session's calibration (calibration.stet). That this carries nothing but the detectors' ratio and the background is only tested.
+- With no background check, an axis whose used counts have 100 clicks is known (estimate.stet). Telling light from background once there's a check, as when the source is off, is only tested.
 
 `MATRIX` chooses its preparation from the same records by the same rule, and has the same first line. In the lines that are sent (promises.stet, density.stet):
 - The entries are of the very point that a report on those records prints. Each is within 0.00005 of the table's value, and is `unknown` just if its axis is.
@@ -166,11 +167,13 @@ The proofs cover calls that return. They trust the libraries for the store, the 
 
 `PREPS` is made from the same records. It has one line for each preparation that a SET names, in number order, with the right number of `used` counts.
 
-**What becomes of a count** (timeline.stet). Its fate is exactly the one that NOTES.md gives it, as written out in fates.stet, even with ties, missing records and refusals. A refused number isn't a missing record. Apart from that:
+**What becomes of a count** (timeline.stet). A count's fate is to be used, left out or kept waiting. It gets exactly the fate that NOTES.md gives it, as written out in fates.stet, even with ties, missing records and refusals. In particular:
 - A count is used for at most one setting and one preparation, and only if the saved records put the bench at both from the count's start to its end. If no record is missing and they do put it there, the count is used.
 - A background check is left out if it begins during a move, or a move begins during it. If no record is missing, one that ends before the filter is first touched is used.
-- A count is held back while a missing record might be its move: one that isn't `waiting` keeps its fate, including its preparation, whatever arrives later under a missing or a higher number. This supposes that the bench numbers its records in the order that they happen, which the server doesn't check. If no record is missing, no count waits.
-- A count that takes a refused number changes no other count's fate, whatever its time.
+- A count is held back while a missing record might be its move. So one that isn't `waiting` keeps its fate, including its preparation, whatever arrives later under a missing or a higher number. If no record is missing, no count waits.
+- A count that takes a number which got `ERR overlap` changes no other count's fate, whatever its time.
+
+Counts are sure to wait for a move only if the bench gives it a new number, in the order that things happen, and the server doesn't check that. A number that got `ERR overlap` isn't missing, so nothing waits for a MOVE or SET that reuses it, nor for one that got `ERR conflict`. Until such a move is saved, the counts during and after it can be used for the old setting and preparation.
 
 **What's saved** (collector.stet, state.stet).
 - A record is saved only under the bench that owns its key, and under its own session and number.
