@@ -34,3 +34,35 @@
 - The edges of datagrams, requests, targets and keys, a stranger's key, a repeat, and one session name at two benches.
 - 200,000 shuffled records, in 1 and in 99 preparations. Each request took under 0.2 s, and 40 students at once took 1.7 s without holding up a bench.
 - A kill while busy, and a second server on the same folder or port. No acknowledged record was lost. With its journal cut short or removed, the server exits with 4.
+
+## 2027-01-09, of aca3452
+A second review of the same code, where the first didn't look. Its two bugs are still open. Cases are written as above, and each begins with a DARK of ten seconds with 1000 1000.
+
+### Bugs, worst first
+**3. Drift in one preparation makes a steady one wrong, and nothing in its report says so.**
+- **Input.** The detectors are equal. Send H/1 5100 5100 and D/1 5100 5100. A knock then takes s1 and s2 from 0 to 0.6: H/1 8100 2100, D/1 8100 2100, V/1 2100 8100 and A/1 2100 8100. The student prepares a new, steady state with an s3 of 0, and counts R/2 5100 5100. Ask for preparation 2, with the target R.
+- **Right answer.** An s3 within a few errors of 0, or else a warning (rule 6). The server has the evidence, since it reports drift on both axes of preparation 1, by about 40 errors. NOTES.md excuses only the errors of the state that drifted, and README.md says that drift between opposite settings shows as `pairs-disagree`, in every preparation.
+- **What it did.** It gave `detectors 1.4674 +- 0.0154`, `s3 0.1894 +- 0.0112` and `fidelity 0.5947 +- 0.0056` for a true 1, 0 and 0.5. The last two are 17 errors out. The report and MATRIX have no warning and no drift, and PREPS has `warnings 0` for both preparations.
+- With the four counts after the knock sent as preparation 3, it gives `s3 0.0000 +- 0.0120`.
+- A slow slide does it too. Count H, D, R, V, A and L twice round, at 10,000 photons a second, with every axis rising from 0 by 0.04 a count, and then R/2 of unpolarized light. With random clicks, s3 was over five errors out with no warning in 404 of 500 sessions.
+
+**4. The fidelity's error can be over ten times too small while `detectors` is `unknown`.**
+- **Input.** The light is pure and one degree from H, at 0.99985, -0.01234 and 0.01234. B has half of A's efficiency, with 100,000 photons a second and no noise. Send the three counts that `next` asks for first: H/1 100092 104, D/1 49483 25409 and R/1 50717 24791. Ask with the pure target `0.8 0.42 -0.42`.
+- **Right answer.** An error that covers the true 0.8962 (rule 6). README.md allows these detectors, and says that while they're `unknown`, "the errors are wider". Its limit about few clicks doesn't apply.
+- **What it did.** It gave `fidelity 0.9012 +- 0.0004`, which is 12 errors out, with no warning. One more count, A/1 50717 24791, gives `0.8962 +- 0.0011`, so the error was narrower with less known.
+- The target `0 0.71 -0.71` got `0.4996 +- 0.0006` for a true 0.4913, in STATE and PREPS. With random clicks, that target was over five errors out in 500 of 500 sessions, and in 420 with a ratio of 0.8. At 10,000 photons a second and three degrees from H, it was 0.02 out, and over five errors in 300.
+- It takes nearly pure light close to an axis, and a target off that axis. The axes' own errors held here, as did the targets H and D. With random states and targets it was 8 in 79,000 sessions.
+
+### For the owner to decide
+- **Should a short excursion count as drift?** SPEC.md promises "any drift during the session". In an hour of H 900 300, five seconds in the middle with 300 900 take s1 from 0.6 to -0.6 and back, and the report has `drift s1 none`. That fits README.md's test of earlier against later counts, and the average hardly moves.
+- **Should a change of state be able to get `next REPAIR`?** Send D 5100 5100, A 5100 5100, H 10100 100, V 10100 100, R 5100 5100 and L 5100 5100, as when the light is turned from H to V and the SET leaves off its preparation. That gets `detectors 1.0000 +- 0.0103` with `weak-detector B`, and no `pairs-disagree`, though B saw half of the light before and after. A loose cable could look the same, but README.md names only the detector.
+- **Should counts with the source off be able to undo a measurement?** H 8100 1100, V 2100 4100, D 5100 2600 and A 5100 2600 give `s1 0.6000 +- 0.0071`. If the bench then counts an hour at H with the laser off, 360000 360000, it's `s1 unknown`. README.md says that an axis is unknown only "until light has been seen along it".
+- **Does rule 5 cover a data folder that's replaced while in use?** After it was moved away and an older copy put in its place, two records still got `OK`, and were only in the moved folder. Twelve seconds later the store had noticed, logged it, and the reply was `ERR retry`.
+
+### What else was tried, and held
+- Drift. In 60,000 steady sessions with counts of 1 ms to 1 s, and a source that faded or went off, one drift was false. Of 328,000 drifts after a knock, with each setting counted on both sides of it, none was five errors out.
+- 12,000 steady sessions of 20 to 99 preparations. No axis or ratio was five errors out. About 0.5% got a false warning, and those that I read were like bug 2.
+- Following `next` for 25 counts, in 7,000 sessions, some with other preparations. It always found the ratio. Its errors were typically 8% smaller than from taking the settings in turn, and at worst 21% larger.
+- Odd lists of keys, IPv6, senders that vanish, and requests that are pipelined, end in CRLF or are followed by a half-close. A last request with no newline gets no answer.
+- A data folder reached through a link, writes that fail and then recover, and a folder from the build before preparations, killed and then opened by this one. No acknowledged record was lost.
+- Two million records in ten sessions. Saving didn't slow, and a restart took 0.2 s. 200 students at once were answered in 7 s, within 220 MB, while a bench waited at most 11 ms.
