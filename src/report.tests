@@ -580,3 +580,63 @@ test "half an error is half of the printed one, rounded up, even at the edge of 
     }
   }
 }
+
+// ## Warnings that depend on the whole session
+
+// Ten seconds with the beam blocked.
+const usual_dark = Step { setting: none, duration: 10_000, a: 1000, b: 1000 }
+
+// Reads a list such as "H 5100 2600, V/2 2600 5100", which has a second at H in preparation 1, and
+// then one at V in preparation 2.
+fn counted(list: Str, dark: Step = usual_dark) -> List<Row> {
+  steps = list.split(',').map(count => {
+    [place, a, b] = count.words().list() else panic("it has a setting and its clicks")
+    (letter, prep) = place.cut('/')
+    Step {
+      setting: Setting.from_letter(letter),
+      duration: 1000,
+      a: a.to_int() else panic("it's a number"),
+      b: b.to_int() else panic("it's a number"),
+      prep: prep?.to_int() else 1,
+    }
+  })
+
+  rows_of([dark] + steps)
+}
+
+// Each preparation's warnings, which have to be the same in its report, its matrix and the list.
+fn all_warnings(rows: [Row]) -> List<Text> {
+  list = progress(rows)
+  preps.named(rows).map(prep => {
+    warned = warnings_in(lines(rows, prep))
+    expect warnings_in(matrix(rows, prep)) == warned
+    expect list.any(line => line.starts_with("prep {prep} ") and line.ends_with(" {warned.size}"))
+    warned.join(", ")
+  })
+}
+
+test "drift in a preparation with pairs is warned of in a steady one, whose state it spoils" {
+  before = "H 5100 5100, D 5100 5100"
+  rows = counted("{before}, H 8100 2100, D 8100 2100, V 2100 8100, A 2100 8100, R/2 5100 5100")
+  expect all_warnings(rows) == ["drift", "drift"]
+  steady = lines(rows, prep: 2)
+  expect steady.has("s3 0.1894 +- 0.0112") and steady.last() == "next H unmeasured"
+
+  apart = "H/3 8100 2100, D/3 8100 2100, V/3 2100 8100, A/3 2100 8100"
+  expect all_warnings(counted("{before}, {apart}, R/2 5100 5100")) == ["", "", ""]
+}
+
+test "so it is if the drift shows only on an axis that isn't a pair" {
+  before = "H 5100 5100, D 5100 5100, R 5100 5100"
+  rows = counted("{before}, H 7600 2600, A 2600 7600, L 2600 7600, R/2 5100 5100")
+  expect all_warnings(rows) == ["drift", "drift"]
+}
+
+test "drift in a preparation with no pair is warned of only in that one" {
+  first = "H 8100 2100, D 5100 5100, R 5100 5100, H 2100 8100"
+  both = "{first}, H/2 8100 2100, V/2 2100 8100, D/2 5100 5100, A/2 5100 5100"
+  expect lines(counted(both), prep: 1).any(line => line.starts_with("drift s1 -1.2000 "))
+  expect all_warnings(counted(both)) == ["drift", ""]
+  expect all_warnings(counted("{both}, V 8100 2100"))
+    == ["pairs-disagree, drift", "pairs-disagree, drift"]
+}
