@@ -640,3 +640,66 @@ test "drift in a preparation with no pair is warned of only in that one" {
   expect all_warnings(counted("{both}, V 8100 2100"))
     == ["pairs-disagree, drift", "pairs-disagree, drift"]
 }
+
+// A second's count at a setting, where `first` is the state along its axis. There may be another
+// count after that has changed, and one at the opposite setting.
+data Visit { prep: FewPreps, setting: Setting, first: Tenths, second: Tenths?, has_opposite: Bool }
+
+fn steps_of(visits: [Visit]) -> List<Step> {
+  var steps: List<Step> = [usual_dark]
+  for visit in visits {
+    (positive, negative) = visit.setting.axis.settings()
+    bench = Lab {
+      stokes: [F64(visit.first) / 10.0; 3],
+      brightness: 10_000.0,
+      background: (100.0, 100.0),
+    }
+
+    later = Lab { ..bench, stokes: [F64(visit.second else visit.first) / 10.0; 3] }
+    steps.append(steps_in(visit.prep, bench, [visit.setting]))
+    if visit.second is not none { steps.append(steps_in(visit.prep, later, [visit.setting])) }
+    if visit.has_opposite {
+      opposite = if visit.setting == positive { negative } else { positive }
+      steps.append(steps_in(visit.prep, later, [opposite]))
+    }
+  }
+
+  steps
+}
+
+fn shows_a_drift(report: [Text]) -> Bool {
+  report.any(line => line.starts_with("drift ") and line.contains(" at "))
+}
+
+test "a state that depends on the counts of a report with a drift always has the warning" (
+  visits: List<Visit>,
+) {
+  set_time_limit(120s)
+  rows = rows_of(steps_of(visits))
+  for drifted in preps.named(rows).filter(prep => shows_a_drift(lines(rows, prep))) {
+    without = rows_of(steps_of(visits.filter(visit => visit.prep != drifted)))
+    for prep in preps.named(rows) {
+      if lines(rows, prep)[4..7] != lines(without, prep)[4..7] {
+        expect lines(rows, prep).has("warning drift") and matrix(rows, prep).has("warning drift")
+      }
+    }
+  }
+}
+
+test "the drift warning comes last, just if this report or one with a pair shows a drift" (
+  visits: List<Visit>,
+) {
+  set_time_limit(120s)
+  steps = steps_of(visits)
+  rows = rows_of(steps)
+  drifted = preps.named(rows).filter(prep => shows_a_drift(lines(rows, prep)))
+  is_shared = drifted.any(prep => Axis.all.any(axis => {
+    Set.of(steps.filter(step => step.prep == prep).filter_map(step => step.setting))
+        .count(setting => setting.axis == axis)
+      == 2
+  }))
+
+  for i, warned in all_warnings(rows) {
+    expect warned.ends_with("drift") == (is_shared or drifted.has(preps.named(rows)[i]))
+  }
+}
