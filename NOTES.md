@@ -16,6 +16,7 @@ None.
 10. Each good count is used for exactly one preparation, and never the wrong one, however records were lost, repeated or reordered.
 11. A change between preparations never passes for drift or for unequal detectors, and the errors stay honest however many preparations there are.
 12. My density matrix is of the same preparation, and from the same counts, as the report that I'd get at that moment. Asking for it changes nothing.
+13. Drift that the server has found never reaches my state or my matrix without a warning.
 
 ## Other rules
 - A bench has just the six settings H, V, D, A, R and L. Other wave-plate angles aren't accepted.
@@ -36,7 +37,7 @@ None.
 - A bench's latest session is the one whose first record arrived last.
 - An axis is known once its clicks are three standard errors above the background, which takes at least ten.
 - The background is taken to be steady. All of a session's background checks are pooled, and correct all of its counts, in every preparation, including earlier ones.
-- `background-changed` is given just when, at some boundary between the used background checks in time order, a detector's rate over all those before differs from its rate over all those after by more than five standard errors. It's the last warning, appears for every preparation, and changes neither a number nor `next`.
+- `background-changed` is given just when, at some boundary between the used background checks in time order, a detector's rate over all those before differs from its rate over all those after by more than five standard errors. It appears for every preparation, and changes neither a number nor `next`.
 - That standard error is the larger of two: the one from each side's own clicks, and the one that a steady rate would give. So a very short check doesn't set it off by chance.
 - The detectors' ratio is learned from all of a session's pairs, and is taken to be fixed for the session. A pair is an axis's two settings within one preparation, so one axis in two preparations makes two pairs.
 - Once two or more preparations have pairs, `detectors` is `unknown` until the pairs together show light in both detectors at both settings, by three standard errors. That takes a little more than in one preparation.
@@ -46,6 +47,7 @@ None.
 - `no-background` is given just when the background is unknown and some axis is known.
 - `one-pair` is given just when `detectors` shows a number, and fewer than two of the session's pairs are on an axis that's known in their own preparation.
 - `pairs-disagree`, `weak-detector` and `one-pair` judge all of the session's pairs, and appear for every preparation. `outside-sphere` and `no-background` go by the preparation's own counts.
+- `drift` is given just when the report shows a drift, or the report of another preparation that has a pair shows one, on any axis. `none` and `unknown` aren't drifts. It's the last warning, and doesn't change `next`.
 - No warning changes a number.
 - `next` goes by the preparation's own counts, and is the first of these that applies:
   1. With `weak-detector`, it's `REPAIR weak-detector`.

@@ -105,7 +105,7 @@ A target is a setting's letter, or three Stokes parameters such as `0.6 0 -0.8`.
 | `s1` `s2` `s3` | The state: H is +1 and V is −1 on `s1`, and likewise D and A on `s2`, and R and L on `s3`. An axis is `unknown` until light has been seen along it. A fit outside the sphere is moved to the nearest point on it, weighed by the errors. |
 | `fidelity` | The closeness to the target, from 0 to 1. It's `unknown` if it depends on an unknown axis. |
 | `drift` | For each axis, the clearest change between earlier and later counts at one setting, and the bench's time `at` which it came. It's `none` under five standard errors of the counts, and `unknown` until a setting has been counted twice. The error that's shown also has the doubt about the detectors and the background. |
-| `warning` | A reason not to trust the estimate yet. They come in the order of the table below. `outside-sphere` and `no-background` are about this preparation, and the others appear for every one. |
+| `warning` | A reason not to trust the estimate yet. They come in the order of the table below. `outside-sphere` and `no-background` are about this preparation, and so is `drift` if the one that drifted has no pair. The others appear for every one. |
 | `next` | The setting to try, or `DARK`. That's because it's `unmeasured`, or an axis's light was too `faint`, or it should do most for `precision`. A faint axis gets whichever of its two settings has had less time. After `outside-sphere` or `pairs-disagree`, it asks for each setting that has no used count, to find the cause. With a `weak-detector`, it's `REPAIR weak-detector`, since more counting won't help. |
 
 | Warning | What it means | What to do |
@@ -116,6 +116,7 @@ A target is a setting's letter, or three Stokes parameters such as `0.6 0 -0.8`.
 | `no-background` | A state is shown, but the background is unknown. Even 1% of it can put the state many errors out. | Block the beam and take a DARK. It corrects the earlier counts too. |
 | `one-pair` | The `detectors` number rests on one pair of opposite settings. A knock between the two would pass for unequal detectors, and mislead on every axis. | Count both settings of a second axis, such as D and A, or of any axis in another preparation, with the source on. If there was a knock, you should then get `pairs-disagree`. |
 | `background-changed` | A detector's rate with the beam blocked was over five standard errors higher or lower after some time than before it. The checks are still pooled, so every state in the session may be many errors out. | Find what changed, such as the room lights, a door or a screen, and keep it steady. Then start a new session, with a DARK before and after the counts. More DARKs won't mend this one. |
+| `drift` | This report shows a drift, so its state is an average that the light may never have had. Or the report of another preparation that has a pair shows one. That can pass for unequal detectors, and put every state in the session many errors out. | Read each preparation's `drift` lines to see which changed, and when. Steady the bench. If that preparation has a pair, start a new session, and otherwise measure it again under a new number. More counts won't mend it. |
 
 ### The density matrix
 `MATRIX` gives the state that `STATE` would report, as a matrix in the H, V basis. For a state of 0.6, 0.2 and −0.4, `MATRIX north` gets this:
@@ -139,10 +140,11 @@ Textbooks differ on the sign of s3. Here R has s3 = +1, so its top right is −i
 - An entry's error is half of its axis's in the report, rounded up.
 - Half a last digit is rounded toward unpolarized light. So as printed, `hh` and `vv` add up to exactly 1, and no eigenvalue is negative.
 - If an axis is unknown, so are its entries, as in `hv-imag unknown`. Measure it before you work out eigenvalues, and don't take it for zero.
-- The report's `warning` lines, if it has any, come between the entries and `END`. Drift and advice are only in the report.
+- The report's `warning` lines, if it has any, come between the entries and `END`. A drift's size and the advice are only in the report.
 
 ## Limits
 - A very weak detector with few clicks can mislead with no warning. Detectors are assumed to be within a factor of two or three, and a few clicks don't outweigh that. If one has a tenth of the other's efficiency, an axis can be five errors out. Count for longer, at opposite settings.
+- Drift that no report shows can still pass for unequal detectors, with no `drift` warning. It shows only at a setting that was counted both before and after it, so end by counting your first settings again.
 - After a DARK of only a few clicks, background alone can pass for light, and an axis is then shown as known with the source off. Make the DARK long enough to see plenty of clicks.
 - A pair along a pure state, such as H and V in pure H, shows nothing of the detectors, however often it's repeated. If `detectors` stays `unknown`, count both settings of another axis.
 

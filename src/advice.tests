@@ -10,7 +10,7 @@ fn advise(counts: [Judged]) -> Advice {
   next(
     Sample.of(tally),
     estimate,
-    warnings.find(tally, estimate, [tally], has_background_changed: false),
+    warnings.find(tally, estimate, [tally], has_background_changed: false, has_drift: false),
   )
 }
 

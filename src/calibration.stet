@@ -2,7 +2,6 @@
 // moved it and the background together. No other preparation's counts reach a state in any other
 // way.
 import ./fit { Fit }
-import ./optics { Axis }
 import ./pool { Pool, Slope }
 import ./resample { Redraw, extra_clicks }
 import ./sample { Exposure, Noisy, Sample }
@@ -43,9 +42,7 @@ pub fn imbalance_from(samples: [Sample]) -> Noisy {
   fit.combine(fit.assumption, [pool.imbalance()])
 }
 
-fn with_pairs(samples: [Sample]) -> List<Sample> {
-  samples.filter(sample => Axis.all.any(axis => sample.has_pair(axis)))
-}
+fn with_pairs(samples: [Sample]) -> List<Sample> { samples.filter(sample => sample.has_any_pair()) }
 
 // The pairs keep their weights in each resampling. If they were weighed again, what chance gave to
 // a pair along a pure state would be redrawn as if it were light, and would narrow the error.

@@ -45,6 +45,11 @@ pub fn along(
   :shifted(clearest.shift(sample, ratio, imbalance_error))
 }
 
+// Whether `along` finds a shift on any axis, which doesn't depend on the imbalance's error.
+pub fn is_found(judged: [Judged], sample: Sample, ratio: F64) -> Bool {
+  Axis.all.any(axis => along(axis, judged, sample, ratio, imbalance_error: 0.0) is :shifted(_))
+}
+
 // An error in the ratio or the background can't make a drift, but it does change the size of one.
 // So each is moved by its standard error in turn.
 fn Boundary.shift(self, sample: Sample, ratio: F64, imbalance_error: F64) -> Shift {

@@ -435,6 +435,9 @@ test "a student is told when the state has drifted" {
 
     send_all(["COUNT {north} monday 11 16000 1000 151000 425400"])
     expect field(ask("STATE north"), "drift s3") == "0.1000 +- 0.0010 at 16000"
+    for verb in ["STATE", "MATRIX"] {
+      expect field(ask("{verb} north"), "warning").ends_with("drift")
+    }
   })
 }
 

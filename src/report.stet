@@ -9,7 +9,7 @@ import ./optics { Axis, Setting }
 import ./preps
 import ./records { Prep }
 import ./sample { Exposure, Sample }
-import ./session { Session }
+import ./session { Session, used_for }
 import ./sphere { Coordinate, Point }
 import ./tally { Tally }
 import ./target { Target }
@@ -62,6 +62,7 @@ pub fn lines(rows: [Row], prep: Prep, goal: Target? = none) -> List<Text> {
   }
 
   if goal is some(given) { report.push(fidelity_line(estimate, given)) }
+  used = used_for(judged, prep)
   for done, axis in Axis.all {
     invariant every each: Axis {
       Int(each) >= done
@@ -69,7 +70,7 @@ pub fn lines(rows: [Row], prep: Prep, goal: Target? = none) -> List<Text> {
         or report.has("drift {each.name} unknown")
     }
 
-    found = drift.along(axis, judged, sample, estimate.ratio, estimate.imbalance_error)
+    found = drift.along(axis, used, sample, session.ratio, estimate.imbalance_error)
     report.push("drift {axis.name} {drift_text(found)}")
   }
 

@@ -58,6 +58,8 @@ pub fn Sample.has_pair(self, axis: Axis) -> Bool {
   @at(positive).seconds > 0.0 and @at(negative).seconds > 0.0
 }
 
+pub fn Sample.has_any_pair(self) -> Bool { Axis.all.any(axis => @has_pair(axis)) }
+
 // An axis's two settings together.
 pub fn Sample.along(self, axis: Axis) -> Exposure {
   (positive, negative) = axis.settings()

@@ -1,9 +1,10 @@
 // All that's worked out once for a session, whichever of its preparations is reported on.
 import ./background
 import ./calibration { Calibration }
+import ./drift
 import ./estimate { Estimate }
 import ./preps
-import ./records
+import ./records { Prep }
 import ./sample { Sample }
 import ./tally { Tally }
 import ./timeline { Judged, Row }
@@ -14,6 +15,8 @@ pub data Session {
   tallies: List<Tally>,  // for each preparation that a SET names, in number order
   calibration: Calibration?,
   has_background_changed: Bool,
+  ratio: F64,             // B's efficiency over A's, as in every preparation's estimate
+  drifted: List<Sample>,  // the preparations whose reports show a drift
 }
 
 pub fn Session.of(rows: [Row]) -> Session {
@@ -38,11 +41,25 @@ pub fn Session.of(rows: [Row]) -> Session {
 
   judged = timeline.judge(rows)
   tallies = preps.named(rows).map(prep => Tally.of(judged, prep))
-  calibration = Calibration.of(tallies.map(tally => Sample.of(tally)))
-  has_background_changed = background.has_changed(judged)
-  Session { judged, tallies, calibration, has_background_changed }
+  samples = tallies.map(tally => Sample.of(tally))
+  ratio = calibration.imbalance_from(samples).value.exp()
+  Session {
+    judged,
+    tallies,
+    calibration: Calibration.of(samples),
+    has_background_changed: background.has_changed(judged),
+    ratio,
+    drifted: samples.filter(sample => drift.is_found(used_for(judged, sample.prep), sample, ratio)),
+  }
+}
+
+// Picking these out first saves going through the whole session for each setting.
+pub fn used_for(judged: [Judged], prep: Prep) -> List<Judged> {
+  judged.filter(each => each.fate is :light(_, its_prep) and its_prep == prep)
 }
 
 pub fn Session.warnings(self, tally: Tally, estimate: Estimate) -> List<Warning> {
-  warnings.find(tally, estimate, @tallies, @has_background_changed)
+  // Drift in a preparation with a pair can pass for unequal detectors, and so reach all the others.
+  has_drift = @drifted.any(sample => sample.prep == tally.prep or sample.has_any_pair())
+  warnings.find(tally, estimate, @tallies, @has_background_changed, has_drift)
 }

@@ -21,6 +21,7 @@ pub table Warning    | word: Str {
   no_background      | "no-background"  // A state is shown, with no background check behind it.
   one_pair           | "one-pair"  // The ratio that's shown has no second pair to check it.
   background_changed | "background-changed"  // The background checks don't agree.
+  drift              | "drift"  // Counts that the state depends on have drifted.
 }
 
 // An axis's two settings, which were both counted within one preparation.
@@ -32,6 +33,7 @@ pub fn find(
   estimate: Estimate,
   session: [Tally],
   has_background_changed: Bool,
+  has_drift: Bool,
 ) -> List<Warning> {
   claim result.has(:no_background)
     == (tally.dark.counts == 0 and any axis: Axis { estimate.point.along(axis) is not none })
@@ -48,6 +50,7 @@ pub fn find(
       :no_background => tally.dark.counts == 0 and not known.is_empty()
       :one_pair => estimate.ratio_error is not none and pairs.count(pair => pair.is_known) < 2
       :background_changed => has_background_changed
+      :drift => has_drift
     }
 
     is_plain or misfits.has(warning)

@@ -3,7 +3,7 @@ import ./lab { Lab, everything, judged }
 import ./sphere
 
 fn warnings_for(tally: Tally) -> List<Warning> {
-  find(tally, Estimate.of(tally), [tally], has_background_changed: false)
+  find(tally, Estimate.of(tally), [tally], has_background_changed: false, has_drift: false)
 }
 
 test "a working bench gets no warning, even with a pure state and a bright background" {
