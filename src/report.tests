@@ -703,3 +703,12 @@ test "the drift warning comes last, just if this report or one with a pair shows
     expect warned.ends_with("drift") == (is_shared or drifted.has(preps.named(rows)[i]))
   }
 }
+
+test "one-pair stays after a second pair that can't show the ratio" {
+  knocked = "H 5100 5100, V 1100 9100, D 5100 5100, R 5100 5100"
+  pure = "{knocked}, H/2 10100 100, V/2 100 10100"
+  expect all_warnings(counted(pure)) == ["one-pair", "one-pair"]
+  expect all_warnings(counted("{pure}, D/2 5100 5100, A/2 5100 5100"))
+    == ["pairs-disagree", "pairs-disagree"]
+  expect all_warnings(counted("{knocked}, A 100 100")) == ["one-pair"]
+}
