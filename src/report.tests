@@ -712,3 +712,32 @@ test "one-pair stays after a second pair that can't show the ratio" {
     == ["pairs-disagree", "pairs-disagree"]
   expect all_warnings(counted("{knocked}, A 100 100")) == ["one-pair"]
 }
+
+// A knock within the first pair makes equal detectors look unequal. The second pair is steady, but
+// its state may be pure, and the source may be off at either setting.
+test "no second pair takes away all warning of a ratio that's wrong" (
+  tenths: Tenths,
+  is_on: (Bool, Bool),
+  prep: FewPreps,
+  glare: Glare,
+) {
+  set_time_limit(120s)
+  bench = Lab {
+    stokes: [0.0, 0.0, 0.0],
+    efficiency: (1.0, 1.0),
+    background: (100_000.0 * F64(glare), 100_000.0 * F64(glare)),
+  }
+
+  var steps = steps_in(1, bench, [none, :horizontal])
+    + steps_in(1, Lab { ..bench, stokes: [0.8, 0.0, 0.0] }, [:vertical])
+  for (setting, has_source) in [(Setting.diagonal, is_on.0), (Setting.antidiagonal, is_on.1)] {
+    brightness = if has_source { bench.brightness } else { 0.0 }
+    second = Lab { ..bench, stokes: [0.0, F64(tenths) / 10.0, 0.0], brightness }
+    steps.append(steps_in(prep, second, [setting]))
+  }
+
+  can_check = is_on.0 and is_on.1 and tenths.abs() < 10
+  for warned in all_warnings(rows_of(steps)) {
+    expect warned == if can_check { "pairs-disagree" } else { "one-pair" }
+  }
+}
