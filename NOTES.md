@@ -1,7 +1,7 @@
 # Notes
 
 ## Open questions about the spec
-None.
+- Should `one-pair` outlast the `detectors` number? If the first pair is dim, a pure pair in another preparation can turn `detectors` back to `unknown`. `one-pair` then goes too, since it's given just when there's a number. Rule 14 is taken to allow that, because no state rests on the first pair's ratio any more, and the errors widen.
 
 ## Rules that must always hold
 1. The state that I'm shown is physically possible: it's inside the unit sphere, or on it.
@@ -17,6 +17,7 @@ None.
 11. A change between preparations never passes for drift or for unequal detectors, and the errors stay honest however many preparations there are.
 12. My density matrix is of the same preparation, and from the same counts, as the report that I'd get at that moment. Asking for it changes nothing.
 13. Drift that the server has found never reaches my state or my matrix without a warning.
+14. `one-pair` never goes for a pair that can't show the detectors' ratio, while `detectors` shows a number.
 
 ## Other rules
 - A bench has just the six settings H, V, D, A, R and L. Other wave-plate angles aren't accepted.
@@ -45,7 +46,7 @@ None.
 - The source isn't taken to be steady. So with just one pair of opposite settings, a change of state between the two can pass for unequal detectors.
 - A pair that saw light at both settings gets a warning if it's five standard errors from the ratio in use. That's `weak-detector` if one detector may have under a twentieth of the other's light at both, and otherwise `pairs-disagree`, even with just one pair.
 - `no-background` is given just when the background is unknown and some axis is known.
-- `one-pair` is given just when `detectors` shows a number, and fewer than two of the session's pairs are on an axis that's known in their own preparation.
+- `one-pair` is given just when `detectors` shows a number, and fewer than two of the session's pairs have light in both detectors at both settings. Each of those four must be three standard errors above its background, reckoned as for a known axis.
 - `pairs-disagree`, `weak-detector` and `one-pair` judge all of the session's pairs, and appear for every preparation. `outside-sphere` and `no-background` go by the preparation's own counts.
 - `drift` is given just when the report shows a drift, or the report of another preparation that has a pair shows one, on any axis. `none` and `unknown` aren't drifts. It's the last warning, and doesn't change `next`.
 - No warning changes a number.

@@ -114,7 +114,7 @@ A target is a setting's letter, or three Stokes parameters such as `0.6 0 -0.8`.
 | `pairs-disagree` | Opposite settings don't fit one ratio for the detectors. That's how drift shows if it comes between a setting and its opposite. | Count the settings that `next` asks for. If the bench was knocked, steady it and start a new session. |
 | `weak-detector A` or `B` | That detector sees little or none of the light. | Check its cable, power and alignment, and then start a new session. |
 | `no-background` | A state is shown, but the background is unknown. Even 1% of it can put the state many errors out. | Block the beam and take a DARK. It corrects the earlier counts too. |
-| `one-pair` | The `detectors` number rests on one pair of opposite settings. A knock between the two would pass for unequal detectors, and mislead on every axis. | Count both settings of a second axis, such as D and A, or of any axis in another preparation, with the source on. If there was a knock, you should then get `pairs-disagree`. |
+| `one-pair` | The `detectors` number rests on at most one pair of opposite settings with light in both detectors at both. A knock between the two would pass for unequal detectors, and mislead on every axis. | Count a second pair, in any preparation, with the source on. Choose an axis whose value is near 0, such as D and A in H light, so that both detectors see light at both settings. In dim light, count for longer, until the warning goes. If there was a knock, you should then get `pairs-disagree`. |
 | `background-changed` | A detector's rate with the beam blocked was over five standard errors higher or lower after some time than before it. The checks are still pooled, so every state in the session may be many errors out. | Find what changed, such as the room lights, a door or a screen, and keep it steady. Then start a new session, with a DARK before and after the counts. More DARKs won't mend this one. |
 | `drift` | This report shows a drift, so its state is an average that the light may never have had. Or the report of another preparation that has a pair shows one. That can pass for unequal detectors, and put every state in the session many errors out. | Read each preparation's `drift` lines to see which changed, and when. Steady the bench. If that preparation has a pair, start a new session, and otherwise measure it again under a new number. More counts won't mend it. |
 
@@ -146,7 +146,7 @@ Textbooks differ on the sign of s3. Here R has s3 = +1, so its top right is −i
 - A very weak detector with few clicks can mislead with no warning. Detectors are assumed to be within a factor of two or three, and a few clicks don't outweigh that. If one has a tenth of the other's efficiency, an axis can be five errors out. Count for longer, at opposite settings.
 - Drift that no report shows can still pass for unequal detectors, with no `drift` warning. It shows only at a setting that was counted both before and after it, so end by counting your first settings again.
 - After a DARK of only a few clicks, background alone can pass for light, and an axis is then shown as known with the source off. Make the DARK long enough to see plenty of clicks.
-- A pair along a pure state, such as H and V in pure H, shows nothing of the detectors, however often it's repeated. If `detectors` stays `unknown`, count both settings of another axis.
+- A pair along a pure state, such as H and V in pure H, shows nothing of the detectors, however often it's repeated. If `detectors` stays `unknown`, count both settings of another axis. A nearly pure pair can clear `one-pair`, but it's a weak check, and may miss a knock.
 
 ## How sure you can be
 The proofs cover calls that return. They trust the libraries for the store, the network and the keys. They show which counts are used, and that the state is a possible one. That it's near the true state, and that its errors are honest, is only tested. REVIEWS.md has cases where the errors and the warnings mislead.

@@ -80,7 +80,7 @@ pub proof fn left_out_counts_are_ignored(one: Tally, other: Tally, calibration: 
 }
 
 // Counts that can't be told from the background, as when the source is off, measure nothing.
-pub fn has_light(tally: Tally, axis: Axis) -> Bool {
+fn has_light(tally: Tally, axis: Axis) -> Bool {
   claim if has_plenty(tally, axis) { result }
 
   (positive, negative) = axis.settings()

@@ -397,7 +397,7 @@ test "no-background and one-pair come last, just when the report's other lines c
 
   report = report_on(counts)
   known = [0, 1, 2].filter(i => not report.has("s{i + 1} unknown"))
-  pairs = known.count(i => at_settings[2 * i] is not none and at_settings[2 * i + 1] is not none)
+  pairs = [0, 2, 4].count(i => at_settings[i..i + 2].all(at => at is some((2 | 3, 2 | 3))))
   var expected = warnings_in(report).filter(word => word is not "no-background" | "one-pair")
   if report.has("background unknown") and known.size > 0 { expected.push("no-background") }
   if not report.has("detectors unknown") and pairs < 2 { expected.push("one-pair") }
@@ -711,6 +711,13 @@ test "one-pair stays after a second pair that can't show the ratio" {
   expect all_warnings(counted("{pure}, D/2 5100 5100, A/2 5100 5100"))
     == ["pairs-disagree", "pairs-disagree"]
   expect all_warnings(counted("{knocked}, A 100 100")) == ["one-pair"]
+}
+
+test "a second pair checks the first from ten clicks in each place, and not from nine" {
+  no_clicks = Step { ..usual_dark, a: 0, b: 0 }
+  second = each("D 9 10, A 10 10", "D 10 9, A 10 10", "D 10 10, A 9 10", "D 10 10, A 10 9")
+  expect all_warnings(counted("H 500 500, V 500 500, {second}", no_clicks)) == ["one-pair"]
+  expect all_warnings(counted("H 500 500, V 500 500, D 10 10, A 10 10", no_clicks)) == [""]
 }
 
 // A knock within the first pair makes equal detectors look unequal. The second pair is steady, but

@@ -2,7 +2,7 @@
 // been made. The estimate would still be a tidy point in the sphere, so a student couldn't tell
 // from that.
 import ./drift
-import ./estimate { Estimate, has_light }
+import ./estimate { Estimate }
 import ./fit
 import ./optics { Axis }
 import ./sample { Noisy, Sample }
@@ -25,7 +25,7 @@ pub table Warning    | word: Str {
 }
 
 // An axis's two settings, which were both counted within one preparation.
-data Pair { sample: Sample, axis: Axis, is_known: Bool }
+data Pair { sample: Sample, axis: Axis }
 
 // `session` has a tally for each preparation, and all of their pairs are judged.
 pub fn find(
@@ -48,7 +48,8 @@ pub fn find(
       :weak_a => pairs.any(pair => holds_at_both(pair, (a, b) => is_far_below(a, b)))
       :weak_b => pairs.any(pair => holds_at_both(pair, (a, b) => is_far_below(b, a)))
       :no_background => tally.dark.counts == 0 and not known.is_empty()
-      :one_pair => estimate.ratio_error is not none and pairs.count(pair => pair.is_known) < 2
+      :one_pair =>
+        estimate.ratio_error is not none and pairs.count(pair => can_show_ratio(pair)) < 2
       :background_changed => has_background_changed
       :drift => has_drift
     }
@@ -59,9 +60,12 @@ pub fn find(
 
 fn pairs_in(tally: Tally) -> List<Pair> {
   sample = Sample.of(tally)
-  Axis.all
-    .filter(axis => sample.has_pair(axis))
-    .map(axis => Pair { sample, axis, is_known: has_light(tally, axis) })
+  Axis.all.filter(axis => sample.has_pair(axis)).map(axis => Pair { sample, axis })
+}
+
+// A pair along a pure state, or with the source off at one setting, fits any ratio.
+fn can_show_ratio(pair: Pair) -> Bool {
+  holds_at_both(pair, (a, b) => a.stands_out() and b.stands_out())
 }
 
 // The fit learns little or nothing from a pair in which a detector saw no light. Such a pair can
@@ -82,7 +86,7 @@ fn do_pairs_disagree(pairs: [Pair]) -> Bool {
   }))
 }
 
-// A pure state can leave a detector dark at one setting, but not at its opposite too.
+// Tests A's and B's net clicks at each setting.
 fn holds_at_both(pair: Pair, holds: fn(Noisy, Noisy) -> Bool) -> Bool {
   (positive, negative) = pair.axis.settings()
   [positive, negative].all(setting => {
@@ -91,6 +95,7 @@ fn holds_at_both(pair: Pair, holds: fn(Noisy, Noisy) -> Bool) -> Bool {
   })
 }
 
+// A pure state can leave a detector dark at one setting, but not at its opposite too.
 fn is_far_below(weak: Noisy, strong: Noisy) -> Bool {
   strong.stands_out() and weak.value + significance * weak.error() < least_ratio * strong.value
 }
