@@ -1,3 +1,4 @@
+import random
 import ./lab { Lab }
 import ./optics { Setting }
 import ./records { Clicks, Count, CountingTime, Record }
@@ -747,4 +748,61 @@ test "no second pair takes away all warning of a ratio that's wrong" (
   for warned in all_warnings(rows_of(steps)) {
     expect warned == if can_check { "pairs-disagree" } else { "one-pair" }
   }
+}
+
+test "a steady bench in dim light isn't told to repair a detector that works" {
+  short_dark = Step { setting: none, duration: 1000, a: 100, b: 100 }
+  rows = counted("H 300 180, V 300 180, H/2 420 132, V/2 180 228", short_dark)
+  expect all_warnings(rows) == ["", ""]
+  expect lines(rows, each(1, 2)).last() == "next D unmeasured"
+}
+
+test "nor is it told that its only pair disagrees" {
+  rows = rows_of([
+    Step { setting: none, duration: 10_000, a: 903, b: 1241 },
+    Step { setting: :horizontal, duration: 5000, a: 908, b: 849 },
+    Step { setting: :vertical, duration: 500, a: 34, b: 173 },
+    Step { setting: :diagonal, duration: 500, a: 86, b: 92 },
+    Step { setting: :right, duration: 5000, a: 758, b: 1097 },
+  ])
+  expect all_warnings(rows) == [""]
+}
+
+fn blames_the_bench(report: [Text]) -> Bool {
+  warnings_in(report).any(word => word.starts_with("weak-detector") or word == "pairs-disagree")
+}
+
+test "with random clicks, at most one in a hundred such sessions blames the bench" {
+  set_time_limit(120s)
+  first = Lab {
+    stokes: [0.0, 0.0, 0.0],
+    brightness: 400.0,
+    efficiency: (1.0, 0.4),
+    background: (100.0, 100.0),
+  }
+
+  second = Lab { ..first, stokes: [0.6, 0.0, 0.0] }
+  var rng = random.new(4), blamed = 0
+  for _ in 0..500 {
+    steps = noisy_steps(1, first, [none, :horizontal, :vertical], edit rng)
+      + noisy_steps(2, second, [:horizontal, :vertical], edit rng)
+    if blames_the_bench(matrix(rows_of(steps), prep: 1)) { blamed += 1 }
+  }
+
+  expect blamed <= 5
+}
+
+fn noisy_steps(
+  prep: FewPreps,
+  bench: Lab,
+  settings: [Setting?],
+  edit rng: random.Rng,
+) -> List<Step> {
+  settings.map(setting => step_of(bench.noisy(setting, 0, edit rng), prep))
+}
+
+test "a dead detector at 1,000 clicks a second over 100 of background still leads to a repair" {
+  (list, name) = each(("H 600 100, V 600 100", "B"), ("H 100 600, V 100 600", "A"))
+  expect all_warnings(counted(list)) == ["weak-detector {name}"]
+  expect lines(counted(list), prep: 1).last() == "next REPAIR weak-detector"
 }
