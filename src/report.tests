@@ -299,10 +299,9 @@ test "whatever the light, following the advice ends in a repair just if a detect
   is_a_dead: Bool,
 ) {
   set_time_limit(120s)
-  direction = sphere.per_axis(i => F64(tenths[i]) / 10.0)
   brightness = 5000.0 * 2.0.powi(doublings)
   working = Lab {
-    stokes: sphere.per_axis(i => direction[i] / max(sphere.length(direction), 1.0)),
+    stokes: state_of(tenths),
     brightness,
     background: (brightness * F64(glare) / 10.0, brightness * F64(glare) / 10.0),
   }
@@ -416,13 +415,7 @@ test "a change between preparations is neither drift nor unequal detectors, from
 ) {
   set_time_limit(120s)
   background = (100_000.0 * F64(glare), 50_000.0 * F64(glare))
-  benches = [before, after].map(tenths => {
-    direction = sphere.per_axis(i => F64(tenths[i]) / 10.0)
-    Lab {
-      stokes: sphere.per_axis(i => direction[i] / max(sphere.length(direction), 1.0)),
-      background,
-    }
-  })
+  benches = [before, after].map(tenths => Lab { stokes: state_of(tenths), background })
 
   // The bench goes back and forth, so each count is next to one of the other state.
   var steps = List<Step>()
@@ -805,4 +798,58 @@ test "a dead detector at 1,000 clicks a second over 100 of background still lead
   (list, name) = each(("H 600 100, V 600 100", "B"), ("H 100 600, V 100 600", "A"))
   expect all_warnings(counted(list)) == ["weak-detector {name}"]
   expect lines(counted(list), prep: 1).last() == "next REPAIR weak-detector"
+}
+
+fn state_of(tenths: [Tenths; 3]) -> [F64; 3] {
+  direction = sphere.per_axis(i => F64(tenths[i]) / 10.0)
+  sphere.per_axis(i => direction[i] / max(sphere.length(direction), 1.0))
+}
+
+// From a third to three times A's efficiency.
+fn efficiency_of(imbalance: Tenths) -> (F64, F64) { (1.0, 3.0.pow(F64(imbalance) / 10.0)) }
+
+// Every dimness is tried, since the doubtful ones are those that only just fail to show the ratio.
+test "steady states and detectors within a factor of three never get the blame, however dim" (
+  states: [[Tenths; 3]; 3],
+  pairs: List<(FewPreps, Axis, Doublings, Doublings)>,
+  imbalance: Tenths,
+  glare: Glare,
+  dark_doublings: Doublings,
+) {
+  set_time_limit(120s)
+  for dimness in 0..24 {
+    bench = Lab {
+      stokes: [0.0, 0.0, 0.0],
+      brightness: 10_000.0 * 0.7.powi(dimness),
+      efficiency: efficiency_of(imbalance),
+      background: (30.0 * F64(glare), 30.0 * F64(glare)),
+    }
+
+    var steps: List<Step> = [step_of(bench.exact(none, 2.pow(dark_doublings)))]
+    for (prep, axis, doublings, other_doublings) in pairs {
+      prepared = Lab { ..bench, stokes: state_of(states[prep - 1]) }
+      steps.push(step_of(prepared.exact(axis.settings().0, 2.pow(doublings)), prep))
+      steps.push(step_of(prepared.exact(axis.settings().1, 2.pow(other_doublings)), prep))
+    }
+
+    rows = rows_of(steps)
+    expect not blames_the_bench(matrix(rows, preps.latest(rows)))
+  }
+}
+
+test "whatever the state, the advice finds a dead detector at 1,000 clicks over 100" (
+  tenths: [Tenths; 3],
+  is_a_dead: Bool,
+) {
+  set_time_limit(120s)
+  bench = Lab {
+    stokes: state_of(tenths),
+    brightness: 1000.0,
+    efficiency: if is_a_dead { (0.0, 1.0) } else { (1.0, 0.0) },
+    background: (100.0, 100.0),
+  }
+
+  report = follow_advice(bench, max_counts: 12)
+  expect report.last() == "next REPAIR weak-detector"
+  expect report.has("warning weak-detector {if is_a_dead { "A" } else { "B" }}")
 }
