@@ -491,7 +491,8 @@ test "the list repeats each preparation's own report, and all have one backgroun
     report = lines(rows, prep, goal)
     ending = if has_target { " {report[7]}" } else { "" }
     expected.push("prep {prep} used {used} warnings {warnings_in(report).size}{ending}")
-    of_session = warnings_in(report).filter(word => word is not "outside-sphere" | "no-background")
+    of_session =
+      warnings_in(report).filter(word => word is not "outside-sphere" | "no-background" | "drift")
     shared.add(of_session + report[2..4])
   }
 
@@ -739,7 +740,9 @@ test "no second pair takes away all warning of a ratio that's wrong" (
 
   can_check = is_on.0 and is_on.1 and tenths.abs() < 10
   for warned in all_warnings(rows_of(steps)) {
-    expect warned == if can_check { "pairs-disagree" } else { "one-pair" }
+    // The wrong ratio may also put the state outside the sphere.
+    expect warned.trim_prefix("outside-sphere, ")
+      == if can_check { "pairs-disagree" } else { "one-pair" }
   }
 }
 
