@@ -44,7 +44,8 @@
 - Once two or more preparations have pairs, `detectors` is `unknown` until the pairs together show light in both detectors at both settings, by three standard errors. That takes a little more than in one preparation.
 - Until the counts show otherwise, the detectors' ratio is taken to be 1, give or take a factor of 1.65.
 - The source isn't taken to be steady. So with just one pair of opposite settings, a change of state between the two can pass for unequal detectors.
-- A pair that saw light at both settings gets a warning if it's five standard errors from the ratio in use. That's `weak-detector` if one detector may have under a twentieth of the other's light at both, and otherwise `pairs-disagree`, even with just one pair.
+- A pair that saw light at both settings gets a warning if it's five standard errors from the ratio in use, and also four from the ratio that fits all of the session's pairs best. The best is chosen from the one in use and those within a factor of three. The warning is `weak-detector` if one detector may have under a twentieth of the other's light at both, and otherwise `pairs-disagree`, even with just one pair.
+- So counts that fit a steady state, and detectors within a factor of three, get neither warning, even while `detectors` is `unknown`.
 - `no-background` is given just when the background is unknown and some axis is known.
 - `one-pair` is given just when `detectors` shows a number, and fewer than two of the session's pairs have light in both detectors at both settings. Each of those four must be three standard errors above its background, reckoned as for a known axis.
 - `pairs-disagree`, `weak-detector` and `one-pair` judge all of the session's pairs, and appear for every preparation. `outside-sphere` and `no-background` go by the preparation's own counts.

@@ -143,7 +143,7 @@ Textbooks differ on the sign of s3. Here R has s3 = +1, so its top right is −i
 - The report's `warning` lines, if it has any, come between the entries and `END`. A drift's size and the advice are only in the report.
 
 ## Limits
-- A very weak detector with few clicks can mislead with no warning. Detectors are assumed to be within a factor of two or three, and a few clicks don't outweigh that. If one has a tenth of the other's efficiency, an axis can be five errors out. Count for longer, at opposite settings.
+- A very weak or dead detector with few clicks can mislead with no warning. Detectors are assumed to be within a factor of three, and it takes one pair with enough clicks to rule that out. For a dead one, 1,000 photons a second over a background of 100 are enough, but a few dozen clicks may not be, nor light that's much fainter than the background. If one has a tenth of the other's efficiency, an axis can be five errors out. Count for longer, at opposite settings.
 - Drift that no report shows can still pass for unequal detectors, with no `drift` warning. It shows only at a setting that was counted both before and after it, so end by counting your first settings again.
 - After a DARK of only a few clicks, background alone can pass for light, and an axis is then shown as known with the source off. Make the DARK long enough to see plenty of clicks.
 - A pair along a pure state, such as H and V in pure H, shows nothing of the detectors, however often it's repeated. If `detectors` stays `unknown`, count both settings of another axis. A nearly pure pair can clear `one-pair`, but it's a weak check, and may miss a knock.

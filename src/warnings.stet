@@ -13,6 +13,14 @@ const significance = 5.0  // standard errors
 // A detector is taken to be faulty if it has less than this much of the other's efficiency.
 const least_ratio = 0.05
 
+// Sound detectors are within this factor of each other.
+const sound_factor = 3.0
+
+// A pair fits a ratio if it's within this many standard errors. That's less than `significance`,
+// since it only excuses a pair that's already suspect, and any more would excuse dead detectors in
+// glare.
+const tolerance = 4.0
+
 pub table Warning    | word: Str {
   outside_sphere     | "outside-sphere"  // The counts point well outside the sphere.
   pairs_disagree     | "pairs-disagree"  // Pairs of opposite settings differ on the detectors' ratio.
@@ -40,7 +48,7 @@ pub fn find(
 
   known = Axis.all.filter(axis => estimate.point.along(axis) is not none)
   pairs = session.flat_map(each => pairs_in(each))
-  misfits = pairs.filter_map(pair => misfit(pair, estimate.ratio))
+  misfits = misfits_among(pairs, estimate.ratio).map(pair => likeliest_reason(pair))
   Warning.all.filter(warning => {
     is_plain = match warning {
       :outside_sphere => estimate.overshoot > significance
@@ -69,10 +77,27 @@ fn can_show_ratio(pair: Pair) -> Bool {
 }
 
 // The fit learns little or nothing from a pair in which a detector saw no light. Such a pair can
-// still contradict the ratio that was used, and then this gives the likeliest reason.
-fn misfit(pair: Pair, ratio: F64) -> Warning? {
-  gap = try drift.between_opposites(pair.axis, pair.sample, ratio)
-  if gap.deviations() <= significance { return none }
+// still contradict the ratio that was used. But in dim light that ratio may be just the assumed
+// one, so the pair also has to contradict the best that sound detectors could have.
+fn misfits_among(pairs: [Pair], used: F64) -> List<Pair> {
+  suspects = pairs.filter(pair => gap(pair, used) > significance)
+  if suspects.is_empty() { return [] }
+
+  // These are 6% apart. Counts that can tell ratios closer than that have set the one that was
+  // used.
+  sound = List.filled_by(41, i => sound_factor.pow(F64(i - 20) / 20.0))
+  best = (sound + [used]).min_by(ratio => pairs.sum(pair => gap(pair, ratio).powi(2)))
+    else panic("there are ratios to try")
+  suspects.filter(pair => gap(pair, best) > tolerance)
+}
+
+// How many standard errors a pair is from a steady state with this ratio. Without light at both
+// settings, it fits.
+fn gap(pair: Pair, ratio: F64) -> F64 {
+  drift.between_opposites(pair.axis, pair.sample, ratio)?.deviations() else 0.0
+}
+
+fn likeliest_reason(pair: Pair) -> Warning {
   if holds_at_both(pair, (a, b) => may_be_far_below(a, b)) { return :weak_a }
   if holds_at_both(pair, (a, b) => may_be_far_below(b, a)) { return :weak_b }
   :pairs_disagree
