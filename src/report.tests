@@ -856,3 +856,47 @@ test "whatever the state, the advice finds a dead detector at 1,000 clicks over 
   expect report.last() == "next REPAIR weak-detector"
   expect report.has("warning weak-detector {if is_a_dead { "A" } else { "B" }}")
 }
+
+// ## The fidelity's error
+
+// The fidelity and its error, which have to be the same in the report and the list.
+fn fidelity_in(rows: [Row], goal: Str, prep: Prep = 1) -> (F64, F64) {
+  parsed = target.parse(goal.words().list())
+  line = lines(rows, prep, parsed)[7]
+  expect progress(rows, parsed)[prep - 1].ends_with(line)
+  (value, error) = units_in(line, "fidelity") else panic("it's known")
+  (F64(value) / 10_000.0, F64(error) / 10_000.0)
+}
+
+test "the fidelity's error covers the truth for pure light near an axis, with the detectors unknown" {
+  first = "H 100092 104, D 49483 25409, R 50717 24791"
+  for (goal, truth) in [("0.8 0.42 -0.42", 0.8962), ("0 0.71 -0.71", 0.4913)] {
+    (value, error) = fidelity_in(counted(first), goal)
+    expect (value - truth).abs() <= 3.0 * error and error < 0.05
+  }
+
+  expect fidelity_in(counted(first), "H").1 < 0.001
+  (value, error) = fidelity_in(counted("{first}, A 50717 24791"), "0.8 0.42 -0.42")
+  expect value == 0.8962 and error < 0.002
+}
+
+// Shot noise for a hundred clicks or more. Lab.noisy would take too long over so many photons.
+fn about(mean: Int, edit rng: random.Rng) -> Int {
+  mean + ((F64(mean).sqrt() * rng.normal()).round().to_int() else panic("it's finite"))
+}
+
+test "with random clicks, it's over three errors out in at most one such session of fifty" {
+  set_time_limit(120s)
+  (goal, truth) = each(("0.8 0.42 -0.42", 0.8962), ("0 0.71 -0.71", 0.4913))
+  var rng = random.new(6), missed = 0
+  for _ in 0..500 {
+    dark = Step { ..usual_dark, a: about(1000, edit rng), b: about(1000, edit rng) }
+    counts = [("H", 100_092, 104), ("D", 49_483, 25_409), ("R", 50_717, 24_791)][..].map(
+      ((letter, a, b)) => "{letter} {about(a, edit rng)} {about(b, edit rng)}"
+    )
+    (value, error) = fidelity_in(counted(counts.join(","), dark), goal)
+    if (value - truth).abs() > 3.0 * error { missed += 1 }
+  }
+
+  expect missed <= 10
+}
