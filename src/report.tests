@@ -900,3 +900,45 @@ test "with random clicks, it's over three errors out in at most one such session
 
   expect missed <= 10
 }
+
+// The doubt about the detectors is then far wider than the room that the sphere leaves.
+test "for nearly pure light near any axis, the fidelity's error covers the truth for any target" (
+  setting: Setting,
+  tilt: [Tenths; 3],
+  dullness: Light,
+  toward: [Tenths; 3],
+  imbalance: Tenths,
+  doublings: Doublings,
+  has_dim_pair: Bool,
+) {
+  set_time_limit(120s)
+  raw = sphere.per_axis(i => if i == Int(setting.axis) {
+    setting.sign
+  } else {
+    F64(tilt[i]) / 200.0
+  })
+
+  size = [1.0, 0.9999, 0.999, 0.99][dullness]
+  bench = Lab {
+    stokes: sphere.per_axis(i => size * raw[i] / sphere.length(raw)),
+    brightness: 10_000.0 * 3.0.powi(doublings),
+    efficiency: efficiency_of(imbalance),
+    background: (100.0, 100.0),
+  }
+
+  var steps = steps_in(1, bench, [none, :horizontal, :diagonal, :right])
+  if has_dim_pair {
+    dim = Lab { ..bench, stokes: [0.0, 0.0, 0.0], brightness: 1000.0 }
+    steps.append(steps_in(2, dim, [:horizontal, :vertical]))
+  }
+
+  goal = state_of(toward)[..].map(part => part.to_fixed(4))
+  truth =
+    target.parse(goal.map(part => part[..]))?.fidelity(bench.stokes) else panic("it's possible")
+  (value, error) = fidelity_in(rows_of(steps), goal.join(" "))
+  expect (value - truth).abs() <= 3.0 * error
+
+  // Along that axis, the detectors can only scale the little light that went the other way.
+  (along, error_along) = fidelity_in(rows_of(steps), setting.letter)
+  expect error_along < 1.0 - along + 0.005
+}
