@@ -62,6 +62,7 @@
   - An entry that falls between two last digits is rounded toward the unpolarized state, and not to the nearest. So the matrix, as printed, never has a negative eigenvalue.
   - An entry is `unknown` just when its axis is in the report.
   - All of the report's `warning` lines follow the four entries, in the same order.
+- The fidelity's error allows for errors that the axes share, such as the doubt about the detectors. So near the sphere's surface, it can be wider than the axes' own errors would suggest.
 - A target whose length is within 0.01 of 1 is taken as a pure state, and a longer one is refused.
 - If a session's saved counts were ever found to overlap, a student who asked for its report or its matrix would be disconnected, and the fault logged.
 - The same records and refusals always give the same report.

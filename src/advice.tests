@@ -84,7 +84,7 @@ test "counts that contradict each other call for each setting in turn, after the
 
 fn resampled_variance(counts: [Judged]) -> F64 {
   found = Estimate.of(Tally.of(counts, prep: 1))
-  [0, 1, 2].sum(i => found.error_of(stokes => stokes[i]).powi(2))
+  Axis.all.sum(axis => found.error_along(axis).powi(2))
 }
 
 test "following the advice beats going through the settings in turn" {

@@ -1,7 +1,7 @@
 import random
 import ./estimate { Estimate }
 import ./lab { Lab, everything, in_prep }
-import ./optics { Setting }
+import ./optics { Axis, Setting }
 import ./records { Prep }
 import ./resample { spread }
 import ./tally { Tally }
@@ -86,7 +86,7 @@ fn misses_after(lab: Lab, times: Int, dark_seconds: Int, edit rng: random.Rng) -
 
   found = estimate_of(counts, times + 1, last: times + 1)
   var misses =
-    List.filled_by(3, i => (found.stokes[i] - last.stokes[i]) / found.error_of(state => state[i]))
+    List.filled_by(3, i => (found.stokes[i] - last.stokes[i]) / found.error_along(Axis.all[i]))
   if found.ratio_error is some(error) { misses.push((found.ratio - 0.5) / error) }
   misses
 }

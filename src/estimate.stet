@@ -4,17 +4,17 @@ import ./fit
 import ./optics { Axis, Setting }
 import ./resample { spread }
 import ./sample { Noisy, Sample }
-import ./sphere { Point, nearest_state, per_axis }
+import ./scatter
+import ./sphere { Point, least_error, nearest_state, per_axis }
 import ./tally { Tally, Total }
-
-// No axis is held to be more certain than this, so that each can give way to the sphere.
-const least_error = 1e-9
 
 // In the floats, an unknown axis has 0.
 pub data Estimate {
   point: Point,
   stokes: [F64; 3],           // the point before it was rounded
   resampled: List<[F64; 3]>,  // other states that the same experiment might have given
+  fitted: [F64; 3],           // the fit, which may be outside the sphere
+  offsets: List<[F64; 3]>,    // how far each resampling moved it
   overshoot: F64,             // how many standard errors the fit was outside the sphere
   ratio: F64,                 // B's efficiency over A's
   imbalance_error: F64,       // the error of the ratio's logarithm
@@ -51,10 +51,8 @@ pub fn Estimate.of(tally: Tally, calibration: Calibration? = none) -> Estimate {
 
   // The refits scatter about the fit, and are moved to scatter about the state. If they were left
   // outside the sphere, they'd all come back to the same point on it, which would look certain.
-  resampled = refits.map(refit => {
-    moved = per_axis(i => refit.stokes[i] - fitted[i] + stokes[i])
-    nearest_state(known_part(moved, is_known), errors)
-  })
+  offsets = refits.map(refit => known_part(per_axis(i => refit.stokes[i] - fitted[i]), is_known))
+  resampled = offsets.map(offset => nearest_state(per_axis(i => offset[i] + stokes[i]), errors))
 
   ratio = best.imbalance.value.exp()
   imbalance_error = spread(refits.map(refit => refit.imbalance.value), best.imbalance.value)
@@ -62,6 +60,8 @@ pub fn Estimate.of(tally: Tally, calibration: Calibration? = none) -> Estimate {
     point: Point.of(stokes, is_known),
     stokes,
     resampled,
+    fitted,
+    offsets,
     overshoot: sphere.length(per_axis(i => (fitted[i] - stokes[i]) / errors[i])),
     ratio,
     imbalance_error,
@@ -98,12 +98,21 @@ fn known_part(stokes: [F64; 3], is_known: [Bool; 3]) -> [F64; 3] {
   per_axis(i => if is_known[i] { stokes[i] } else { 0.0 })
 }
 
-// The standard error of any quantity that's worked out from the state.
+// The standard error of any quantity that's worked out from the state. The state was moved to the
+// sphere as if its axes' errors were independent. If they aren't, that can take every resampling
+// the same wrong way, so this also covers the states that the counts really allow.
 pub fn Estimate.error_of(self, quantity: fn([F64; 3]) -> F64) -> F64 {
-  spread(@resampled.map(stokes => quantity(stokes)), quantity(@stokes))
+  plausible = scatter.plausible_states(@fitted, @offsets)
+  max(@spread_of(@resampled, quantity), @spread_of(plausible, quantity))
 }
 
-pub fn Estimate.error_along(self, axis: Axis) -> F64 { @error_of(stokes => stokes[Int(axis)]) }
+pub fn Estimate.error_along(self, axis: Axis) -> F64 {
+  @spread_of(@resampled, stokes => stokes[Int(axis)])
+}
+
+fn Estimate.spread_of(self, states: [[F64; 3]], quantity: fn([F64; 3]) -> F64) -> F64 {
+  spread(states.map(stokes => quantity(stokes)), quantity(@stokes))
+}
 
 spec fn has_plenty(tally: Tally, axis: Axis) -> Bool {
   (positive, negative) = axis.settings()

@@ -52,26 +52,26 @@ test "the error includes the doubt in a background that was checked only briefly
   counts = [bench.exact(:horizontal, 1000), bench.exact(:vertical, 1000), bench.exact(none)]
 
   // The background is known to 100 clicks a second, which is 1% of the light, and so of 0.6.
-  error = Estimate.of(Tally.of(counts, prep: 1)).error_of(stokes => stokes[0])
+  error = Estimate.of(Tally.of(counts, prep: 1)).error_along(:s1)
   expect (error / 0.006 - 1.0).abs() < 0.1
 }
 
 test "the standard error is the binomial one, when that's all the noise" {
   bench = Lab { stokes: [0.6, 0.0, 0.0], brightness: 10_000.0, efficiency: (0.5, 0.5) }
-  error = Estimate.of(bench.tally([:horizontal, :vertical])).error_of(stokes => stokes[0])
+  error = Estimate.of(bench.tally([:horizontal, :vertical])).error_along(:s1)
   expect (error / 0.008 - 1.0).abs() < 0.05  // √((1 − 0.6²) / 10,000)
 }
 
 test "any number of clicks at one setting leaves the detectors' doubt in the error" {
   estimate = Estimate.of(Lab { stokes: [0.0, 0.0, 0.0] }.tally([:horizontal]))
   expect estimate.ratio_error is none
-  expect 0.18 < estimate.error_of(stokes => stokes[0]) < 0.25
+  expect 0.18 < estimate.error_along(:s1) < 0.25
 }
 
 test "twenty clicks in one detector aren't certainty" {
   estimate = Estimate.of(Tally.of([judged(:horizontal, 0, 1, 20, 0)], prep: 1))
   expect estimate.point.along(:s1) == 10_000
-  expect 0.05 < estimate.error_of(stokes => stokes[0]) < 0.2
+  expect 0.05 < estimate.error_along(:s1) < 0.2
 }
 
 // An honest error covers the truth in 68% of experiments, and twice that error in 95%.
@@ -85,7 +85,7 @@ test "over many experiments, the errors cover the true state about as often as t
       Tally.of(everything[..].map(setting => bench.noisy(setting, 0, edit rng)), prep: 1)
     )
     for i in 0..3 {
-      misses.push((estimate.stokes[i] - stokes[i]).abs() / estimate.error_of(state => state[i]))
+      misses.push((estimate.stokes[i] - stokes[i]).abs() / estimate.error_along(Axis.all[i]))
     }
   }
 
@@ -102,7 +102,7 @@ test "counts that chance put outside the sphere aren't certainty" {
   ]
   estimate = Estimate.of(Tally.of(counts, prep: 1))
   expect estimate.point.along(:s1) == 10_000
-  expect 0.01 < estimate.error_of(stokes => stokes[0]) < 0.03
+  expect 0.01 < estimate.error_along(:s1) < 0.03
 }
 
 type Depth = Int where 0 <= it <= 25  // below the surface, in tenths of a standard error
@@ -128,8 +128,9 @@ test "near the surface, ordinary luck can't make a wrong state look certain" (
 
   found = estimate_toward(direction, size + F64(luck) * tenth)
   truth = per_axis(i => size * direction[i])
-  for way in [direction, [1.0, 0.0, 0.0], [0.0, 1.0, 0.0], [0.0, 0.0, 1.0]] {
-    miss = sphere.dot(found.stokes, way) - sphere.dot(truth, way)
-    expect miss.abs() < 5.0 * found.error_of(stokes => sphere.dot(stokes, way))
+  miss = sphere.dot(found.stokes, direction) - sphere.dot(truth, direction)
+  expect miss.abs() < 5.0 * found.error_of(stokes => sphere.dot(stokes, direction))
+  for i, axis in Axis.all {
+    expect (found.stokes[i] - truth[i]).abs() < 5.0 * found.error_along(axis)
   }
 }

@@ -41,6 +41,9 @@ fn to_units(value: F64) -> Coordinate {
   (value * F64(radius)).round().to_int(-radius, radius) else panic("a state is within the sphere")
 }
 
+// No axis is held to be more certain than this, so that each can give way to the sphere.
+pub const least_error = 1e-9
+
 // Returns the point of the sphere that's nearest when each axis is measured in its own standard
 // errors. So a well-measured axis hardly moves for the sake of a poorly measured one, as it would
 // if the whole vector were scaled down.
