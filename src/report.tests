@@ -942,3 +942,30 @@ test "for nearly pure light near any axis, the fidelity's error covers the truth
   (along, error_along) = fidelity_in(rows_of(steps), setting.letter)
   expect error_along < 1.0 - along + 0.005
 }
+
+// ## A faint axis
+
+// The advice when s1 and s3 are plain, and s2 has seen just the background for these many
+// milliseconds at D and at A.
+fn advice_after(dark: CountingTime, diagonal: CountingTime, antidiagonal: CountingTime) -> Text {
+  bright = [Setting.horizontal, :vertical, :right, :left][..].map(setting => Step {
+    setting,
+    duration: 1000,
+    a: 50_000,
+    b: 50_000,
+  })
+
+  steps =
+    [unlit(none, dark)] + bright + [unlit(:diagonal, diagonal), unlit(:antidiagonal, antidiagonal)]
+  lines(rows_of(steps), prep: 1).last() else panic("it ends with advice")
+}
+
+fn unlit(setting: Setting?, duration: CountingTime) -> Step {
+  Step { setting, duration, a: duration / 10, b: duration / 10 }
+}
+
+test advice_after {
+  300, 100, 200    => "next D faint"
+  3000, 1000, 2000 => "next D faint"
+  299, 100, 200    => "next DARK faint"
+}
