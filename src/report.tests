@@ -969,3 +969,17 @@ test advice_after {
   3000, 1000, 2000 => "next D faint"
   299, 100, 200    => "next DARK faint"
 }
+
+type Milliseconds = Int where 1 <= it <= 1_000_000
+
+test "a faint axis's advice goes by the exact times, at a tie and a millisecond to either side" (
+  diagonal: Milliseconds,
+  antidiagonal: Milliseconds,
+) {
+  set_time_limit(120s)
+  both = diagonal + antidiagonal
+  shorter = if antidiagonal < diagonal { "A" } else { "D" }
+  expect advice_after(both - 1, diagonal, antidiagonal) == "next DARK faint"
+  expect advice_after(both, diagonal, antidiagonal) == "next {shorter} faint"
+  expect advice_after(both + 1, diagonal, antidiagonal) == "next {shorter} faint"
+}
