@@ -106,7 +106,7 @@ A target is a setting's letter, or three Stokes parameters such as `0.6 0 -0.8`.
 | `fidelity` | The closeness to the target, from 0 to 1. It's `unknown` if it depends on an unknown axis. |
 | `drift` | For each axis, the clearest change between earlier and later counts at one setting, and the bench's time `at` which it came. It's `none` under five standard errors of the counts, and `unknown` until a setting has been counted twice. The error that's shown also has the doubt about the detectors and the background. |
 | `warning` | A reason not to trust the estimate yet. They come in the order of the table below. `outside-sphere` and `no-background` are about this preparation, and so is `drift` if the one that drifted has no pair. The others appear for every one. |
-| `next` | The setting to try, or `DARK`. That's because it's `unmeasured`, or an axis's light was too `faint`, or it should do most for `precision`. A faint axis gets whichever of its two settings has had less time. After `outside-sphere` or `pairs-disagree`, it asks for each setting that has no used count, to find the cause. With a `weak-detector`, it's `REPAIR weak-detector`, since more counting won't help. |
+| `next` | The setting to try, or `DARK`. That's because it's `unmeasured`, or an axis's light was too `faint`, or it should do most for `precision`. A faint axis gets `DARK` if the background has had less time than the axis, and otherwise whichever of its two settings has had less. After `outside-sphere` or `pairs-disagree`, it asks for each setting that has no used count, to find the cause. With a `weak-detector`, it's `REPAIR weak-detector`, since more counting won't help. |
 
 | Warning | What it means | What to do |
 |-|-|-|

@@ -5,6 +5,7 @@ import ./fit
 import ./optics { Axis, Setting }
 import ./sample { Exposure, Sample }
 import ./sphere { dot, per_axis }
+import ./tally { Tally }
 import ./warnings { Warning }
 
 pub type Measurement = light(Setting) | dark
@@ -19,12 +20,8 @@ pub type Advice =
   | repair  // A detector is weak, so more counting won't help.
 
 // `others` are the samples of the session's other preparations.
-pub fn next(
-  sample: Sample,
-  estimate: Estimate,
-  warned: [Warning],
-  others: [Sample] = [],
-) -> Advice {
+pub fn next(tally: Tally, estimate: Estimate, warned: [Warning], others: [Sample] = []) -> Advice {
+  sample = Sample.of(tally)
   if warned.has(:weak_a) or warned.has(:weak_b) { return :repair }
 
   if Axis.all.first_where(axis => sample.along(axis).seconds == 0.0) is some(axis) {
@@ -42,19 +39,26 @@ pub fn next(
   }
 
   if Axis.all.first_where(axis => estimate.point.along(axis) is none) is some(axis) {
-    // More light won't help while the background has been counted for less time.
-    if sample.dark.seconds < sample.along(axis).seconds { return :measure(:dark, :faint) }
-
-    // If a detector is dead, the light may show at just one of the two settings.
-    (positive, negative) = axis.settings()
-    is_negative_short = sample.at(negative).seconds < sample.at(positive).seconds
-    return :measure(:light(if is_negative_short { negative } else { positive }), :faint)
+    return :measure(for_faint(axis, tally), :faint)
   }
 
   choices = Setting.all[..].map(setting => Measurement.light(setting)) + [:dark]
   best = choices.min_by(choice => total_variance(foresee(sample, estimate, choice), others))
     else panic("there are seven choices")
   :measure(best, :precision)
+}
+
+// The times are compared in whole milliseconds, since a sum of seconds could be rounded off a tie.
+fn for_faint(axis: Axis, tally: Tally) -> Measurement {
+  (positive, negative) = axis.settings()
+  (positive_time, negative_time) =
+    (tally.light[Int(positive)].duration, tally.light[Int(negative)].duration)
+
+  // More light won't help while the background has been counted for less time.
+  if tally.dark.duration < positive_time + negative_time { return :dark }
+
+  // If a detector is dead, the light may show at just one of the two settings.
+  :light(if negative_time < positive_time { negative } else { positive })
 }
 
 // The sample as it's expected to be after one more measurement, which takes a sixth of the time

@@ -1,5 +1,4 @@
 import ./lab { Lab, everything }
-import ./tally { Tally }
 import ./timeline { Judged }
 
 const bench = Lab { stokes: [0.3, -0.5, 0.4], brightness: 20_000.0, background: (60.0, 25.0) }
@@ -8,7 +7,7 @@ fn advise(counts: [Judged]) -> Advice {
   tally = Tally.of(counts, prep: 1)
   estimate = Estimate.of(tally)
   next(
-    Sample.of(tally),
+    tally,
     estimate,
     warnings.find(tally, estimate, [tally], has_background_changed: false, has_drift: false),
   )
@@ -61,7 +60,7 @@ test "of a faint axis's settings, the one with less time is asked for, however m
 // The advice on a working bench's counts, as if they had these warnings.
 fn advise_if(warned: [Warning], settings: [Setting?]) -> Advice {
   tally = bench.tally(settings)
-  next(Sample.of(tally), Estimate.of(tally), warned)
+  next(tally, Estimate.of(tally), warned)
 }
 
 test "a weak detector comes before everything else" {

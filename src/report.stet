@@ -82,7 +82,7 @@ pub fn lines(rows: [Row], prep: Prep, goal: Target? = none) -> List<Text> {
   }
 
   others = session.tallies.filter(each => each.prep != prep).map(each => Sample.of(each))
-  report.push(next_line(advice.next(sample, estimate, warned, others)))
+  report.push(next_line(advice.next(tally, estimate, warned, others)))
   prove shows_point(report, estimate.point)
   report
 }
