@@ -37,18 +37,29 @@ pub fn along(
     result is :unknown
   }
 
-  (positive, negative) = axis.settings()
-  boundaries =
-    [positive, negative].filter_map(setting => clearest_boundary(setting, judged, sample, ratio))
-  clearest = boundaries.max_by(boundary => boundary.change.deviations()) else return :unknown
-  if clearest.change.deviations() < significance { return :steady }
+  claim if result is :shifted(_) { is_found(judged, sample, ratio) }
+
+  clearest = clearest_along(axis, judged, sample, ratio) else return :unknown
+  if clearest.is_steady() { return :steady }
   :shifted(clearest.shift(sample, ratio, imbalance_error))
 }
 
-// Whether `along` finds a shift on any axis, which doesn't depend on the imbalance's error.
+// Whether `along` finds a shift on any axis.
 pub fn is_found(judged: [Judged], sample: Sample, ratio: F64) -> Bool {
-  Axis.all.any(axis => along(axis, judged, sample, ratio, imbalance_error: 0.0) is :shifted(_))
+  Axis.all.any(
+    axis => clearest_along(axis, judged, sample, ratio) is some(clearest)
+      and not clearest.is_steady()
+  )
 }
+
+fn clearest_along(axis: Axis, judged: [Judged], sample: Sample, ratio: F64) -> Boundary? {
+  (positive, negative) = axis.settings()
+  boundaries =
+    [positive, negative].filter_map(setting => clearest_boundary(setting, judged, sample, ratio))
+  boundaries.max_by(boundary => boundary.change.deviations())
+}
+
+fn Boundary.is_steady(self) -> Bool { @change.deviations() < significance }
 
 // An error in the ratio or the background can't make a drift, but it does change the size of one.
 // So each is moved by its standard error in turn.

@@ -61,6 +61,20 @@ spec fn warns_if_unchecked(report: [Text], fates: [Judged]) -> Bool {
       or every axis: Axis { report[4 + Int(axis)] == "{axis.name} unknown" })
 }
 
+// There's a warning if this preparation is among those that drifted, or if one of them has a pair.
+spec fn warns_of_drift(answer: [Text], drifted: [Sample], prep: Prep) -> Bool {
+  answer.has("warning drift")
+    or every sample in drifted { sample.prep != prep and not sample.has_any_pair() }
+}
+
+spec fn shows_drift(report: [Text]) -> Bool {
+  any axis: Axis { not shows_no_drift(report, axis) }
+}
+
+spec fn shows_no_drift(report: [Text], axis: Axis) -> Bool {
+  report.has("drift {axis.name} none") or report.has("drift {axis.name} unknown")
+}
+
 spec fn says_counts(line: Text, fates: [Judged], prep: Prep) -> Bool {
   used = count_used(fates, prep)
   other = fates.count(each => each.fate is :light(_, used_for) and used_for != prep)

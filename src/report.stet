@@ -31,6 +31,13 @@ pub fn lines(rows: [Row], prep: Prep, goal: Target? = none) -> List<Text> {
   // **The same state.** That's the point that the matrix is of.
   claim shows_point(result, point_of(rows, prep))
 
+  // **Drift.** If this report shows a drift, every request on these records knows of it.
+  claim if preps.is_named(rows, prep) and shows_drift(result) {
+    any sample in drifted_in(rows) { sample.prep == prep }
+  }
+
+  claim warns_of_drift(result, drifted_in(rows), prep)
+
   // It's corrected by this session's calibration.
   claim before Estimate.of(_, calibration) {
     any Session.of(given) returned session {
@@ -63,6 +70,12 @@ pub fn lines(rows: [Row], prep: Prep, goal: Target? = none) -> List<Text> {
 
   if goal is some(given) { report.push(fidelity_line(estimate, given)) }
   used = used_for(judged, prep)
+  prove if preps.named(rows).find(prep) is some(at) { session.tallies[at] == tally }
+  prove if preps.is_named(rows, prep) { session.tallies.has(tally) }
+  spec is_clear = drift.is_found(used, sample, session.ratio) returns _
+    and not drift.is_found(used, sample, session.ratio)
+  prove if preps.is_named(rows, prep) { is_clear or session.drifted.any(each => each.prep == prep) }
+  spec var is_shown = false
   for done, axis in Axis.all {
     invariant every each: Axis {
       Int(each) >= done
@@ -70,13 +83,19 @@ pub fn lines(rows: [Row], prep: Prep, goal: Target? = none) -> List<Text> {
         or report.has("drift {each.name} unknown")
     }
 
+    invariant is_shown or every each: Axis { Int(each) >= done or shows_no_drift(report, each) }
+    invariant not (is_shown and is_clear)
+
     found = drift.along(axis, used, sample, session.ratio, estimate.imbalance_error)
     report.push("drift {axis.name} {drift_text(found)}")
+    spec is_shown = is_shown or found is :shifted(_)
+    prove is_shown or shows_no_drift(report, axis)
   }
 
   warned = session.warnings(tally, estimate)
   for done, warning in warned {
     invariant if warned[..done].has(:no_background) { report.has("warning no-background") }
+    invariant if warned[..done].has(:drift) { report.has("warning drift") }
 
     report.push(warning_line(warning))
   }
@@ -84,6 +103,8 @@ pub fn lines(rows: [Row], prep: Prep, goal: Target? = none) -> List<Text> {
   others = session.tallies.filter(each => each.prep != prep).map(each => Sample.of(each))
   report.push(next_line(advice.next(tally, estimate, warned, others)))
   prove shows_point(report, estimate.point)
+  prove is_shown or every axis: Axis { shows_no_drift(report, axis) }
+  prove identical(drifted_in(rows), session.drifted)
   report
 }
 
@@ -97,6 +118,9 @@ pub fn matrix(rows: [Row], prep: Prep) -> List<Text> {
   // **The same state.** It's of the point that the report shows.
   claim shows_matrix(result, point_of(rows, prep))
 
+  // **Drift.**
+  claim warns_of_drift(result, drifted_in(rows), prep)
+
   session = Session.of(rows)
   tally = Tally.of(session.judged, prep)
   estimate = Estimate.of(tally, session.calibration)
@@ -105,6 +129,7 @@ pub fn matrix(rows: [Row], prep: Prep) -> List<Text> {
   warned = session.warnings(tally, estimate)
   report = entries + warned.map(warning => warning_line(warning))
   prove if warned.find(:no_background) is some(at) { report[4 + at] == "warning no-background" }
+  prove if warned.find(:drift) is some(at) { report[4 + at] == "warning drift" }
   prove shows_matrix(report, estimate.point)
   report
 }
@@ -114,6 +139,9 @@ fn point_of(rows: [Row], prep: Prep) -> Point {
   session = Session.of(rows)
   Estimate.of(Tally.of(session.judged, prep), session.calibration).point
 }
+
+// For the claims, the preparations in which these records show a drift.
+fn drifted_in(rows: [Row]) -> List<Sample> { Session.of(rows).drifted }
 
 // A line for each preparation that a SET names.
 pub fn progress(rows: [Row], goal: Target? = none) -> List<Text> {

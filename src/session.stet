@@ -31,6 +31,18 @@ pub fn Session.of(rows: [Row]) -> Session {
       and every i in 0..samples.size { identical(samples[i], Sample.of(result.tallies[i])) }
   }
 
+  // No preparation's drift is overlooked.
+  claim every tally in result.tallies {
+    if Tally.of(result.judged, tally.prep) returns again { again == tally }
+  }
+
+  claim every tally in result.tallies {
+    (used, sample) = (used_for(result.judged, tally.prep), Sample.of(tally))
+    result.drifted.any(each => each.prep == tally.prep)
+      or (drift.is_found(used, sample, result.ratio) returns _
+        and not drift.is_found(used, sample, result.ratio))
+  }
+
   // **Once.** No click is in two counts. That they're refused rests on an index that a proof can't
   // see into, so it's checked again here.
   claim records.are_apart(rows.filter_map(row => row.clicks()))

@@ -45,6 +45,7 @@ pub fn find(
 ) -> List<Warning> {
   claim result.has(:no_background)
     == (tally.dark.counts == 0 and any axis: Axis { estimate.point.along(axis) is not none })
+  claim result.has(:drift) == has_drift
 
   known = Axis.all.filter(axis => estimate.point.along(axis) is not none)
   pairs = session.flat_map(each => pairs_in(each))
