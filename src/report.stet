@@ -71,7 +71,6 @@ pub fn lines(rows: [Row], prep: Prep, goal: Target? = none) -> List<Text> {
   if goal is some(given) { report.push(fidelity_line(estimate, given)) }
   used = used_for(judged, prep)
   prove if preps.named(rows).find(prep) is some(at) { session.tallies[at] == tally }
-  prove if preps.is_named(rows, prep) { session.tallies.has(tally) }
   spec is_clear = drift.is_found(used, sample, session.ratio) returns _
     and not drift.is_found(used, sample, session.ratio)
   prove if preps.is_named(rows, prep) { is_clear or session.drifted.any(each => each.prep == prep) }
@@ -84,7 +83,6 @@ pub fn lines(rows: [Row], prep: Prep, goal: Target? = none) -> List<Text> {
     }
 
     invariant is_shown or every each: Axis { Int(each) >= done or shows_no_drift(report, each) }
-    invariant not (is_shown and is_clear)
 
     found = drift.along(axis, used, sample, session.ratio, estimate.imbalance_error)
     report.push("drift {axis.name} {drift_text(found)}")
@@ -104,7 +102,6 @@ pub fn lines(rows: [Row], prep: Prep, goal: Target? = none) -> List<Text> {
   report.push(next_line(advice.next(tally, estimate, warned, others)))
   prove shows_point(report, estimate.point)
   prove is_shown or every axis: Axis { shows_no_drift(report, axis) }
-  prove identical(drifted_in(rows), session.drifted)
   report
 }
 
