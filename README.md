@@ -102,8 +102,8 @@ A target is a setting's letter, or three Stokes parameters such as `0.6 0 -0.8`.
 | `counts` | How many were `used` for this preparation, or as `dark` background checks. Those left out were taken while the filter was `moving`, or while it was still `unset`, or are `waiting` for a missing record that might be a move. It ends in `other N` if N were used for other preparations. All but `used` and `other` are the session's. |
 | `background` | A's and B's clicks a second with the beam blocked, over the whole session. While it's `unknown`, nothing is subtracted, and the errors don't allow for it. |
 | `detectors` | B's efficiency over A's, for the whole session. It's learned from every pair, which is two opposite settings such as H and V within one preparation. While it's `unknown`, the estimate leans on their being about equal, and the errors are wider. |
-| `s1` `s2` `s3` | The state: H is +1 and V is −1 on `s1`, and likewise D and A on `s2`, and R and L on `s3`. An axis is `unknown` until light has been seen along it. A fit outside the sphere is moved to the nearest point on it, weighed by the errors. |
-| `fidelity` | The closeness to the target, from 0 to 1. It's `unknown` if it depends on an unknown axis. |
+| `s1` `s2` `s3` | The state: H is +1 and V is −1 on `s1`, and likewise D and A on `s2`, and R and L on `s3`. An axis is `unknown` unless its counts, taken together, show light. A fit outside the sphere is moved to the nearest point on it, weighed by the errors. |
+| `fidelity` | The closeness to the target, from 0 to 1. It's `unknown` if it depends on an unknown axis. Its error allows for the doubt that the axes share, so don't work it out from theirs. |
 | `drift` | For each axis, the clearest change between earlier and later counts at one setting, and the bench's time `at` which it came. It's `none` under five standard errors of the counts, and `unknown` until a setting has been counted twice. The error that's shown also has the doubt about the detectors and the background. |
 | `warning` | A reason not to trust the estimate yet. They come in the order of the table below. `outside-sphere` and `no-background` are about this preparation, and so is `drift` if the one that drifted has no pair. The others appear for every one. |
 | `next` | The setting to try, or `DARK`. That's because it's `unmeasured`, or an axis's light was too `faint`, or it should do most for `precision`. A faint axis gets `DARK` if the background has had less time than the axis, and otherwise whichever of its two settings has had less. After `outside-sphere` or `pairs-disagree`, it asks for each setting that has no used count, to find the cause. With a `weak-detector`, it's `REPAIR weak-detector`, since more counting won't help. |
@@ -147,9 +147,17 @@ Textbooks differ on the sign of s3. Here R has s3 = +1, so its top right is −i
 - Drift that no report shows can still pass for unequal detectors, with no `drift` warning. It shows only at a setting that was counted both before and after it, so end by counting your first settings again.
 - After a DARK of only a few clicks, background alone can pass for light, and an axis is then shown as known with the source off. Make the DARK long enough to see plenty of clicks.
 - A pair along a pure state, such as H and V in pure H, shows nothing of the detectors, however often it's repeated. If `detectors` stays `unknown`, count both settings of another axis. A nearly pure pair can clear `one-pair`, but it's a weak check, and may miss a knock.
+- A short excursion may show no drift, since all earlier counts are compared with all later ones.
+- A change of state between opposite settings can look like a weak detector, as when H light is turned to V within one preparation.
+- Counts with the source off are used like any others. They blur an axis, even to `unknown`.
+- For pure light against a mixed target, the fidelity's error is somewhat narrow.
+- Chance gives `pairs-disagree` in about 1% of sessions of 99 preparations.
+- A record that got `ERR syntax` is missing, like a lost one. Counts may wait for it until a good record takes its number.
+- Nothing waits for a move that reuses a number, so give each move a new one.
+- The data folder mustn't be replaced while in use. Stop the server first, or records that got `OK` may be lost.
 
 ## How sure you can be
-The proofs cover calls that return. They trust the libraries for the store, the network and the keys. They show which counts are used, and that the state is a possible one. That it's near the true state, and that its errors are honest, is only tested. REVIEWS.md has cases where the errors and the warnings mislead.
+The proofs cover calls that return. They trust the libraries for the store, the network and the keys. They show which counts are used, and that the state is a possible one. That it's near the true state, and that its errors are honest, is only tested. The limits above say where the errors and the warnings can mislead.
 
 ### Proved
 **What a student reads** (talk.stet, promises.stet). A report is made from all of the saved records and refusals of the session that it names, at the bench that was asked for, and from no others. It's on the preparation that was asked for, or if none was, on that of the latest SET. Its first line names it as described above. In the lines that are sent:

@@ -1,4 +1,5 @@
 # Reviews
+Each review is of the commit that it names. Bugs 1 to 4 have since been fixed, and the owner has settled the questions. README.md gives the limits that remain.
 
 ## 2027-01-09, of 06004fc
 "H/2 5100 2600" is a SET to H in preparation 2, and then a count of one second with those clicks in A and B. Each count begins as the one before it ends, and each case has a new session.
