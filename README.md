@@ -175,6 +175,8 @@ The proofs cover calls that return. They trust the libraries for the store, the 
 - As printed, `hh` and `vv` add up to 1, and no eigenvalue is negative. If some entries are unknown, that holds with those of unpolarized light in their place.
 - If any entry is shown and no background check was used, there's a `warning no-background`.
 
+If the report on a preparation that a SET names shows a drift, that report and its matrix have a `warning drift`. If that preparation has a pair, so do every other's report and matrix (report.stet). Finding drifts and pairs is only tested, and so is that the warning isn't given otherwise.
+
 `PREPS` is made from the same records. It has one line for each preparation that a SET names, in number order, with the right number of `used` counts.
 
 **What becomes of a count** (timeline.stet). A count's fate is to be used, left out or kept waiting. It gets exactly the fate that NOTES.md gives it, as written out in fates.stet, even with ties, missing records and refusals. In particular:
