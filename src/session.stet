@@ -31,11 +31,12 @@ pub fn Session.of(rows: [Row]) -> Session {
       and every i in 0..samples.size { identical(samples[i], Sample.of(result.tallies[i])) }
   }
 
-  // No preparation's drift is overlooked.
+  // Each tally is the one that a report would make.
   claim every tally in result.tallies {
     if Tally.of(result.judged, tally.prep) returns again { again == tally }
   }
 
+  // No preparation's drift is overlooked.
   claim every tally in result.tallies {
     (used, sample) = (used_for(result.judged, tally.prep), Sample.of(tally))
     result.drifted.any(each => each.prep == tally.prep)
