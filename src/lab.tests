@@ -3,6 +3,7 @@
 import random
 import ./optics { Setting }
 import ./records { Count, Prep }
+import ./sphere
 import ./tally { Tally }
 import ./timeline { Judged }
 
@@ -101,3 +102,19 @@ pub fn in_prep(prep: Prep, each: Judged) -> Judged {
     each
   }
 }
+
+// ## What the tests draw
+
+pub type FewPreps = Int where 1 <= it <= 3
+pub type Tenths = Int where -10 <= it <= 10
+pub type Glare = Int where 0 <= it <= 10  // each detector's background, in tenths of the light
+pub type Doublings = Int where 0 <= it <= 8
+
+// The state with these coordinates, or if that's impossible, the pure one in the same direction.
+pub fn state_of(tenths: [Tenths; 3]) -> [F64; 3] {
+  direction = sphere.per_axis(i => F64(tenths[i]) / 10.0)
+  sphere.per_axis(i => direction[i] / max(sphere.length(direction), 1.0))
+}
+
+// From a third to three times A's efficiency.
+pub fn efficiency_of(imbalance: Tenths) -> (F64, F64) { (1.0, 3.0.pow(F64(imbalance) / 10.0)) }

@@ -1,33 +1,13 @@
 import random
-import ./lab { Lab }
+import ./lab { Doublings, FewPreps, Glare, Lab, Tenths, efficiency_of, state_of }
 import ./optics { Setting }
 import ./records { Clicks, Count, CountingTime, Record }
+import ./steps { Step, noisy_steps, numbered, rows_of, step_of, steps_in }
 
 test "every coordinate is printed exactly" {
   for units in -10_000..=10_000 {
     expect coordinate_text(units) == (F64(units) / 10_000.0).to_fixed(4)
   }
-}
-
-type FewPreps = Int where 1 <= it <= 3
-
-// A count at a setting, or with none a background check.
-data Step { setting: Setting?, duration: CountingTime, a: Clicks, b: Clicks, prep: FewPreps = 1 }
-
-fn rows_of(steps: [Step]) -> List<Row> {
-  var sent = List<Record>(), start = 0
-  for step in steps {
-    count = Count { start, duration: step.duration, a: step.a, b: step.b }
-    if step.setting is some(setting) {
-      sent.extend([:set(start, setting, step.prep), :count(count)])
-    } else {
-      sent.push(:dark(count))
-    }
-
-    start += step.duration
-  }
-
-  List.filled_by(sent.size, i => Row { number: i + 1, record: sent[i] })
 }
 
 test "whatever was counted, the printed state is possible, and every number is finite" (
@@ -115,7 +95,7 @@ fn report_with_left_out(a: Clicks, b: Clicks) -> List<Text> {
     :set(60, :horizontal, 1),
   ]
   after_a_loss = Row { number: sent.size + 2, record: :count(Count { ..spoiled, start: 60 }) }
-  rows = List.filled_by(sent.size, i => Row { number: i + 1, record: sent[i] }) + [after_a_loss]
+  rows = numbered(sent) + [after_a_loss]
   lines(rows, prep: 1, target.parse(["H"]))
 }
 
@@ -139,18 +119,7 @@ test "a drift's error includes the doubt about the detectors" {
   expect (size - 0.1).abs() < 2.0 * error and error < 0.05
 }
 
-type Tenths = Int where -10 <= it <= 10
 type Luck = Int where -1 <= it <= 1  // in standard errors
-
-fn step_of(judged: Judged, prep: FewPreps = 1) -> Step {
-  Step {
-    setting: if judged.fate is :light(setting, _) { setting } else { none },
-    duration: judged.count.duration,
-    a: judged.count.a,
-    b: judged.count.b,
-    prep,
-  }
-}
 
 // The light is counted for so long that the doubts about the corrections are all that's left.
 test "a drift's error covers its true size, whatever the corrections were unsure of" (
@@ -289,9 +258,6 @@ fn follow_advice(bench: Lab, max_counts: Int) -> List<Text> {
   }
 }
 
-type Glare = Int where 0 <= it <= 10  // each detector's background, in tenths of the light
-type Doublings = Int where 0 <= it <= 8
-
 test "whatever the light, following the advice ends in a repair just if a detector is dead" (
   tenths: [Tenths; 3],
   glare: Glare,
@@ -402,10 +368,6 @@ test "no-background and one-pair come last, just when the report's other lines c
   if report.has("background unknown") and known.size > 0 { expected.push("no-background") }
   if not report.has("detectors unknown") and pairs < 2 { expected.push("one-pair") }
   expect warnings_in(report) == expected
-}
-
-fn steps_in(prep: FewPreps, bench: Lab, settings: [Setting?]) -> List<Step> {
-  settings.map(setting => step_of(bench.exact(setting), prep))
 }
 
 test "a change between preparations is neither drift nor unequal detectors, from any state to any" (
@@ -788,28 +750,11 @@ test "with random clicks, at most one in a hundred such sessions blames the benc
   expect blamed <= 5
 }
 
-fn noisy_steps(
-  prep: FewPreps,
-  bench: Lab,
-  settings: [Setting?],
-  edit rng: random.Rng,
-) -> List<Step> {
-  settings.map(setting => step_of(bench.noisy(setting, 0, edit rng), prep))
-}
-
 test "a dead detector at 1,000 clicks a second over 100 of background still leads to a repair" {
   (list, name) = each(("H 600 100, V 600 100", "B"), ("H 100 600, V 100 600", "A"))
   expect all_warnings(counted(list)) == ["weak-detector {name}"]
   expect lines(counted(list), prep: 1).last() == "next REPAIR weak-detector"
 }
-
-fn state_of(tenths: [Tenths; 3]) -> [F64; 3] {
-  direction = sphere.per_axis(i => F64(tenths[i]) / 10.0)
-  sphere.per_axis(i => direction[i] / max(sphere.length(direction), 1.0))
-}
-
-// From a third to three times A's efficiency.
-fn efficiency_of(imbalance: Tenths) -> (F64, F64) { (1.0, 3.0.pow(F64(imbalance) / 10.0)) }
 
 // Every dimness is tried, since the doubtful ones are those that only just fail to show the ratio.
 test "steady states and detectors within a factor of three never get the blame, however dim" (

@@ -1,3 +1,6 @@
+import ./lab { FewPreps }
+import ./steps { numbered }
+
 fn count(start: BenchTime, duration: records.CountingTime) -> Record {
   :count(Count { start, duration, a: 1, b: 1 })
 }
@@ -8,8 +11,7 @@ fn dark(start: BenchTime, duration: records.CountingTime) -> Record {
 
 // Numbers the records from 1, and leaves out the lost ones.
 fn fates(sent: [Record], lost: [Int] = []) -> List<Fate> {
-  rows = List.filled_by(sent.size, i => Row { number: i + 1, record: sent[i] })
-  judge(rows.filter(row => not lost.has(row.number))).map(judged => judged.fate)
+  judge(numbered(sent).filter(row => not lost.has(row.number))).map(judged => judged.fate)
 }
 
 test "a count may touch a move, but not share a millisecond with it" {
@@ -76,7 +78,6 @@ test "a lost record holds up only the counts from there to the next setting" {
 }
 
 // What a bench does in one millisecond. It turns its filter or not, and then it counts.
-type FewPreps = Int where 1 <= it <= 3
 type Turn = stay | stay_longer | start_moving | rest_at(Setting, FewPreps)
 data Tick { turn: Turn, ends_count: Bool, loses_turn: Bool, loses_count: Bool }
 

@@ -1,5 +1,5 @@
 import random
-import ./lab { Lab, everything, judged }
+import ./lab { Glare, Lab, Tenths, everything, judged }
 import ./sphere
 
 fn warnings_for(tally: Tally) -> List<Warning> {
@@ -69,9 +69,6 @@ test "a dead detector is named in dim light, and over a bright background" {
   expect warnings_for(bench.tally([none, :horizontal, :vertical, :diagonal])) == [:weak_b]
 }
 
-type Tenths = Int where -10 <= it <= 10
-type Glare = Int where 0 <= it <= 10  // each detector's background, in tenths of the light
-
 fn lab_along(axis: Axis, tenths: Int, brightness: F64, glare: Glare) -> Lab {
   background = brightness * F64(glare) / 10.0
   Lab {
@@ -99,12 +96,12 @@ test "a change between opposite settings gets a warning, from any state to any o
 
 // Along the axis of a pure state, a dead detector can't be told from a source that went out.
 type MixedTenths = Int where -6 <= it <= 6
-type Doublings = Int where 0 <= it <= 12
+type ManyDoublings = Int where 0 <= it <= 12
 
 test "one pair of opposite settings names a dead detector, if the other clearly sees light" (
   axis: Axis,
   tenths: MixedTenths,
-  doublings: Doublings,
+  doublings: ManyDoublings,
   glare: Glare,
   is_a_dead: Bool,
 ) {
