@@ -2,7 +2,10 @@ import random
 import ./lab { Doublings, FewPreps, Glare, Lab, Tenths, efficiency_of, state_of }
 import ./optics { Setting }
 import ./records { Clicks, Count, CountingTime, Record }
-import ./steps { Step, noisy_steps, numbered, rows_of, step_of, steps_in }
+import ./steps {
+  Step, after_dark, counted, noisy_steps, numbered, report_on, rows_of, step_of, steps_in,
+  usual_dark,
+}
 
 test "every coordinate is printed exactly" {
   for units in -10_000..=10_000 {
@@ -34,24 +37,12 @@ test "whatever was counted, the printed state is possible, and every number is f
 }
 
 test "the fidelity is unknown until every axis that it depends on is known" {
-  steps = [Setting.vertical, :right, :diagonal].map(setting => Step {
-    setting,
-    duration: 1000,
-    a: 500,
-    b: 500,
-  })
-
+  steps = counted("V 500 500, R 500 500, D 500 500")
   (goal, needed) = each(("H", 1), ("0.6 0 0.8", 2), ("A", 3), ("0.5 0 0", 3))
   for measured in 0..=3 {
     report = lines(rows_of(steps[..measured]), prep: 1, target.parse(goal.words().list()))
     expect report.has("fidelity unknown") == (measured < needed)
   }
-}
-
-// Equal counts in both detectors, at both of an axis's settings.
-fn even_steps(axis: Axis, clicks: Clicks) -> List<Step> {
-  (positive, negative) = axis.settings()
-  [positive, negative][..].map(setting => Step { setting, duration: 1000, a: clicks, b: clicks })
 }
 
 fn error_in(report: [Text], label: Str) -> F64 {
@@ -60,7 +51,7 @@ fn error_in(report: [Text], label: Str) -> F64 {
 }
 
 test "each axis is printed with its own error, and the fidelity with the target's" {
-  steps = even_steps(:s1, 100) + even_steps(:s2, 2500) + even_steps(:s3, 625)
+  steps = counted("H 100 100, V 100 100, D 2500 2500, A 2500 2500, R 625 625, L 625 625")
   report = lines(rows_of(steps), prep: 1, target.parse(["R"]))
 
   // An axis's error is one over the root of its clicks, and the fidelity is (1 + s3) / 2.
@@ -70,9 +61,8 @@ test "each axis is printed with its own error, and the fidelity with the target'
 }
 
 test "a background with no clicks is zero, and one that wasn't checked is unknown" {
-  expect lines(rows_of([Step { setting: none, duration: 1000, a: 0, b: 0 }]), prep: 1)
-    .has("background 0.00 0.00")
-  expect lines(rows_of(even_steps(:s1, 100)), prep: 1).has("background unknown")
+  expect report_on(counted("DARK 0 0")).has("background 0.00 0.00")
+  expect report_on(counted("H 100 100, V 100 100")).has("background unknown")
 }
 
 test "the clicks of counts that were left out change nothing in a report" (a: Clicks, b: Clicks) {
@@ -101,21 +91,14 @@ fn report_with_left_out(a: Clicks, b: Clicks) -> List<Text> {
 
 // The size and the error that are printed for the drift along s1.
 fn s1_drift(steps: [Step]) -> (F64, F64) {
-  words = lines(rows_of(steps), prep: 1)
-    .first_where(line => line.starts_with("drift s1 "))
-    ?.words()
-    .list()
+  words = report_on(steps).first_where(line => line.starts_with("drift s1 "))?.words().list()
   some([_, _, size, "+-", error, "at", _]) = words else panic("a drift is reported")
   (size.to_float() else panic("it's a number"), error.to_float() else panic("it's a number"))
 }
 
 test "a drift's error includes the doubt about the detectors" {
   // s1 goes from 0.8 to 0.9. B is half as efficient as A, which nothing has shown yet.
-  (size, error) = s1_drift([
-    Step { setting: none, duration: 10_000, a: 0, b: 0 },
-    Step { setting: :horizontal, duration: 1000, a: 900_000, b: 50_000 },
-    Step { setting: :horizontal, duration: 1000, a: 950_000, b: 25_000 },
-  ])
+  (size, error) = s1_drift(counted("DARK 10000ms 0 0, H 900000 50000, H 950000 25000"))
   expect (size - 0.1).abs() < 2.0 * error and error < 0.05
 }
 
@@ -158,49 +141,22 @@ test "a drift's error covers its true size, whatever the corrections were unsure
   expect error < size.abs() * (if has_pair { 0.05 } else { 0.6 })
 }
 
-// A count of one second for each entry, which is a setting's letter or DARK, and A's and B's
-// clicks.
-fn report_on(counts: [(Str, Clicks, Clicks)]) -> List<Text> {
-  lines(
-    rows_of(counts.map(((letter, a, b)) => Step {
-      setting: Setting.from_letter(letter),
-      duration: 1000,
-      a,
-      b,
-    })),
-    prep: 1,
-  )
-}
-
 test "with a dead detector, the advice leads to an opposite setting, and then to a repair" {
-  counts: List<(Str, Clicks, Clicks)> = [
-    ("DARK", 100, 0),
-    ("H", 5100, 0),
-    ("D", 5100, 0),
-    ("R", 5100, 0),
-    ("V", 5100, 0),
-  ]
-  before = report_on(counts[..4])
+  steps = counted("DARK 100 0, H 5100 0, D 5100 0, R 5100 0, V 5100 0")
+  before = report_on(steps[..4])
   expect before.has("warning outside-sphere") and before.last() == "next V unmeasured"
 
-  after = report_on(counts)
+  after = report_on(steps)
   expect after.has("warning weak-detector B") and after.last() == "next REPAIR weak-detector"
 }
 
 test "the advice finds a dead detector even in vertical light, which leaves s1 unknown" {
-  counts: List<(Str, Clicks, Clicks)> = [
-    ("DARK", 100, 0),
-    ("H", 100, 0),
-    ("D", 2600, 0),
-    ("R", 2600, 0),
-    ("V", 5100, 0),
-    ("A", 2600, 0),
-  ]
-  first = report_on(counts[..4])
+  steps = counted("DARK 100 0, H 100 0, D 2600 0, R 2600 0, V 5100 0, A 2600 0")
+  first = report_on(steps[..4])
   expect first.has("s1 unknown") and first.has("warning outside-sphere")
   expect first.last() == "next V unmeasured"
-  expect report_on(counts[..5]).last() == "next A unmeasured"
-  expect report_on(counts).last() == "next REPAIR weak-detector"
+  expect report_on(steps[..5]).last() == "next A unmeasured"
+  expect report_on(steps).last() == "next REPAIR weak-detector"
 }
 
 test "the advice finds a dead detector in glare, once the counts are enough to contradict it" {
@@ -232,18 +188,11 @@ test "the advice finds a dead detector in dim, pure light under glare" {
 }
 
 test "a faint axis gets its opposite, then a longer background check, and H on a tie" {
-  counts: List<(Str, Clicks, Clicks)> = [
-    ("DARK", 600, 600),
-    ("H", 600, 600),
-    ("D", 1100, 600),
-    ("R", 1100, 600),
-    ("V", 600, 600),
-    ("DARK", 600, 600),
-  ]
-  first = report_on(counts[..4])
+  steps = counted("DARK 600 600, H 600 600, D 1100 600, R 1100 600, V 600 600, DARK 600 600")
+  first = report_on(steps[..4])
   expect first.has("s1 unknown") and first.last() == "next V faint"
-  expect report_on(counts[..5]).last() == "next DARK faint"
-  expect report_on(counts).last() == "next H faint"
+  expect report_on(steps[..5]).last() == "next DARK faint"
+  expect report_on(steps).last() == "next H faint"
 }
 
 // Does as the last line says, from the start. Returns the report that asks for a repair, or else
@@ -251,7 +200,7 @@ test "a faint axis gets its opposite, then a longer background check, and H on a
 fn follow_advice(bench: Lab, max_counts: Int) -> List<Text> {
   var steps = List<Step>()
   loop {
-    report = lines(rows_of(steps), prep: 1)
+    report = report_on(steps)
     some(["next", what, _]) = report.last()?.words().list() else panic("it ends with advice")
     if what == "REPAIR" or steps.size == max_counts { return report }
     steps.push(step_of(bench.exact(Setting.from_letter(what))))
@@ -289,57 +238,44 @@ fn warnings_in(report: [Text]) -> List<Text> {
 }
 
 test "a state with no background check is warned of, and so is a ratio from one pair" {
-  counts: List<(Str, Clicks, Clicks)> = [("H", 10100, 100), ("V", 100, 10100), ("DARK", 100, 100)]
-  before = report_on(counts[..2])
+  steps = counted("H 10100 100, V 100 10100, DARK 100 100")
+  before = report_on(steps[..2])
   expect before.has("s1 0.9804 +- 0.0014")
   expect before.last_items(3) == ["warning no-background", "warning one-pair", "next D unmeasured"]
 
-  after = report_on(counts)
+  after = report_on(steps)
   expect after.has("detectors unknown") and warnings_in(after) == []
 
-  dim = report_on([("H", 2, 1)])
+  dim = report_on(counted("H 2 1"))
   expect dim[4..7] == ["s1 unknown", "s2 unknown", "s3 unknown"] and warnings_in(dim) == []
 }
 
 test "a knock within the only pair is warned of, and a second pair shows it" {
-  counts: List<(Setting, Clicks, Clicks)> = [
-    (:horizontal, 5000, 5000),
-    (:vertical, 1000, 9000),
-    (:diagonal, 5000, 5000),
-    (:right, 5000, 5000),
-    (:antidiagonal, 5000, 5000),
-  ]
-  var steps = counts.map(((setting, a, b)) => Step { setting, duration: 1000, a, b })
-  steps.insert(0, Step { setting: none, duration: 10_000, a: 0, b: 0 })
-  before = lines(rows_of(steps[..5]), prep: 1)
+  steps =
+    counted("DARK 10000ms 0 0, H 5000 5000, V 1000 9000, D 5000 5000, R 5000 5000, A 5000 5000")
+  before = report_on(steps[..5])
   expect before.has("s2 0.4994 +- 0.0103")
   expect warnings_in(before) == ["one-pair"] and before.last() == "next A precision"
 
-  after = lines(rows_of(steps), prep: 1)
+  after = report_on(steps)
   expect warnings_in(after) == ["pairs-disagree"] and after.last() == "next L unmeasured"
 }
 
 test "a background that changed is warned of last, and is still pooled" {
-  counts: List<(Str, Clicks, Clicks)> = [
-    ("DARK", 100, 60),
-    ("H", 2600, 2560),
-    ("DARK", 120, 50),
-    ("DARK", 1520, 1210),
-    ("V", 2600, 2560),
-  ]
-  before = report_on(counts[..3])
+  steps = counted("DARK 100 60, H 2600 2560, DARK 120 50, DARK 1520 1210, V 2600 2560")
+  before = report_on(steps[..3])
   expect before.has("background 110.00 55.00") and warnings_in(before) == []
 
-  after = report_on(counts[..4])
+  after = report_on(steps[..4])
   expect after.has("background 580.00 440.00")
   expect warnings_in(after) == ["background-changed"] and after.last() == "next D unmeasured"
-  expect warnings_in(report_on(counts)) == ["one-pair", "background-changed"]
+  expect warnings_in(report_on(steps)) == ["one-pair", "background-changed"]
 }
 
 test "a background that changed alters no other line of a report" {
-  light = List.filled_by<(Str, Clicks, Clicks)>(6, i => (Setting.all[i].letter, 2600, 2560))
-  changed = report_on(light + [("DARK", 100, 60), ("DARK", 1500, 1200)])
-  steady = report_on(light + [("DARK", 800, 630), ("DARK", 800, 630)])
+  light = Setting.all[..].flat_map(setting => counted("{setting.letter} 2600 2560"))
+  changed = report_on(light + counted("DARK 100 60, DARK 1500 1200"))
+  steady = report_on(light + counted("DARK 800 630, DARK 800 630"))
   expect changed.has("warning background-changed")
   expect changed.filter(line => line != "warning background-changed") == steady
 }
@@ -353,15 +289,14 @@ test "no-background and one-pair come last, just when the report's other lines c
   has_dark: Bool,
 ) {
   set_time_limit(120s)
-  var counts = List<(Str, Clicks, Clicks)>()
-  if has_dark { counts.push(("DARK", 2, 2)) }
+  var steps = if has_dark { counted("DARK 2 2") } else { [] }
   for i, setting in Setting.all {
     if at_settings[i] is some((a, b)) {
-      counts.push((setting.letter, light_levels[a], light_levels[b]))
+      steps.push(Step { setting, duration: 1000, a: light_levels[a], b: light_levels[b] })
     }
   }
 
-  report = report_on(counts)
+  report = report_on(steps)
   known = [0, 1, 2].filter(i => not report.has("s{i + 1} unknown"))
   pairs = [0, 2, 4].count(i => at_settings[i..i + 2].all(at => at is some((2 | 3, 2 | 3))))
   var expected = warnings_in(report).filter(word => word is not "no-background" | "one-pair")
@@ -386,7 +321,7 @@ test "a change between preparations is neither drift nor unequal detectors, from
   }
 
   for i, bench in benches {
-    report = lines(rows_of(steps), prep: i + 1)
+    report = report_on(steps, prep: i + 1)
     expect warnings_in(report) == [] and report[3].starts_with("detectors 0.5000 ")
     for axis in Axis.all {
       expect report.has("drift {axis.name} none")
@@ -413,22 +348,21 @@ test "one axis in two preparations makes two pairs, unless the source was off in
   (brightness, expected) = each((5000.0, ""), (0.0, "one-pair"))
   steps = steps_in(1, bench, [none, :horizontal, :vertical])
     + steps_in(2, Lab { ..bench, brightness }, [:horizontal, :vertical])
-  expect warnings_in(lines(rows_of(steps), each(1, 2))).join(" ") == expected
+  expect warnings_in(report_on(steps, each(1, 2))).join(" ") == expected
 }
 
 test "the advice doesn't ask again for a ratio that other preparations have shown" {
   // s1 has few clicks, but along a pure state its opposite would show nothing of the detectors.
   mine = steps_in(3, Lab { stokes: [1.0, 0.0, 0.0] }, [none, :diagonal, :right])
-    + [Step { setting: :horizontal, duration: 1, a: 100, b: 0, prep: 3 }]
-  expect lines(rows_of(mine), prep: 3).last() is some("next A precision" | "next L precision")
+    + counted("H/3 1ms 100 0")
+  expect report_on(mine, prep: 3).last() is some("next A precision" | "next L precision")
 
   var earlier = List<Step>()
   for prep in 1..=each(1, 2) {
     earlier.append(steps_in(prep, Lab { stokes: [0.3, 0.0, 0.0] }, [:horizontal, :vertical]))
   }
 
-  expect lines(rows_of(earlier + mine), prep: 3).last()
-    is some("next H precision" | "next V precision")
+  expect report_on(earlier + mine, prep: 3).last() is some("next H precision" | "next V precision")
 }
 
 test "the list repeats each preparation's own report, and all have one background and ratio" (
@@ -540,29 +474,9 @@ test "half an error is half of the printed one, rounded up, even at the edge of 
 
 // ## Warnings that depend on the whole session
 
-// Ten seconds with the beam blocked.
-const usual_dark = Step { setting: none, duration: 10_000, a: 1000, b: 1000 }
-
-// Reads a list such as "H 5100 2600, V/2 2600 5100", which has a second at H in preparation 1, and
-// then one at V in preparation 2.
-fn counted(list: Str, dark: Step = usual_dark) -> List<Row> {
-  steps = list.split(',').map(count => {
-    [place, a, b] = count.words().list() else panic("it has a setting and its clicks")
-    (letter, prep) = place.cut('/')
-    Step {
-      setting: Setting.from_letter(letter),
-      duration: 1000,
-      a: a.to_int() else panic("it's a number"),
-      b: b.to_int() else panic("it's a number"),
-      prep: prep?.to_int() else 1,
-    }
-  })
-
-  rows_of([dark] + steps)
-}
-
 // Each preparation's warnings, which have to be the same in its report, its matrix and the list.
-fn all_warnings(rows: [Row]) -> List<Text> {
+fn all_warnings(steps: [Step]) -> List<Text> {
+  rows = rows_of(steps)
   list = progress(rows)
   preps.named(rows).map(prep => {
     warned = warnings_in(lines(rows, prep))
@@ -574,27 +488,27 @@ fn all_warnings(rows: [Row]) -> List<Text> {
 
 test "drift in a preparation with pairs is warned of in a steady one, whose state it spoils" {
   before = "H 5100 5100, D 5100 5100"
-  rows = counted("{before}, H 8100 2100, D 8100 2100, V 2100 8100, A 2100 8100, R/2 5100 5100")
-  expect all_warnings(rows) == ["drift", "drift"]
-  steady = lines(rows, prep: 2)
+  steps = after_dark("{before}, H 8100 2100, D 8100 2100, V 2100 8100, A 2100 8100, R/2 5100 5100")
+  expect all_warnings(steps) == ["drift", "drift"]
+  steady = report_on(steps, prep: 2)
   expect steady.has("s3 0.1894 +- 0.0112") and steady.last() == "next H unmeasured"
 
   apart = "H/3 8100 2100, D/3 8100 2100, V/3 2100 8100, A/3 2100 8100"
-  expect all_warnings(counted("{before}, {apart}, R/2 5100 5100")) == ["", "", ""]
+  expect all_warnings(after_dark("{before}, {apart}, R/2 5100 5100")) == ["", "", ""]
 }
 
 test "so it is if the drift shows only on an axis that isn't a pair" {
   before = "H 5100 5100, D 5100 5100, R 5100 5100"
-  rows = counted("{before}, H 7600 2600, A 2600 7600, L 2600 7600, R/2 5100 5100")
-  expect all_warnings(rows) == ["drift", "drift"]
+  steps = after_dark("{before}, H 7600 2600, A 2600 7600, L 2600 7600, R/2 5100 5100")
+  expect all_warnings(steps) == ["drift", "drift"]
 }
 
 test "drift in a preparation with no pair is warned of only in that one" {
   first = "H 8100 2100, D 5100 5100, R 5100 5100, H 2100 8100"
   both = "{first}, H/2 8100 2100, V/2 2100 8100, D/2 5100 5100, A/2 5100 5100"
-  expect lines(counted(both), prep: 1).any(line => line.starts_with("drift s1 -1.2000 "))
-  expect all_warnings(counted(both)) == ["drift", ""]
-  expect all_warnings(counted("{both}, V 8100 2100"))
+  expect report_on(after_dark(both)).any(line => line.starts_with("drift s1 -1.2000 "))
+  expect all_warnings(after_dark(both)) == ["drift", ""]
+  expect all_warnings(after_dark("{both}, V 8100 2100"))
     == ["pairs-disagree, drift", "pairs-disagree, drift"]
 }
 
@@ -603,7 +517,7 @@ test "drift in a preparation with no pair is warned of only in that one" {
 data Visit { prep: FewPreps, setting: Setting, first: Tenths, second: Tenths?, has_opposite: Bool }
 
 fn steps_of(visits: [Visit]) -> List<Step> {
-  var steps: List<Step> = [usual_dark]
+  var steps = counted(usual_dark)
   for visit in visits {
     (positive, negative) = visit.setting.axis.settings()
     bench = Lab {
@@ -656,7 +570,7 @@ test "the drift warning comes last, just if this report or one with a pair shows
       == 2
   }))
 
-  for i, warned in all_warnings(rows) {
+  for i, warned in all_warnings(steps) {
     expect warned.ends_with("drift") == (is_shared or drifted.has(preps.named(rows)[i]))
   }
 }
@@ -664,17 +578,17 @@ test "the drift warning comes last, just if this report or one with a pair shows
 test "one-pair stays after a second pair that can't show the ratio" {
   knocked = "H 5100 5100, V 1100 9100, D 5100 5100, R 5100 5100"
   pure = "{knocked}, H/2 10100 100, V/2 100 10100"
-  expect all_warnings(counted(pure)) == ["one-pair", "one-pair"]
-  expect all_warnings(counted("{pure}, D/2 5100 5100, A/2 5100 5100"))
+  expect all_warnings(after_dark(pure)) == ["one-pair", "one-pair"]
+  expect all_warnings(after_dark("{pure}, D/2 5100 5100, A/2 5100 5100"))
     == ["pairs-disagree", "pairs-disagree"]
-  expect all_warnings(counted("{knocked}, A 100 100")) == ["one-pair"]
+  expect all_warnings(after_dark("{knocked}, A 100 100")) == ["one-pair"]
 }
 
 test "a second pair checks the first from ten clicks in each place, and not from nine" {
-  no_clicks = Step { ..usual_dark, a: 0, b: 0 }
+  first = "DARK 10000ms 0 0, H 500 500, V 500 500"
   second = each("D 9 10, A 10 10", "D 10 9, A 10 10", "D 10 10, A 9 10", "D 10 10, A 10 9")
-  expect all_warnings(counted("H 500 500, V 500 500, {second}", no_clicks)) == ["one-pair"]
-  expect all_warnings(counted("H 500 500, V 500 500, D 10 10, A 10 10", no_clicks)) == [""]
+  expect all_warnings(counted("{first}, {second}")) == ["one-pair"]
+  expect all_warnings(counted("{first}, D 10 10, A 10 10")) == [""]
 }
 
 // A knock within the first pair makes equal detectors look unequal. The second pair is steady, but
@@ -701,7 +615,7 @@ test "no second pair takes away all warning of a ratio that's wrong" (
   }
 
   can_check = is_on.0 and is_on.1 and tenths.abs() < 10
-  for warned in all_warnings(rows_of(steps)) {
+  for warned in all_warnings(steps) {
     // The wrong ratio may also put the state outside the sphere.
     expect warned.trim_prefix("outside-sphere, ")
       == if can_check { "pairs-disagree" } else { "one-pair" }
@@ -709,21 +623,15 @@ test "no second pair takes away all warning of a ratio that's wrong" (
 }
 
 test "a steady bench in dim light isn't told to repair a detector that works" {
-  short_dark = Step { setting: none, duration: 1000, a: 100, b: 100 }
-  rows = counted("H 300 180, V 300 180, H/2 420 132, V/2 180 228", short_dark)
-  expect all_warnings(rows) == ["", ""]
-  expect lines(rows, each(1, 2)).last() == "next D unmeasured"
+  steps = counted("DARK 100 100, H 300 180, V 300 180, H/2 420 132, V/2 180 228")
+  expect all_warnings(steps) == ["", ""]
+  expect report_on(steps, each(1, 2)).last() == "next D unmeasured"
 }
 
 test "nor is it told that its only pair disagrees" {
-  rows = rows_of([
-    Step { setting: none, duration: 10_000, a: 903, b: 1241 },
-    Step { setting: :horizontal, duration: 5000, a: 908, b: 849 },
-    Step { setting: :vertical, duration: 500, a: 34, b: 173 },
-    Step { setting: :diagonal, duration: 500, a: 86, b: 92 },
-    Step { setting: :right, duration: 5000, a: 758, b: 1097 },
-  ])
-  expect all_warnings(rows) == [""]
+  steps = counted("DARK 10000ms 903 1241, H 5000ms 908 849, V 500ms 34 173")
+    + counted("D 500ms 86 92, R 5000ms 758 1097")
+  expect all_warnings(steps) == [""]
 }
 
 fn blames_the_bench(report: [Text]) -> Bool {
@@ -752,8 +660,8 @@ test "with random clicks, at most one in a hundred such sessions blames the benc
 
 test "a dead detector at 1,000 clicks a second over 100 of background still leads to a repair" {
   (list, name) = each(("H 600 100, V 600 100", "B"), ("H 100 600, V 100 600", "A"))
-  expect all_warnings(counted(list)) == ["weak-detector {name}"]
-  expect lines(counted(list), prep: 1).last() == "next REPAIR weak-detector"
+  expect all_warnings(after_dark(list)) == ["weak-detector {name}"]
+  expect report_on(after_dark(list)).last() == "next REPAIR weak-detector"
 }
 
 // Every dimness is tried, since the doubtful ones are those that only just fail to show the ratio.
@@ -805,7 +713,8 @@ test "whatever the state, the advice finds a dead detector at 1,000 clicks over 
 // ## The fidelity's error
 
 // The fidelity and its error, which have to be the same in the report and the list.
-fn fidelity_in(rows: [Row], goal: Str, prep: Prep = 1) -> (F64, F64) {
+fn fidelity_in(steps: [Step], goal: Str, prep: Prep = 1) -> (F64, F64) {
+  rows = rows_of(steps)
   parsed = target.parse(goal.words().list())
   line = lines(rows, prep, parsed)[7]
   expect progress(rows, parsed)[prep - 1].ends_with(line)
@@ -813,15 +722,17 @@ fn fidelity_in(rows: [Row], goal: Str, prep: Prep = 1) -> (F64, F64) {
   (F64(value) / 10_000.0, F64(error) / 10_000.0)
 }
 
+// The light is pure and one degree from H, and B has half of A's efficiency.
+const near_horizontal = "H 100092 104, D 49483 25409, R 50717 24791"
+
 test "the fidelity's error covers the truth for pure light near an axis, with the detectors unknown" {
-  first = "H 100092 104, D 49483 25409, R 50717 24791"
   for (goal, truth) in [("0.8 0.42 -0.42", 0.8962), ("0 0.71 -0.71", 0.4913)] {
-    (value, error) = fidelity_in(counted(first), goal)
+    (value, error) = fidelity_in(after_dark(near_horizontal), goal)
     expect (value - truth).abs() <= 3.0 * error and error < 0.05
   }
 
-  expect fidelity_in(counted(first), "H").1 < 0.001
-  (value, error) = fidelity_in(counted("{first}, A 50717 24791"), "0.8 0.42 -0.42")
+  expect fidelity_in(after_dark(near_horizontal), "H").1 < 0.001
+  (value, error) = fidelity_in(after_dark("{near_horizontal}, A 50717 24791"), "0.8 0.42 -0.42")
   expect value == 0.8962 and error < 0.002
 }
 
@@ -835,11 +746,9 @@ test "with random clicks, it's over three errors out in at most one such session
   (goal, truth) = each(("0.8 0.42 -0.42", 0.8962), ("0 0.71 -0.71", 0.4913))
   var rng = random.new(6), missed = 0
   for _ in 0..500 {
-    dark = Step { ..usual_dark, a: about(1000, edit rng), b: about(1000, edit rng) }
-    counts = [("H", 100_092, 104), ("D", 49_483, 25_409), ("R", 50_717, 24_791)][..].map(
-      ((letter, a, b)) => "{letter} {about(a, edit rng)} {about(b, edit rng)}"
-    )
-    (value, error) = fidelity_in(counted(counts.join(","), dark), goal)
+    steps = after_dark(near_horizontal)
+      .map(step => Step { ..step, a: about(step.a, edit rng), b: about(step.b, edit rng) })
+    (value, error) = fidelity_in(steps, goal)
     if (value - truth).abs() > 3.0 * error { missed += 1 }
   }
 
@@ -880,11 +789,11 @@ test "for nearly pure light near any axis, the fidelity's error covers the truth
   goal = state_of(toward)[..].map(part => part.to_fixed(4))
   truth =
     target.parse(goal.map(part => part[..]))?.fidelity(bench.stokes) else panic("it's possible")
-  (value, error) = fidelity_in(rows_of(steps), goal.join(" "))
+  (value, error) = fidelity_in(steps, goal.join(" "))
   expect (value - truth).abs() <= 3.0 * error
 
   // Along that axis, the detectors can only scale the little light that went the other way.
-  (along, error_along) = fidelity_in(rows_of(steps), setting.letter)
+  (along, error_along) = fidelity_in(steps, setting.letter)
   expect error_along < 1.0 - along + 0.005
 }
 
@@ -893,16 +802,10 @@ test "for nearly pure light near any axis, the fidelity's error covers the truth
 // The advice when s1 and s3 are plain, and s2 has seen just the background for these many
 // milliseconds at D and at A.
 fn advice_after(dark: CountingTime, diagonal: CountingTime, antidiagonal: CountingTime) -> Text {
-  bright = [Setting.horizontal, :vertical, :right, :left][..].map(setting => Step {
-    setting,
-    duration: 1000,
-    a: 50_000,
-    b: 50_000,
-  })
-
+  bright = counted("H 50000 50000, V 50000 50000, R 50000 50000, L 50000 50000")
   steps =
     [unlit(none, dark)] + bright + [unlit(:diagonal, diagonal), unlit(:antidiagonal, antidiagonal)]
-  lines(rows_of(steps), prep: 1).last() else panic("it ends with advice")
+  report_on(steps).last() else panic("it ends with advice")
 }
 
 fn unlit(setting: Setting?, duration: CountingTime) -> Step {

@@ -2,7 +2,8 @@
 import random
 import ./lab { FewPreps, Lab }
 import ./optics { Setting }
-import ./records { Clicks, Count, CountingTime, Record }
+import ./records { Clicks, Count, CountingTime, Prep, Record }
+import ./report
 import ./timeline { Judged, Row }
 
 // A SET and then a count, or with no setting a background check.
@@ -35,6 +36,40 @@ pub fn rows_of(steps: [Step]) -> List<Row> {
 pub fn numbered(sent: [Record]) -> List<Row> {
   List.filled_by(sent.size, i => Row { number: i + 1, record: sent[i] })
 }
+
+pub fn report_on(steps: [Step], prep: Prep = 1) -> List<Text> { report.lines(rows_of(steps), prep) }
+
+// ## Steps by hand
+
+// Reads a list such as "DARK 10000ms 90 40, H 5100 2600, V/2 2600 5100". Each entry ends with A's
+// and B's clicks. It takes a second and is in preparation 1, unless it says otherwise.
+pub fn counted(list: Str) -> List<Step> { list.split(',').map(entry => parse_step(entry)) }
+
+fn parse_step(entry: Str) -> Step {
+  (place, duration, a, b) = match entry.words().list() {
+    [place, a, b] => (place, "1000ms", a, b)
+    [place, duration, a, b] => (place, duration, a, b)
+    else => panic("it has a setting and its clicks")
+  }
+
+  (letter, prep) = place.cut('/')
+  setting = Setting.from_letter(letter)
+  expect setting is not none or letter == "DARK"
+  Step {
+    setting,
+    duration: number(duration.trim_suffix("ms")),
+    a: number(a),
+    b: number(b),
+    prep: number(prep else "1"),
+  }
+}
+
+fn number(word: Str) -> Int { word.to_int() else panic("it's a number") }
+
+// Ten seconds of a background of 100 clicks a second in each detector.
+pub const usual_dark = "DARK 10000ms 1000 1000"
+
+pub fn after_dark(list: Str) -> List<Step> { counted("{usual_dark}, {list}") }
 
 // ## Steps from a model of a bench
 
