@@ -5,6 +5,7 @@ import server/scenarios {
   checkpoint, kill, power_loss, send_sigterm, set_disk_fault, start, udp_connect_to, wait,
   write_bytes,
 }
+import ./printed { measure }
 
 with scenarios
 
@@ -451,10 +452,8 @@ test "impossible counts give a possible state, and a warning" {
     ])
     reply = ask("STATE north")
     expect field(reply, "warning") == "outside-sphere\nno-background"
-    (s1, s2) = (field(reply, "s1"), field(reply, "s2"))
-    expect s1.cut(' ').0.to_float() is some(x)
-      and s2.cut(' ').0.to_float() is some(y)
-      and 0.999 < x * x + y * y <= 1.0
+    squares = ["s1", "s2"].sum(label => measure(lines_of(reply), label).value().powi(2))
+    expect 0.999 < squares <= 1.0
   })
 }
 
@@ -816,15 +815,10 @@ test "a session's title has no number until a SET names a preparation other than
   })
 }
 
-// The value and the error in a line such as "s1 0.6000 +- 0.0049".
-fn measure(reply: Str, label: Str) -> (F64, F64) {
-  line = field(reply, label)
-  [value, "+-", error] = line.words().list() else panic("it's known")
-  (value.to_float() else panic("it's a number"), error.to_float() else panic("it's a number"))
-}
+fn lines_of(reply: Str) -> List<Text> { reply.lines().map(line => copy line) }
 
 fn is_about(reply: Str, label: Str, expected: F64) -> Bool {
-  (measure(reply, label).0 - expected).abs() <= 0.002
+  (measure(lines_of(reply), label).value() - expected).abs() <= 0.002
 }
 
 test "a second preparation has its own state, and the first one's background and ratio" {
@@ -845,7 +839,7 @@ test "a second preparation has its own state, and the first one's background and
     expect field(first, "detectors") == field(second, "detectors")
     for (label, in_first, in_second) in [("s1", 0.6, 0.0), ("s2", 0.0, 0.8), ("s3", 0.0, 0.0)] {
       expect is_about(first, label, in_first) and is_about(second, label, in_second)
-      expect measure(second, label).1 < 0.02
+      expect measure(lines_of(second), label).error() < 0.02
     }
   })
 }
@@ -910,7 +904,7 @@ test "opposite settings make a pair only within one preparation, and all pairs a
     for (prep, s1) in [(1, 0.0), (2, 0.8)] {
       reply = ask("STATE north/b/{prep}")
       expect field(reply, "detectors") == "unknown" and field(reply, "warning") == ""
-      expect is_about(reply, "s1", s1) and measure(reply, "s1").1 > 0.05
+      expect is_about(reply, "s1", s1) and measure(lines_of(reply), "s1").error() > 0.05
     }
 
     send_counts("b", number: 6, time: 12_000, [("V", 5000, 5000)])
@@ -982,7 +976,7 @@ test "each preparation has its own matrix, and asking for one changes nothing" {
     second = ask("MATRIX north/m")
     expect field(second, "session") == "north/m/2" and second.lines().size == 6
     for (label, value) in [("hh", 0.4), ("vv", 0.6), ("hv-real", -0.3), ("hv-imag", -0.25)] {
-      expect (measure(second, label).0 - value).abs() <= 0.001
+      expect (measure(lines_of(second), label).value() - value).abs() <= 0.001
     }
 
     first = ask("MATRIX north/m/1")

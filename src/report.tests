@@ -1,6 +1,7 @@
 import random
 import ./lab { Doublings, FewPreps, Glare, Lab, Tenths, efficiency_of, state_of }
 import ./optics { Setting }
+import ./printed { Printed, measure, printed, units_of, warnings_in }
 import ./records { Clicks, Count, CountingTime, Record }
 import ./steps {
   Step, after_dark, counted, noisy_steps, numbered, report_on, rows_of, step_of, steps_in,
@@ -22,15 +23,11 @@ test "whatever was counted, the printed state is possible, and every number is f
 
   var squares = 0
   for axis in Axis.all {
-    line = report.first_where(each => each.starts_with(axis.name)) else panic("each has a line")
     if steps.all(step => step.setting?.axis != axis or step.prep != prep) {
-      expect line == "{axis.name} unknown"
+      expect report.has("{axis.name} unknown")
     }
 
-    if line.words().list() is [_, value, "+-", _] {
-      units = value.replace(".", "").to_int() else panic("it's a number")
-      squares += units * units
-    }
+    if printed(report, axis.name) is some(shown) { squares += shown.units * shown.units }
   }
 
   expect squares <= 100_000_000
@@ -45,18 +42,13 @@ test "the fidelity is unknown until every axis that it depends on is known" {
   }
 }
 
-fn error_in(report: [Text], label: Str) -> F64 {
-  line = report.first_where(each => each.starts_with("{label} ")) else panic("there's such a line")
-  line.cut_last(' ').1?.to_float() else panic("it ends with an error")
-}
-
 test "each axis is printed with its own error, and the fidelity with the target's" {
   steps = counted("H 100 100, V 100 100, D 2500 2500, A 2500 2500, R 625 625, L 625 625")
   report = lines(rows_of(steps), prep: 1, target.parse(["R"]))
 
   // An axis's error is one over the root of its clicks, and the fidelity is (1 + s3) / 2.
   for (label, expected) in [("s1", 0.05), ("s2", 0.01), ("s3", 0.02), ("fidelity", 0.01)] {
-    expect (error_in(report, label) / expected - 1.0).abs() < 0.1
+    expect (measure(report, label).error() / expected - 1.0).abs() < 0.1
   }
 }
 
@@ -89,17 +81,11 @@ fn report_with_left_out(a: Clicks, b: Clicks) -> List<Text> {
   lines(rows, prep: 1, target.parse(["H"]))
 }
 
-// The size and the error that are printed for the drift along s1.
-fn s1_drift(steps: [Step]) -> (F64, F64) {
-  words = report_on(steps).first_where(line => line.starts_with("drift s1 "))?.words().list()
-  some([_, _, size, "+-", error, "at", _]) = words else panic("a drift is reported")
-  (size.to_float() else panic("it's a number"), error.to_float() else panic("it's a number"))
-}
-
 test "a drift's error includes the doubt about the detectors" {
   // s1 goes from 0.8 to 0.9. B is half as efficient as A, which nothing has shown yet.
-  (size, error) = s1_drift(counted("DARK 10000ms 0 0, H 900000 50000, H 950000 25000"))
-  expect (size - 0.1).abs() < 2.0 * error and error < 0.05
+  report = report_on(counted("DARK 10000ms 0 0, H 900000 50000, H 950000 25000"))
+  shift = measure(report, "drift s1")
+  expect (shift.value() - 0.1).abs() < 2.0 * shift.error() and shift.error() < 0.05
 }
 
 type Luck = Int where -1 <= it <= 1  // in standard errors
@@ -133,12 +119,12 @@ test "a drift's error covers its true size, whatever the corrections were unsure
     counts.extend([second.exact(:right, 10_000), second.exact(:left, 10_000)])
   }
 
-  (size, error) = s1_drift(counts.map(each => step_of(each)))
+  shift = measure(report_on(counts.map(each => step_of(each))), "drift s1")
   truth = F64(after - before) / 10.0
-  expect (size - truth).abs() < 2.5 * error
+  expect (shift.value() - truth).abs() < 2.5 * shift.error()
 
   // Nor is it wider than it has to be. A factor of 1.65 either way is a little over half the size.
-  expect error < size.abs() * (if has_pair { 0.05 } else { 0.6 })
+  expect shift.error() < shift.value().abs() * (if has_pair { 0.05 } else { 0.6 })
 }
 
 test "with a dead detector, the advice leads to an opposite setting, and then to a repair" {
@@ -233,10 +219,6 @@ test "whatever the light, following the advice ends in a repair just if a detect
   expect report.has("warning weak-detector {if is_a_dead { "A" } else { "B" }}")
 }
 
-fn warnings_in(report: [Text]) -> List<Text> {
-  report.filter_map(line => copy (try line.strip_prefix("warning ")))
-}
-
 test "a state with no background check is warned of, and so is a ratio from one pair" {
   steps = counted("H 10100 100, V 100 10100, DARK 100 100")
   before = report_on(steps[..2])
@@ -325,8 +307,7 @@ test "a change between preparations is neither drift nor unequal detectors, from
     expect warnings_in(report) == [] and report[3].starts_with("detectors 0.5000 ")
     for axis in Axis.all {
       expect report.has("drift {axis.name} none")
-      expect report[4 + Int(axis)].words().get(1)?.to_float() is some(shown)
-        and (shown - bench.stokes[Int(axis)]).abs() < 0.0002
+      expect (measure(report[4..7], axis.name).value() - bench.stokes[Int(axis)]).abs() < 0.0002
     }
   }
 }
@@ -398,20 +379,6 @@ test "the list repeats each preparation's own report, and all have one backgroun
 
 // ## The density matrix
 
-// The value and the error in a line such as "s1 0.6000 +- 0.0049", in ten-thousandths. This is none
-// if the line says that they're unknown.
-fn units_in(line: Str, label: Str) -> (Int, Int)? {
-  if line == "{label} unknown" { return none }
-  [first, value, "+-", error] = line.words().list() else panic("it has a value and an error")
-  expect first == label and value != "-0.0000"
-  (units_of(value), units_of(error))
-}
-
-fn units_of(number: Str) -> Int {
-  expect number.cut('.').1?.size == 4
-  number.replace(".", "").to_int() else panic("it's a number")
-}
-
 // Compares a matrix with what a student would work out by hand from the printed report.
 fn check_matrix(rows: [Row], prep: Prep) {
   (report, answer) = (lines(rows, prep), matrix(rows, prep))
@@ -423,12 +390,12 @@ fn check_matrix(rows: [Row], prep: Prep) {
   ]
   var values = List<Int?>()
   for i, (label, axis, offset, sign) in by_hand {
-    entry = units_in(answer[i], label)
-    values.push(entry.map(((value, _)) => value))
-    if units_in(report[3 + axis], "s{axis}") is some((stokes, stokes_error)) {
-      expect entry is some((value, error))
-        and (2 * value - (offset + sign * stokes)).abs() <= 1
-        and error == (stokes_error + 1) / 2
+    entry = printed([answer[i]], label)
+    values.push(entry?.units)
+    if printed([report[3 + axis]], "s{axis}") is some(stokes) {
+      expect entry is some(shown)
+        and (2 * shown.units - (offset + sign * stokes.units)).abs() <= 1
+        and shown.error_units == (stokes.error_units + 1) / 2
     } else {
       expect entry is none
     }
@@ -713,13 +680,12 @@ test "whatever the state, the advice finds a dead detector at 1,000 clicks over 
 // ## The fidelity's error
 
 // The fidelity and its error, which have to be the same in the report and the list.
-fn fidelity_in(steps: [Step], goal: Str, prep: Prep = 1) -> (F64, F64) {
+fn fidelity_in(steps: [Step], goal: Str, prep: Prep = 1) -> Printed {
   rows = rows_of(steps)
   parsed = target.parse(goal.words().list())
   line = lines(rows, prep, parsed)[7]
   expect progress(rows, parsed)[prep - 1].ends_with(line)
-  (value, error) = units_in(line, "fidelity") else panic("it's known")
-  (F64(value) / 10_000.0, F64(error) / 10_000.0)
+  measure([line], "fidelity")
 }
 
 // The light is pure and one degree from H, and B has half of A's efficiency.
@@ -727,13 +693,13 @@ const near_horizontal = "H 100092 104, D 49483 25409, R 50717 24791"
 
 test "the fidelity's error covers the truth for pure light near an axis, with the detectors unknown" {
   for (goal, truth) in [("0.8 0.42 -0.42", 0.8962), ("0 0.71 -0.71", 0.4913)] {
-    (value, error) = fidelity_in(after_dark(near_horizontal), goal)
-    expect (value - truth).abs() <= 3.0 * error and error < 0.05
+    found = fidelity_in(after_dark(near_horizontal), goal)
+    expect (found.value() - truth).abs() <= 3.0 * found.error() and found.error() < 0.05
   }
 
-  expect fidelity_in(after_dark(near_horizontal), "H").1 < 0.001
-  (value, error) = fidelity_in(after_dark("{near_horizontal}, A 50717 24791"), "0.8 0.42 -0.42")
-  expect value == 0.8962 and error < 0.002
+  expect fidelity_in(after_dark(near_horizontal), "H").error() < 0.001
+  found = fidelity_in(after_dark("{near_horizontal}, A 50717 24791"), "0.8 0.42 -0.42")
+  expect found.value() == 0.8962 and found.error() < 0.002
 }
 
 // Shot noise for a hundred clicks or more. Lab.noisy would take too long over so many photons.
@@ -748,8 +714,8 @@ test "with random clicks, it's over three errors out in at most one such session
   for _ in 0..500 {
     steps = after_dark(near_horizontal)
       .map(step => Step { ..step, a: about(step.a, edit rng), b: about(step.b, edit rng) })
-    (value, error) = fidelity_in(steps, goal)
-    if (value - truth).abs() > 3.0 * error { missed += 1 }
+    found = fidelity_in(steps, goal)
+    if (found.value() - truth).abs() > 3.0 * found.error() { missed += 1 }
   }
 
   expect missed <= 10
@@ -789,12 +755,12 @@ test "for nearly pure light near any axis, the fidelity's error covers the truth
   goal = state_of(toward)[..].map(part => part.to_fixed(4))
   truth =
     target.parse(goal.map(part => part[..]))?.fidelity(bench.stokes) else panic("it's possible")
-  (value, error) = fidelity_in(steps, goal.join(" "))
-  expect (value - truth).abs() <= 3.0 * error
+  found = fidelity_in(steps, goal.join(" "))
+  expect (found.value() - truth).abs() <= 3.0 * found.error()
 
   // Along that axis, the detectors can only scale the little light that went the other way.
-  (along, error_along) = fidelity_in(steps, setting.letter)
-  expect error_along < 1.0 - along + 0.005
+  along = fidelity_in(steps, setting.letter)
+  expect along.error() < 1.0 - along.value() + 0.005
 }
 
 // ## A faint axis
