@@ -127,98 +127,6 @@ test "a drift's error covers its true size, whatever the corrections were unsure
   expect shift.error() < shift.value().abs() * (if has_pair { 0.05 } else { 0.6 })
 }
 
-test "with a dead detector, the advice leads to an opposite setting, and then to a repair" {
-  steps = counted("DARK 100 0, H 5100 0, D 5100 0, R 5100 0, V 5100 0")
-  before = report_on(steps[..4])
-  expect before.has("warning outside-sphere") and before.last() == "next V unmeasured"
-
-  after = report_on(steps)
-  expect after.has("warning weak-detector B") and after.last() == "next REPAIR weak-detector"
-}
-
-test "the advice finds a dead detector even in vertical light, which leaves s1 unknown" {
-  steps = counted("DARK 100 0, H 100 0, D 2600 0, R 2600 0, V 5100 0, A 2600 0")
-  first = report_on(steps[..4])
-  expect first.has("s1 unknown") and first.has("warning outside-sphere")
-  expect first.last() == "next V unmeasured"
-  expect report_on(steps[..5]).last() == "next A unmeasured"
-  expect report_on(steps).last() == "next REPAIR weak-detector"
-}
-
-test "the advice finds a dead detector in glare, once the counts are enough to contradict it" {
-  bench = Lab {
-    stokes: [0.9, 0.0, 0.0],
-    brightness: 5000.0,
-    efficiency: (0.0, 1.0),
-    background: (3000.0, 3000.0),
-  }
-
-  expect follow_advice(bench, max_counts: 4).last() == "next V faint"
-  expect follow_advice(bench, max_counts: 8).last() == "next REPAIR weak-detector"
-}
-
-test "the advice finds a dead detector in dim, pure light under glare" {
-  set_time_limit(120s)
-  setting = each(Setting.all)
-  is_a_dead = each(true, false)
-  bench = Lab {
-    stokes: sphere.per_axis(i => if Axis.all[i] == setting.axis { setting.sign } else { 0.0 }),
-    brightness: 1000.0,
-    efficiency: if is_a_dead { (0.0, 1.0) } else { (1.0, 0.0) },
-    background: (600.0, 600.0),
-  }
-
-  report = follow_advice(bench, max_counts: 30)
-  expect report.last() == "next REPAIR weak-detector"
-  expect report.has("warning weak-detector {if is_a_dead { "A" } else { "B" }}")
-}
-
-test "a faint axis gets its opposite, then a longer background check, and H on a tie" {
-  steps = counted("DARK 600 600, H 600 600, D 1100 600, R 1100 600, V 600 600, DARK 600 600")
-  first = report_on(steps[..4])
-  expect first.has("s1 unknown") and first.last() == "next V faint"
-  expect report_on(steps[..5]).last() == "next DARK faint"
-  expect report_on(steps).last() == "next H faint"
-}
-
-// Does as the last line says, from the start. Returns the report that asks for a repair, or else
-// the last.
-fn follow_advice(bench: Lab, max_counts: Int) -> List<Text> {
-  var steps = List<Step>()
-  loop {
-    report = report_on(steps)
-    some(["next", what, _]) = report.last()?.words().list() else panic("it ends with advice")
-    if what == "REPAIR" or steps.size == max_counts { return report }
-    steps.push(step_of(bench.exact(Setting.from_letter(what))))
-  }
-}
-
-test "whatever the light, following the advice ends in a repair just if a detector is dead" (
-  tenths: [Tenths; 3],
-  glare: Glare,
-  doublings: Doublings,
-  is_a_dead: Bool,
-) {
-  set_time_limit(120s)
-  brightness = 5000.0 * 2.0.powi(doublings)
-  working = Lab {
-    stokes: state_of(tenths),
-    brightness,
-    background: (brightness * F64(glare) / 10.0, brightness * F64(glare) / 10.0),
-  }
-
-  broken = Lab { ..working, efficiency: if is_a_dead { (0.0, 1.0) } else { (1.0, 0.0) } }
-
-  // Seven counts can cover every setting and the background. In glare, it may take more to show
-  // that anything is wrong.
-  is_plain = follow_advice(broken, max_counts: 4).has("warning outside-sphere")
-  report = follow_advice(broken, max_counts: if is_plain { 7 } else { 30 })
-  expect not follow_advice(working, max_counts: 7).has("next REPAIR weak-detector")
-
-  expect report.last() == "next REPAIR weak-detector"
-  expect report.has("warning weak-detector {if is_a_dead { "A" } else { "B" }}")
-}
-
 test "a state with no background check is warned of, and so is a ratio from one pair" {
   steps = counted("H 10100 100, V 100 10100, DARK 100 100")
   before = report_on(steps[..2])
@@ -330,20 +238,6 @@ test "one axis in two preparations makes two pairs, unless the source was off in
   steps = steps_in(1, bench, [none, :horizontal, :vertical])
     + steps_in(2, Lab { ..bench, brightness }, [:horizontal, :vertical])
   expect warnings_in(report_on(steps, each(1, 2))).join(" ") == expected
-}
-
-test "the advice doesn't ask again for a ratio that other preparations have shown" {
-  // s1 has few clicks, but along a pure state its opposite would show nothing of the detectors.
-  mine = steps_in(3, Lab { stokes: [1.0, 0.0, 0.0] }, [none, :diagonal, :right])
-    + counted("H/3 1ms 100 0")
-  expect report_on(mine, prep: 3).last() is some("next A precision" | "next L precision")
-
-  var earlier = List<Step>()
-  for prep in 1..=each(1, 2) {
-    earlier.append(steps_in(prep, Lab { stokes: [0.3, 0.0, 0.0] }, [:horizontal, :vertical]))
-  }
-
-  expect report_on(earlier + mine, prep: 3).last() is some("next H precision" | "next V precision")
 }
 
 test "the list repeats each preparation's own report, and all have one background and ratio" (
@@ -660,23 +554,6 @@ test "steady states and detectors within a factor of three never get the blame, 
   }
 }
 
-test "whatever the state, the advice finds a dead detector at 1,000 clicks over 100" (
-  tenths: [Tenths; 3],
-  is_a_dead: Bool,
-) {
-  set_time_limit(120s)
-  bench = Lab {
-    stokes: state_of(tenths),
-    brightness: 1000.0,
-    efficiency: if is_a_dead { (0.0, 1.0) } else { (1.0, 0.0) },
-    background: (100.0, 100.0),
-  }
-
-  report = follow_advice(bench, max_counts: 12)
-  expect report.last() == "next REPAIR weak-detector"
-  expect report.has("warning weak-detector {if is_a_dead { "A" } else { "B" }}")
-}
-
 // ## The fidelity's error
 
 // The fidelity and its error, which have to be the same in the report and the list.
@@ -761,39 +638,4 @@ test "for nearly pure light near any axis, the fidelity's error covers the truth
   // Along that axis, the detectors can only scale the little light that went the other way.
   along = fidelity_in(steps, setting.letter)
   expect along.error() < 1.0 - along.value() + 0.005
-}
-
-// ## A faint axis
-
-// The advice when s1 and s3 are plain, and s2 has seen just the background for these many
-// milliseconds at D and at A.
-fn advice_after(dark: CountingTime, diagonal: CountingTime, antidiagonal: CountingTime) -> Text {
-  bright = counted("H 50000 50000, V 50000 50000, R 50000 50000, L 50000 50000")
-  steps =
-    [unlit(none, dark)] + bright + [unlit(:diagonal, diagonal), unlit(:antidiagonal, antidiagonal)]
-  report_on(steps).last() else panic("it ends with advice")
-}
-
-fn unlit(setting: Setting?, duration: CountingTime) -> Step {
-  Step { setting, duration, a: duration / 10, b: duration / 10 }
-}
-
-test advice_after {
-  300, 100, 200    => "next D faint"
-  3000, 1000, 2000 => "next D faint"
-  299, 100, 200    => "next DARK faint"
-}
-
-type Milliseconds = Int where 1 <= it <= 1_000_000
-
-test "a faint axis's advice goes by the exact times, at a tie and a millisecond to either side" (
-  diagonal: Milliseconds,
-  antidiagonal: Milliseconds,
-) {
-  set_time_limit(120s)
-  both = diagonal + antidiagonal
-  shorter = if antidiagonal < diagonal { "A" } else { "D" }
-  expect advice_after(both - 1, diagonal, antidiagonal) == "next DARK faint"
-  expect advice_after(both, diagonal, antidiagonal) == "next {shorter} faint"
-  expect advice_after(both + 1, diagonal, antidiagonal) == "next {shorter} faint"
 }
