@@ -2,6 +2,8 @@
 import random
 import ./lab { FewPreps, Lab }
 import ./optics { Setting }
+import ./preps
+import ./printed { warnings_in }
 import ./records { Clicks, Count, CountingTime, Prep, Record }
 import ./report
 import ./timeline { Judged, Row }
@@ -38,6 +40,18 @@ pub fn numbered(sent: [Record]) -> List<Row> {
 }
 
 pub fn report_on(steps: [Step], prep: Prep = 1) -> List<Text> { report.lines(rows_of(steps), prep) }
+
+// Each preparation's warnings, which have to be the same in its report, its matrix and the list.
+pub fn all_warnings(steps: [Step]) -> List<Text> {
+  rows = rows_of(steps)
+  list = report.progress(rows)
+  preps.named(rows).map(prep => {
+    warned = warnings_in(report.lines(rows, prep))
+    expect warnings_in(report.matrix(rows, prep)) == warned
+    expect list.any(line => line.starts_with("prep {prep} ") and line.ends_with(" {warned.size}"))
+    warned.join(", ")
+  })
+}
 
 // ## Steps by hand
 
