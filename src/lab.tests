@@ -2,7 +2,7 @@
 // code.
 import random
 import ./optics { Setting }
-import ./records { Count, Prep }
+import ./records { Clicks, Count, Prep }
 import ./sphere
 import ./tally { Tally }
 import ./timeline { Judged }
@@ -118,3 +118,7 @@ pub fn state_of(tenths: [Tenths; 3]) -> [F64; 3] {
 
 // From a third to three times A's efficiency.
 pub fn efficiency_of(imbalance: Tenths) -> (F64, F64) { (1.0, 3.0.pow(F64(imbalance) / 10.0)) }
+
+// The clicks in each detector, from none to plenty.
+pub type Light = Int where 0 <= it <= 3
+pub const light_levels: [Clicks; 4] = [0, 2, 300, 5000]

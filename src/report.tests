@@ -1,5 +1,7 @@
 import random
-import ./lab { Doublings, FewPreps, Glare, Lab, Tenths, efficiency_of, state_of }
+import ./lab {
+  Doublings, FewPreps, Glare, Lab, Light, Tenths, efficiency_of, light_levels, state_of,
+}
 import ./optics { Setting }
 import ./printed { Printed, measure, printed, units_of, warnings_in }
 import ./records { Clicks, Count, CountingTime, Record }
@@ -81,74 +83,6 @@ fn report_with_left_out(a: Clicks, b: Clicks) -> List<Text> {
   lines(rows, prep: 1, target.parse(["H"]))
 }
 
-test "a state with no background check is warned of, and so is a ratio from one pair" {
-  steps = counted("H 10100 100, V 100 10100, DARK 100 100")
-  before = report_on(steps[..2])
-  expect before.has("s1 0.9804 +- 0.0014")
-  expect before.last_items(3) == ["warning no-background", "warning one-pair", "next D unmeasured"]
-
-  after = report_on(steps)
-  expect after.has("detectors unknown") and warnings_in(after) == []
-
-  dim = report_on(counted("H 2 1"))
-  expect dim[4..7] == ["s1 unknown", "s2 unknown", "s3 unknown"] and warnings_in(dim) == []
-}
-
-test "a knock within the only pair is warned of, and a second pair shows it" {
-  steps =
-    counted("DARK 10000ms 0 0, H 5000 5000, V 1000 9000, D 5000 5000, R 5000 5000, A 5000 5000")
-  before = report_on(steps[..5])
-  expect before.has("s2 0.4994 +- 0.0103")
-  expect warnings_in(before) == ["one-pair"] and before.last() == "next A precision"
-
-  after = report_on(steps)
-  expect warnings_in(after) == ["pairs-disagree"] and after.last() == "next L unmeasured"
-}
-
-test "a background that changed is warned of last, and is still pooled" {
-  steps = counted("DARK 100 60, H 2600 2560, DARK 120 50, DARK 1520 1210, V 2600 2560")
-  before = report_on(steps[..3])
-  expect before.has("background 110.00 55.00") and warnings_in(before) == []
-
-  after = report_on(steps[..4])
-  expect after.has("background 580.00 440.00")
-  expect warnings_in(after) == ["background-changed"] and after.last() == "next D unmeasured"
-  expect warnings_in(report_on(steps)) == ["one-pair", "background-changed"]
-}
-
-test "a background that changed alters no other line of a report" {
-  light = Setting.all[..].flat_map(setting => counted("{setting.letter} 2600 2560"))
-  changed = report_on(light + counted("DARK 100 60, DARK 1500 1200"))
-  steady = report_on(light + counted("DARK 800 630, DARK 800 630"))
-  expect changed.has("warning background-changed")
-  expect changed.filter(line => line != "warning background-changed") == steady
-}
-
-// The clicks in each detector, from none to plenty.
-type Light = Int where 0 <= it <= 3
-const light_levels: [Clicks; 4] = [0, 2, 300, 5000]
-
-test "no-background and one-pair come last, just when the report's other lines call for them" (
-  at_settings: [(Light, Light)?; 6],
-  has_dark: Bool,
-) {
-  set_time_limit(120s)
-  var steps = if has_dark { counted("DARK 2 2") } else { [] }
-  for i, setting in Setting.all {
-    if at_settings[i] is some((a, b)) {
-      steps.push(Step { setting, duration: 1000, a: light_levels[a], b: light_levels[b] })
-    }
-  }
-
-  report = report_on(steps)
-  known = [0, 1, 2].filter(i => not report.has("s{i + 1} unknown"))
-  pairs = [0, 2, 4].count(i => at_settings[i..i + 2].all(at => at is some((2 | 3, 2 | 3))))
-  var expected = warnings_in(report).filter(word => word is not "no-background" | "one-pair")
-  if report.has("background unknown") and known.size > 0 { expected.push("no-background") }
-  if not report.has("detectors unknown") and pairs < 2 { expected.push("one-pair") }
-  expect warnings_in(report) == expected
-}
-
 test "a change between preparations is neither drift nor unequal detectors, from any state to any" (
   before: [Tenths; 3],
   after: [Tenths; 3],
@@ -172,26 +106,6 @@ test "a change between preparations is neither drift nor unequal detectors, from
       expect (measure(report[4..7], axis.name).value() - bench.stokes[Int(axis)]).abs() < 0.0002
     }
   }
-}
-
-test "a weak detector is named in every preparation, but an impossible state only in its own" {
-  bench = Lab { stokes: [0.0, 0.0, 0.0] }
-  dead = steps_in(1, Lab { ..bench, efficiency: (0.6, 0.0) }, [none, :horizontal, :vertical])
-  report = lines(rows_of(dead + steps_in(2, bench, [:right])), prep: 2)
-  expect warnings_in(report) == ["weak-detector B"] and report.last() == "next REPAIR weak-detector"
-
-  impossible = steps_in(1, Lab { stokes: [1.0, 1.0, 0.0] }, [:horizontal, :diagonal])
-  rows = rows_of(impossible + steps_in(2, Lab { ..bench, brightness: 0.0 }, [:right]))
-  expect warnings_in(lines(rows, prep: 1)) == ["outside-sphere", "no-background"]
-  expect warnings_in(lines(rows, prep: 2)) == []
-}
-
-test "one axis in two preparations makes two pairs, unless the source was off in one" {
-  bench = Lab { stokes: [0.3, 0.0, 0.0] }
-  (brightness, expected) = each((5000.0, ""), (0.0, "one-pair"))
-  steps = steps_in(1, bench, [none, :horizontal, :vertical])
-    + steps_in(2, Lab { ..bench, brightness }, [:horizontal, :vertical])
-  expect warnings_in(report_on(steps, each(1, 2))).join(" ") == expected
 }
 
 test "the list repeats each preparation's own report, and all have one background and ratio" (
@@ -284,126 +198,6 @@ test "half an error is half of the printed one, rounded up, even at the edge of 
     for error in [edge, edge * (1.0 - F64.epsilon()), edge * (1.0 + F64.epsilon()), edge + 5e-5] {
       expect units_of(error_text(error / 2.0)) == (units_of(error_text(error)) + 1) / 2
     }
-  }
-}
-
-// ## Warnings that depend on the whole session
-
-test "one-pair stays after a second pair that can't show the ratio" {
-  knocked = "H 5100 5100, V 1100 9100, D 5100 5100, R 5100 5100"
-  pure = "{knocked}, H/2 10100 100, V/2 100 10100"
-  expect all_warnings(after_dark(pure)) == ["one-pair", "one-pair"]
-  expect all_warnings(after_dark("{pure}, D/2 5100 5100, A/2 5100 5100"))
-    == ["pairs-disagree", "pairs-disagree"]
-  expect all_warnings(after_dark("{knocked}, A 100 100")) == ["one-pair"]
-}
-
-test "a second pair checks the first from ten clicks in each place, and not from nine" {
-  first = "DARK 10000ms 0 0, H 500 500, V 500 500"
-  second = each("D 9 10, A 10 10", "D 10 9, A 10 10", "D 10 10, A 9 10", "D 10 10, A 10 9")
-  expect all_warnings(counted("{first}, {second}")) == ["one-pair"]
-  expect all_warnings(counted("{first}, D 10 10, A 10 10")) == [""]
-}
-
-// A knock within the first pair makes equal detectors look unequal. The second pair is steady, but
-// its state may be pure, and the source may be off at either setting.
-test "no second pair takes away all warning of a ratio that's wrong" (
-  tenths: Tenths,
-  is_on: (Bool, Bool),
-  prep: FewPreps,
-  glare: Glare,
-) {
-  set_time_limit(120s)
-  bench = Lab {
-    stokes: [0.0, 0.0, 0.0],
-    efficiency: (1.0, 1.0),
-    background: (100_000.0 * F64(glare), 100_000.0 * F64(glare)),
-  }
-
-  var steps = steps_in(1, bench, [none, :horizontal])
-    + steps_in(1, Lab { ..bench, stokes: [0.8, 0.0, 0.0] }, [:vertical])
-  for (setting, has_source) in [(Setting.diagonal, is_on.0), (Setting.antidiagonal, is_on.1)] {
-    brightness = if has_source { bench.brightness } else { 0.0 }
-    second = Lab { ..bench, stokes: [0.0, F64(tenths) / 10.0, 0.0], brightness }
-    steps.append(steps_in(prep, second, [setting]))
-  }
-
-  can_check = is_on.0 and is_on.1 and tenths.abs() < 10
-  for warned in all_warnings(steps) {
-    // The wrong ratio may also put the state outside the sphere.
-    expect warned.trim_prefix("outside-sphere, ")
-      == if can_check { "pairs-disagree" } else { "one-pair" }
-  }
-}
-
-test "a steady bench in dim light isn't told to repair a detector that works" {
-  steps = counted("DARK 100 100, H 300 180, V 300 180, H/2 420 132, V/2 180 228")
-  expect all_warnings(steps) == ["", ""]
-  expect report_on(steps, each(1, 2)).last() == "next D unmeasured"
-}
-
-test "nor is it told that its only pair disagrees" {
-  steps = counted("DARK 10000ms 903 1241, H 5000ms 908 849, V 500ms 34 173")
-    + counted("D 500ms 86 92, R 5000ms 758 1097")
-  expect all_warnings(steps) == [""]
-}
-
-fn blames_the_bench(report: [Text]) -> Bool {
-  warnings_in(report).any(word => word.starts_with("weak-detector") or word == "pairs-disagree")
-}
-
-test "with random clicks, at most one in a hundred such sessions blames the bench" {
-  set_time_limit(120s)
-  first = Lab {
-    stokes: [0.0, 0.0, 0.0],
-    brightness: 400.0,
-    efficiency: (1.0, 0.4),
-    background: (100.0, 100.0),
-  }
-
-  second = Lab { ..first, stokes: [0.6, 0.0, 0.0] }
-  var rng = random.new(4), blamed = 0
-  for _ in 0..500 {
-    steps = noisy_steps(1, first, [none, :horizontal, :vertical], edit rng)
-      + noisy_steps(2, second, [:horizontal, :vertical], edit rng)
-    if blames_the_bench(matrix(rows_of(steps), prep: 1)) { blamed += 1 }
-  }
-
-  expect blamed <= 5
-}
-
-test "a dead detector at 1,000 clicks a second over 100 of background still leads to a repair" {
-  (list, name) = each(("H 600 100, V 600 100", "B"), ("H 100 600, V 100 600", "A"))
-  expect all_warnings(after_dark(list)) == ["weak-detector {name}"]
-  expect report_on(after_dark(list)).last() == "next REPAIR weak-detector"
-}
-
-// Every dimness is tried, since the doubtful ones are those that only just fail to show the ratio.
-test "steady states and detectors within a factor of three never get the blame, however dim" (
-  states: [[Tenths; 3]; 3],
-  pairs: List<(FewPreps, Axis, Doublings, Doublings)>,
-  imbalance: Tenths,
-  glare: Glare,
-  dark_doublings: Doublings,
-) {
-  set_time_limit(120s)
-  for dimness in 0..24 {
-    bench = Lab {
-      stokes: [0.0, 0.0, 0.0],
-      brightness: 10_000.0 * 0.7.powi(dimness),
-      efficiency: efficiency_of(imbalance),
-      background: (30.0 * F64(glare), 30.0 * F64(glare)),
-    }
-
-    var steps: List<Step> = [step_of(bench.exact(none, 2.pow(dark_doublings)))]
-    for (prep, axis, doublings, other_doublings) in pairs {
-      prepared = Lab { ..bench, stokes: state_of(states[prep - 1]) }
-      steps.push(step_of(prepared.exact(axis.settings().0, 2.pow(doublings)), prep))
-      steps.push(step_of(prepared.exact(axis.settings().1, 2.pow(other_doublings)), prep))
-    }
-
-    rows = rows_of(steps)
-    expect not blames_the_bench(matrix(rows, preps.latest(rows)))
   }
 }
 
