@@ -1,9 +1,11 @@
 import random
 import ./estimate { Estimate }
-import ./lab { Lab, everything, in_prep }
+import ./lab { Glare, Lab, Tenths, everything, in_prep, state_of }
 import ./optics { Axis, Setting }
+import ./printed { measure, warnings_in }
 import ./records { Prep }
 import ./resample { spread }
+import ./steps { Step, report_on, steps_in }
 import ./tally { Tally }
 import ./timeline { Judged }
 
@@ -118,5 +120,30 @@ test "a shared ratio's errors are honest, from one good pair or from many weak o
 
   for i in 0..4 {
     expect 0.6 < spread(sessions.map(misses => misses[i]), 0.0) < 1.35
+  }
+}
+
+test "a change between preparations is neither drift nor unequal detectors, from any state to any" (
+  before: [Tenths; 3],
+  after: [Tenths; 3],
+  glare: Glare,
+) {
+  set_time_limit(120s)
+  background = (100_000.0 * F64(glare), 50_000.0 * F64(glare))
+  benches = [before, after].map(tenths => Lab { stokes: state_of(tenths), background })
+
+  // The bench goes back and forth, so each count is next to one of the other state.
+  var steps = List<Step>()
+  for setting in everything[..] + everything[..] {
+    for i, lab in benches { steps.append(steps_in(i + 1, lab, [setting])) }
+  }
+
+  for i, lab in benches {
+    report = report_on(steps, prep: i + 1)
+    expect warnings_in(report) == [] and report[3].starts_with("detectors 0.5000 ")
+    for axis in Axis.all {
+      expect report.has("drift {axis.name} none")
+      expect (measure(report[4..7], axis.name).value() - lab.stokes[Int(axis)]).abs() < 0.0002
+    }
   }
 }

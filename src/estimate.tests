@@ -1,5 +1,10 @@
 import random
-import ./lab { Lab, everything, is_near, judged }
+import ./lab { Doublings, Lab, Light, Tenths, efficiency_of, everything, is_near, judged, state_of }
+import ./printed { Printed, measure }
+import ./records { Prep }
+import ./report { lines, progress }
+import ./steps { Step, after_dark, rows_of, steps_in }
+import ./target
 
 test "only the directions that were measured are known" {
   bench = Lab { stokes: [0.3, -0.5, 0.7], efficiency: (0.5, 0.5) }
@@ -133,4 +138,90 @@ test "near the surface, ordinary luck can't make a wrong state look certain" (
   for i, axis in Axis.all {
     expect (found.stokes[i] - truth[i]).abs() < 5.0 * found.error_along(axis)
   }
+}
+
+// ## The fidelity's error
+
+// The fidelity and its error, which have to be the same in the report and the list.
+fn fidelity_in(steps: [Step], goal: Str, prep: Prep = 1) -> Printed {
+  rows = rows_of(steps)
+  parsed = target.parse(goal.words().list())
+  line = lines(rows, prep, parsed)[7]
+  expect progress(rows, parsed)[prep - 1].ends_with(line)
+  measure([line], "fidelity")
+}
+
+// The light is pure and one degree from H, and B has half of A's efficiency.
+const near_horizontal = "H 100092 104, D 49483 25409, R 50717 24791"
+
+test "the fidelity's error covers the truth for pure light near an axis, with the detectors unknown" {
+  for (goal, truth) in [("0.8 0.42 -0.42", 0.8962), ("0 0.71 -0.71", 0.4913)] {
+    found = fidelity_in(after_dark(near_horizontal), goal)
+    expect (found.value() - truth).abs() <= 3.0 * found.error() and found.error() < 0.05
+  }
+
+  expect fidelity_in(after_dark(near_horizontal), "H").error() < 0.001
+  found = fidelity_in(after_dark("{near_horizontal}, A 50717 24791"), "0.8 0.42 -0.42")
+  expect found.value() == 0.8962 and found.error() < 0.002
+}
+
+// Shot noise for a hundred clicks or more. Lab.noisy would take too long over so many photons.
+fn about(mean: Int, edit rng: random.Rng) -> Int {
+  mean + ((F64(mean).sqrt() * rng.normal()).round().to_int() else panic("it's finite"))
+}
+
+test "with random clicks, it's over three errors out in at most one such session of fifty" {
+  set_time_limit(120s)
+  (goal, truth) = each(("0.8 0.42 -0.42", 0.8962), ("0 0.71 -0.71", 0.4913))
+  var rng = random.new(6), missed = 0
+  for _ in 0..500 {
+    steps = after_dark(near_horizontal)
+      .map(step => Step { ..step, a: about(step.a, edit rng), b: about(step.b, edit rng) })
+    found = fidelity_in(steps, goal)
+    if (found.value() - truth).abs() > 3.0 * found.error() { missed += 1 }
+  }
+
+  expect missed <= 10
+}
+
+// The doubt about the detectors is then far wider than the room that the sphere leaves.
+test "for nearly pure light near any axis, the fidelity's error covers the truth for any target" (
+  setting: Setting,
+  tilt: [Tenths; 3],
+  dullness: Light,
+  toward: [Tenths; 3],
+  imbalance: Tenths,
+  doublings: Doublings,
+  has_dim_pair: Bool,
+) {
+  set_time_limit(120s)
+  raw = sphere.per_axis(i => if i == Int(setting.axis) {
+    setting.sign
+  } else {
+    F64(tilt[i]) / 200.0
+  })
+
+  size = [1.0, 0.9999, 0.999, 0.99][dullness]
+  bench = Lab {
+    stokes: sphere.per_axis(i => size * raw[i] / sphere.length(raw)),
+    brightness: 10_000.0 * 3.0.powi(doublings),
+    efficiency: efficiency_of(imbalance),
+    background: (100.0, 100.0),
+  }
+
+  var steps = steps_in(1, bench, [none, :horizontal, :diagonal, :right])
+  if has_dim_pair {
+    dim = Lab { ..bench, stokes: [0.0, 0.0, 0.0], brightness: 1000.0 }
+    steps.append(steps_in(2, dim, [:horizontal, :vertical]))
+  }
+
+  goal = state_of(toward)[..].map(part => part.to_fixed(4))
+  truth =
+    target.parse(goal.map(part => part[..]))?.fidelity(bench.stokes) else panic("it's possible")
+  found = fidelity_in(steps, goal.join(" "))
+  expect (found.value() - truth).abs() <= 3.0 * found.error()
+
+  // Along that axis, the detectors can only scale the little light that went the other way.
+  along = fidelity_in(steps, setting.letter)
+  expect along.error() < 1.0 - along.value() + 0.005
 }
