@@ -3,7 +3,7 @@ import ./calibration { Calibration }
 import ./fit
 import ./optics { Axis, Setting }
 import ./resample { spread }
-import ./sample { Noisy, Sample }
+import ./sample { Sample }
 import ./scatter
 import ./sphere { Point, least_error, nearest_state, per_axis }
 import ./tally { Tally, Total }

@@ -1,13 +1,8 @@
-import ./lab {
-  Doublings, FewPreps, Glare, Lab, Light, Tenths, efficiency_of, light_levels, state_of,
-}
+import ./lab { FewPreps, Lab, Light, light_levels }
 import ./optics { Setting }
-import ./printed { Printed, measure, printed, units_of, warnings_in }
-import ./records { Clicks, Count, CountingTime, Record }
-import ./steps {
-  Step, after_dark, all_warnings, counted, noisy_steps, numbered, report_on, rows_of, step_of,
-  steps_in, usual_dark,
-}
+import ./printed { measure, printed, units_of, warnings_in }
+import ./records { Clicks, Count, Record }
+import ./steps { Step, counted, numbered, report_on, rows_of, steps_in }
 
 test "every coordinate is printed exactly" {
   for units in -10_000..=10_000 {
