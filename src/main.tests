@@ -257,6 +257,23 @@ test "a count waits for a lost record, and is then used or left out" {
   })
 }
 
+test "a record that got ERR syntax is missing until a good one takes its number" {
+  with_server(() => {
+    send_all(["SET {north} monday 1 0 H"])
+    expect send("COUNT {north} monday 2 0 0 800 200") == "ERR syntax"
+    send_all([
+      "COUNT {north} monday 3 1000 1000 800 200",
+      "COUNT {north} monday 4 2000 1000 800 200",
+    ])
+    expect field(ask("STATE north"), "records") == "3 missing 1"
+    expect field(ask("STATE north"), "counts") == "used 0 dark 0 moving 0 unset 0 waiting 2"
+
+    send_all(["COUNT {north} monday 2 0 1000 800 200"])
+    expect field(ask("STATE north"), "records") == "4 missing 0"
+    expect field(ask("STATE north"), "counts") == "used 3 dark 0 moving 0 unset 0 waiting 0"
+  })
+}
+
 // The third record overlaps the second by a millisecond.
 fn send_with_refusal() {
   send_all(["SET {north} monday 1 0 H", "COUNT {north} monday 2 0 1001 800 200"])
@@ -363,6 +380,23 @@ test "students get a bench's latest session, unless they name another" {
   })
 }
 
+test "a session's name may have 64 letters, but not 65" {
+  with_server(() => {
+    longest = "x".repeat(64)
+    expect send("MOVE {north} {longest} 1 0") == "OK {longest} 1"
+    expect field(ask("STATE north/{longest}"), "records") == "1 missing 0"
+    expect send("MOVE {north} {longest}x 1 0") == "ERR syntax"
+    expect ask("STATE north/{longest}x") == "ERR syntax"
+  })
+}
+
+test "requests that are sent together, with carriage returns, are answered in turn" {
+  with_server(() => {
+    reply = write_bytes("student", "STATE north/never\r\nBENCHES\r\n", 5s)
+    expect reply.bytes() == "ERR no-data\nbench north\nbench north2\nbench south\nEND\n"
+  })
+}
+
 test "a line that isn't a request closes the connection" {
   with_server(() => {
     reply =
@@ -465,6 +499,19 @@ test "each student is told the closeness to their own target" {
     expect replies.map(reply => copy field(reply, "fidelity").cut(' ').0)
       == ["0.9000", "1.0000", "unknown", ""]
     expect ask("STATE north 1 1 1") == "ERR syntax"
+  })
+}
+
+test "a target within 0.01 of the surface is pure, and one that's further out is refused" {
+  with_server(() => {
+    send_all(["DARK {north} monday 1 0 10000 1000 1000"])
+    send_counts("monday", number: 2, time: 10_000, [("H", 8100, 2100), ("V", 2100, 8100)])
+    for size in ["0.991", "1.009"] {
+      expect field(ask("STATE north {size} 0 0"), "fidelity") == "0.8000 +- 0.0029"
+    }
+
+    expect field(ask("STATE north 0.989 0 0"), "fidelity") == "unknown"
+    expect ask("STATE north 1.011 0 0") == "ERR syntax"
   })
 }
 

@@ -1,5 +1,4 @@
 import ./lab { FewPreps, Lab, Light, light_levels }
-import ./optics { Setting }
 import ./printed { measure, printed, units_of, warnings_in }
 import ./records { Clicks, Count, Record }
 import ./steps { Step, counted, numbered, report_on, rows_of, steps_in }

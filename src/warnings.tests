@@ -7,7 +7,7 @@ import ./lab {
 import ./optics { Setting }
 import ./preps
 import ./printed { warnings_in }
-import ./report { lines, matrix }
+import ./report { lines, matrix, progress }
 import ./sphere
 import ./steps {
   Step, after_dark, all_warnings, counted, noisy_steps, report_on, rows_of, step_of, steps_in,
@@ -194,6 +194,13 @@ test "a weak detector is named in every preparation, but an impossible state onl
   expect warnings_in(lines(rows, prep: 2)) == []
 }
 
+test "each detector is named if it was dead in some preparation" {
+  steps = after_dark("H 5100 100, V 5100 100, D/2 100 5100, A/2 100 5100")
+  warned = "weak-detector A, weak-detector B, one-pair"
+  expect all_warnings(steps) == [warned, warned]
+  expect report_on(steps, each(1, 2)).last() == "next REPAIR weak-detector"
+}
+
 // Along the axis of a pure state, a dead detector can't be told from a source that went out.
 type MixedTenths = Int where -6 <= it <= 6
 type ManyDoublings = Int where 0 <= it <= 12
@@ -318,6 +325,22 @@ test "no second pair takes away all warning of a ratio that's wrong" (
   }
 }
 
+test "one-pair goes when a pure pair turns the detectors back to unknown" {
+  steps = counted("DARK 100 100, H 300 180, V 300 180, H/2 500 100, V/2 100 260")
+  expect report_on(steps[..3]).has("detectors 0.4374 +- 0.0701")
+  expect all_warnings(steps[..3]) == ["one-pair"]
+  expect report_on(steps).has("detectors unknown") and all_warnings(steps) == ["", ""]
+}
+
+test "an hour with the source off undoes an axis, and its pair no longer checks the ratio" {
+  steps = after_dark("H 8100 1100, V 2100 4100, D 5100 2600, A 5100 2600")
+  expect report_on(steps).has("s1 0.6000 +- 0.0071") and all_warnings(steps) == [""]
+
+  blurred = steps + counted("H 3600000ms 360000 360000")
+  expect report_on(blurred)[4..6] == ["s1 unknown", "s2 0.0000 +- 0.0090"]
+  expect all_warnings(blurred) == ["one-pair"]
+}
+
 // ## background-changed
 
 test "a background that changed is warned of after one-pair, and is still pooled" {
@@ -337,4 +360,12 @@ test "a background that changed alters no other line of a report" {
   steady = report_on(light + counted("DARK 800 630, DARK 800 630"))
   expect changed.has("warning background-changed")
   expect changed.filter(line => line != "warning background-changed") == steady
+}
+
+test "drift comes after one-pair and a background that changed" {
+  steps = after_dark("H 5100 5100, V 5100 5100, H 8100 2100, DARK 400 100")
+  report = report_on(steps)
+  expect report.has("background 127.27 100.00") and report.last() == "next D unmeasured"
+  expect all_warnings(steps) == ["one-pair, background-changed, drift"]
+  expect progress(rows_of(steps)) == ["prep 1 used 3 warnings 3"]
 }
