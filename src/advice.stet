@@ -75,8 +75,8 @@ fn foresee(sample: Sample, estimate: Estimate, measurement: Measurement) -> Samp
   match measurement {
     :dark => after.dark = sample.dark.plus(background)
     :light(setting) => {
-      (net_a, net_b) = sample.net(whole)
-      light = (max(net_a.value, 0.0) + max(net_b.value, 0.0) / estimate.ratio) / 6.0
+      net = sample.net(whole)
+      light = (max(net.a.value, 0.0) + max(net.b.value, 0.0) / estimate.ratio) / 6.0
       passing = (1.0 + setting.sign * estimate.stokes[Int(setting.axis)]) / 2.0
       after.light[Int(setting)] = sample.at(setting).plus(Exposure {
         seconds,

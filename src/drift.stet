@@ -2,8 +2,9 @@
 // same setting, so the detectors' imbalance can't pass for drift, and nor can the brightness.
 // Opposite settings are compared only for the warnings.
 import ./optics { Axis, Setting }
+import ./pair { Pair }
 import ./records { BenchTime }
-import ./sample { Exposure, Noisy, Sample }
+import ./sample { Exposure, Net, Noisy, Sample }
 import ./tally { Total }
 import ./timeline { Judged }
 
@@ -104,8 +105,8 @@ fn clearest_boundary(setting: Setting, judged: [Judged], sample: Sample, ratio: 
 
 // The change in (A − B) / (A + B), after the corrections. It's none unless both sides have light.
 fn compare(earlier: Exposure, later: Exposure, sample: Sample, ratio: F64) -> Noisy? {
-  before = try Side.of(earlier, sample, ratio)
-  after = try Side.of(later, sample, ratio)
+  before = try Side.of(sample.net(earlier), ratio)
+  after = try Side.of(sample.net(later), ratio)
 
   // The noise is worked out as if there were no drift, so that both sides have this share in A.
   share = ((before.a + after.a) / (before.light + after.light)).clamp(0.0, 1.0)
@@ -120,10 +121,9 @@ fn compare(earlier: Exposure, later: Exposure, sample: Sample, ratio: F64) -> No
 
 // The same between an axis's two settings, which swap the detectors' roles. This is zero if the
 // state was steady and the ratio is right, so it can't tell which of those wasn't so.
-pub fn between_opposites(axis: Axis, sample: Sample, ratio: F64) -> Noisy? {
-  (positive, negative) = axis.settings()
-  one = try Side.of(sample.at(positive), sample, ratio)
-  other = try Side.of(sample.at(negative), sample, ratio)
+pub fn between_opposites(pair: Pair, ratio: F64) -> Noisy? {
+  one = try Side.of(pair.positive, ratio)
+  other = try Side.of(pair.negative, ratio)
   share = ((one.a + other.light - other.a) / (one.light + other.light)).clamp(0.0, 1.0)
 
   // One background is subtracted from both, and here its errors add.
@@ -132,8 +132,8 @@ pub fn between_opposites(axis: Axis, sample: Sample, ratio: F64) -> Noisy? {
   dark_b = (share * leverage + (1.0 - share) * other_leverage) / ratio
   variance = one.variance(share, ratio)
     + other.variance(1.0 - share, ratio)
-    + dark_a.powi(2) * (sample.dark.a + 1.0)
-    + dark_b.powi(2) * (sample.dark.b + 1.0)
+    + dark_a.powi(2) * (pair.dark.a + 1.0)
+    + dark_b.powi(2) * (pair.dark.b + 1.0)
   Noisy { value: 2.0 * (1.0 - other.a / other.light - one.a / one.light), variance: 4.0 * variance }
 }
 
@@ -141,11 +141,10 @@ pub fn between_opposites(axis: Axis, sample: Sample, ratio: F64) -> Noisy? {
 // clicks.
 data Side { raw: Exposure, dark_share: F64, a: F64, light: F64 }
 
-fn Side.of(raw: Exposure, sample: Sample, ratio: F64) -> Side? {
-  (a, b) = sample.net(raw)
-  light = a.value + b.value / ratio
-  if not sample.net_light(raw).stands_out() or light <= 0.0 { return none }
-  Side { raw, dark_share: sample.dark_share(raw), a: a.value, light }
+fn Side.of(net: Net, ratio: F64) -> Side? {
+  light = net.a.value + net.b.value / ratio
+  if not net.light.stands_out() or light <= 0.0 { return none }
+  Side { raw: net.raw, dark_share: net.dark_share, a: net.a.value, light }
 }
 
 // The variance of `a / light`. Each detector is given the larger of the clicks that it saw and

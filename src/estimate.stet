@@ -86,7 +86,7 @@ fn has_light(tally: Tally, axis: Axis) -> Bool {
   (positive, negative) = axis.settings()
   if tally.light[Int(positive)].counts + tally.light[Int(negative)].counts == 0 { return false }
   sample = Sample.of(tally)
-  light = sample.net_light(sample.along(axis))
+  light = sample.net(sample.along(axis)).light
   prove if has_plenty(tally, axis) {
     99.0 <= light.value <= 1e21 and 1.0 <= light.variance <= 1.1 * light.value
   }

@@ -1,6 +1,7 @@
 // Works out the detectors' imbalance and the Stokes parameters from one sample. The answer may lie
 // outside the sphere. Nothing here takes the source's brightness to be steady.
 import ./optics { Axis }
+import ./pair { Pair }
 import ./sample { Noisy, Sample }
 import ./sphere { per_axis }
 
@@ -26,7 +27,7 @@ pub fn Fit.of(sample: Sample, imbalance: Noisy) -> Fit {
 }
 
 pub fn imbalance(sample: Sample, assumed: Noisy = assumption) -> Noisy {
-  combine(assumed, Axis.all.filter_map(axis => imbalance_from(sample, axis)))
+  combine(assumed, Axis.all.filter_map(axis => pair_imbalance(Pair.of(sample, axis))))
 }
 
 // Each is weighed by its precision.
@@ -44,26 +45,22 @@ pub fn combine(assumed: Noisy, evidence: [Noisy]) -> Noisy {
 // Opposite settings swap the detectors' roles. So the state and the brightness cancel out of
 // B·B′ / (A·A′), and what's left is the square of the ratio of efficiencies. That takes light in
 // all four, so it doesn't work along the axis of a pure state.
-pub fn imbalance_from(sample: Sample, axis: Axis) -> Noisy? {
-  (positive, negative) = axis.settings()
-  (a, b) = sample.net(sample.at(positive))
-  (swapped_a, swapped_b) = sample.net(sample.at(negative))
-  nets = [a, b, swapped_a, swapped_b]
+pub fn pair_imbalance(pair: Pair) -> Noisy? {
+  (one, other) = (pair.positive, pair.negative)
+  nets = [one.a, one.b, other.a, other.b]
   if nets.any(net => net.value <= 0.0) { return none }
   Noisy {
-    value: (b.value * swapped_b.value / (a.value * swapped_a.value)).ln() / 2.0,
+    value: (one.b.value * other.b.value / (one.a.value * other.a.value)).ln() / 2.0,
     variance: nets.sum(net => net.variance / net.value.powi(2)) / 4.0,
   }
 }
 
 fn stokes_parameter(sample: Sample, axis: Axis, ratio: F64) -> F64 {
-  (positive, negative) = axis.settings()
-  (a, b) = sample.net(sample.at(positive))
-  (swapped_a, swapped_b) = sample.net(sample.at(negative))
-  along = a.value + swapped_b.value / ratio
-  against = swapped_a.value + b.value / ratio
+  pair = Pair.of(sample, axis)
+  along = pair.positive.a.value + pair.negative.b.value / ratio
+  against = pair.negative.a.value + pair.positive.b.value / ratio
 
   // In dim light the total can be near zero, or below it. Its noise is then a safer divisor.
-  noise = sample.net_light(sample.along(axis)).error() / max(ratio, 1.0)
+  noise = sample.net(sample.along(axis)).light.error() / max(ratio, 1.0)
   (along - against) / max(along + against, noise)
 }

@@ -3,8 +3,8 @@
 // As in fit.stet, B·B′ / (A·A′) is the square of the ratio. But the logarithm of one pair's is a
 // little biased in dim or nearly pure light, and in a mean of hundreds the noise would shrink while
 // the bias stayed. So the products are added up first, and divided just once.
-import ./optics { Axis }
-import ./sample { Exposure, Noisy, Sample }
+import ./pair { pairs_in }
+import ./sample { Exposure, Net, Noisy, Sample }
 
 // A pair has half of its weight if its products are this many standard errors above zero.
 const faintness = 2.0
@@ -45,26 +45,27 @@ pub fn Pool.shift(self, slope: Slope, extra_a: F64, extra_b: F64) -> F64 {
 
 fn Pool.add(edit self, sample: Sample) {
   var slopes = [Slope {}; 6]
-  for axis in Axis.all.filter(each => sample.has_pair(each)) {
-    (positive, negative) = axis.settings()
-    (one, other) = (sample.at(positive), sample.at(negative))
-    shares = (sample.dark_share(one), sample.dark_share(other))
-    @a.value += weighted_product((one.a, other.a), shares, sample.dark.a, (a, swapped_a) => {
-      weight(sample, Exposure { ..one, a }, Exposure { ..other, a: swapped_a })
+  for pair in pairs_in(sample) {
+    (one, other) = (pair.positive.raw, pair.negative.raw)
+    shares = (pair.positive.dark_share, pair.negative.dark_share)
+    @a.value += weighted_product((one.a, other.a), shares, pair.dark.a, (a, swapped_a) => {
+      weight(sample.net(Exposure { ..one, a }), sample.net(Exposure { ..other, a: swapped_a }))
     })
 
-    @b.value += weighted_product((one.b, other.b), shares, sample.dark.b, (b, swapped_b) => {
-      weight(sample, Exposure { ..one, b }, Exposure { ..other, b: swapped_b })
+    @b.value += weighted_product((one.b, other.b), shares, pair.dark.b, (b, swapped_b) => {
+      weight(sample.net(Exposure { ..one, b }), sample.net(Exposure { ..other, b: swapped_b }))
     })
 
-    slopes[Int(positive)] = slope_at(sample, one, opposite: other)
-    slopes[Int(negative)] = slope_at(sample, other, opposite: one)
+    (positive, negative) = pair.axis.settings()
+    slopes[Int(positive)] = slope_at(pair.positive, opposite: pair.negative)
+    slopes[Int(negative)] = slope_at(pair.negative, opposite: pair.positive)
   }
 
   for i, exposure in sample.light {
+    share = sample.net(exposure).dark_share
     @add_noise(exposure, slopes[i])
-    @dark.a -= sample.dark_share(exposure) * slopes[i].a
-    @dark.b -= sample.dark_share(exposure) * slopes[i].b
+    @dark.a -= share * slopes[i].a
+    @dark.b -= share * slopes[i].b
   }
 
   @light.push(slopes)
@@ -75,10 +76,9 @@ fn Pool.add_noise(edit self, exposure: Exposure, slope: Slope) {
   @b.variance += slope.b.powi(2) * (exposure.b + 1.0)
 }
 
-fn slope_at(sample: Sample, exposure: Exposure, opposite: Exposure) -> Slope {
-  (a, b) = sample.net(opposite)
-  scale = weight(sample, exposure, opposite)
-  Slope { a: scale * a.value, b: scale * b.value }
+fn slope_at(net: Net, opposite: Net) -> Slope {
+  scale = weight(net, opposite)
+  Slope { a: scale * opposite.a.value, b: scale * opposite.b.value }
 }
 
 // One detector's net clicks at the two settings, multiplied together and by the pair's weight.
@@ -101,11 +101,9 @@ fn weighted_product(
 
 // Signal over variance makes the most of each pair. Those that may be all noise get less than that,
 // or many of them could drown a good one with their shared background.
-fn weight(sample: Sample, one: Exposure, other: Exposure) -> F64 {
-  (a, b) = sample.net(one)
-  (swapped_a, swapped_b) = sample.net(other)
-  signal = max(a.value * swapped_a.value + b.value * swapped_b.value, 0.0)
-  variance = product_variance(a, swapped_a) + product_variance(b, swapped_b)
+fn weight(one: Net, other: Net) -> F64 {
+  signal = max(one.a.value * other.a.value + one.b.value * other.b.value, 0.0)
+  variance = product_variance(one.a, other.a) + product_variance(one.b, other.b)
   signal / variance * signal.powi(2) / (signal.powi(2) + faintness.powi(2) * variance)
 }
 

@@ -66,21 +66,28 @@ pub fn Sample.along(self, axis: Axis) -> Exposure {
   @at(positive).plus(@at(negative))
 }
 
-// Each detector's clicks, less its own background. These may be negative by chance, and cutting
-// them off at zero would bias the estimate.
-pub fn Sample.net(self, exposure: Exposure) -> (Noisy, Noisy) {
-  share = @dark_share(exposure)
-  (less_background(exposure.a, @dark.a, share), less_background(exposure.b, @dark.b, share))
+pub fn Sample.net(self, exposure: Exposure) -> Net { Net.of(exposure, @dark) }
+
+// An exposure's clicks, less the background. These may be negative by chance, and cutting them off
+// at zero would bias the estimate.
+pub data Net {
+  raw: Exposure,
+  dark_share: F64,  // the exposure's time, as a multiple of the background checks'
+  a: Noisy,
+  b: Noisy,
+  light: Noisy,  // both detectors together
 }
 
-// The same for both detectors together.
-pub fn Sample.net_light(self, exposure: Exposure) -> Noisy {
-  less_background(exposure.a + exposure.b, @dark.a + @dark.b, @dark_share(exposure))
-}
-
-// The exposure's time, as a multiple of the background checks'. With none, nothing is subtracted.
-pub fn Sample.dark_share(self, exposure: Exposure) -> F64 {
-  if @dark.seconds > 0.0 { exposure.seconds / @dark.seconds } else { 0.0 }
+// With no background check, nothing is subtracted.
+pub fn Net.of(raw: Exposure, dark: Exposure) -> Net {
+  dark_share = if dark.seconds > 0.0 { raw.seconds / dark.seconds } else { 0.0 }
+  Net {
+    raw,
+    dark_share,
+    a: less_background(raw.a, dark.a, dark_share),
+    b: less_background(raw.b, dark.b, dark_share),
+    light: less_background(raw.a + raw.b, dark.a + dark.b, dark_share),
+  }
 }
 
 // Clicks are Poisson. The variance has one more, since seeing none doesn't show that the rate is 0.

@@ -5,6 +5,7 @@ import ./drift
 import ./estimate { Estimate }
 import ./fit
 import ./optics { Axis }
+import ./pair { Pair, pairs_in }
 import ./sample { Noisy, Sample }
 import ./tally { Tally }
 
@@ -32,9 +33,6 @@ pub table Warning    | word: Str {
   drift              | "drift"  // Counts that the state depends on have drifted.
 }
 
-// An axis's two settings, which were both counted within one preparation.
-data Pair { sample: Sample, axis: Axis }
-
 // `session` has a tally for each preparation, and all of their pairs are judged.
 pub fn find(
   tally: Tally,
@@ -48,14 +46,14 @@ pub fn find(
   claim result.has(:drift) == has_drift
 
   known = Axis.all.filter(axis => estimate.point.along(axis) is not none)
-  pairs = session.flat_map(each => pairs_in(each))
+  pairs = session.flat_map(each => pairs_in(Sample.of(each)))
   misfits = misfits_among(pairs, estimate.ratio).map(pair => likeliest_reason(pair))
   Warning.all.filter(warning => {
     is_plain = match warning {
       :outside_sphere => estimate.overshoot > significance
       :pairs_disagree => do_pairs_disagree(pairs)
-      :weak_a => pairs.any(pair => holds_at_both(pair, (a, b) => is_far_below(a, b)))
-      :weak_b => pairs.any(pair => holds_at_both(pair, (a, b) => is_far_below(b, a)))
+      :weak_a => pairs.any(pair => pair.holds_at_both(net => is_far_below(net.a, net.b)))
+      :weak_b => pairs.any(pair => pair.holds_at_both(net => is_far_below(net.b, net.a)))
       :no_background => tally.dark.counts == 0 and not known.is_empty()
       :one_pair =>
         estimate.ratio_error is not none and pairs.count(pair => can_show_ratio(pair)) < 2
@@ -67,14 +65,9 @@ pub fn find(
   })
 }
 
-fn pairs_in(tally: Tally) -> List<Pair> {
-  sample = Sample.of(tally)
-  Axis.all.filter(axis => sample.has_pair(axis)).map(axis => Pair { sample, axis })
-}
-
 // A pair along a pure state, or with the source off at one setting, fits any ratio.
 fn can_show_ratio(pair: Pair) -> Bool {
-  holds_at_both(pair, (a, b) => a.stands_out() and b.stands_out())
+  pair.holds_at_both(net => net.a.stands_out() and net.b.stands_out())
 }
 
 // The fit learns little or nothing from a pair in which a detector saw no light. Such a pair can
@@ -95,30 +88,21 @@ fn misfits_among(pairs: [Pair], used: F64) -> List<Pair> {
 // How many standard errors a pair is from a steady state with this ratio. Without light at both
 // settings, it fits.
 fn gap(pair: Pair, ratio: F64) -> F64 {
-  drift.between_opposites(pair.axis, pair.sample, ratio)?.deviations() else 0.0
+  drift.between_opposites(pair, ratio)?.deviations() else 0.0
 }
 
 fn likeliest_reason(pair: Pair) -> Warning {
-  if holds_at_both(pair, (a, b) => may_be_far_below(a, b)) { return :weak_a }
-  if holds_at_both(pair, (a, b) => may_be_far_below(b, a)) { return :weak_b }
+  if pair.holds_at_both(net => may_be_far_below(net.a, net.b)) { return :weak_a }
+  if pair.holds_at_both(net => may_be_far_below(net.b, net.a)) { return :weak_b }
   :pairs_disagree
 }
 
 // This is how drift shows if it comes between a setting and its opposite.
 fn do_pairs_disagree(pairs: [Pair]) -> Bool {
-  imbalances = pairs.filter_map(pair => fit.imbalance_from(pair.sample, pair.axis))
+  imbalances = pairs.filter_map(pair => fit.pair_imbalance(pair))
   imbalances.any(one => imbalances.any(other => {
     one.value - other.value > significance * (one.variance + other.variance).sqrt()
   }))
-}
-
-// Tests A's and B's net clicks at each setting.
-fn holds_at_both(pair: Pair, holds: fn(Noisy, Noisy) -> Bool) -> Bool {
-  (positive, negative) = pair.axis.settings()
-  [positive, negative].all(setting => {
-    (a, b) = pair.sample.net(pair.sample.at(setting))
-    holds(a, b)
-  })
 }
 
 // A pure state can leave a detector dark at one setting, but not at its opposite too.
