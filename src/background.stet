@@ -1,31 +1,18 @@
 // Looks for a change in the background. All of a session's checks are pooled, which is only right
 // if it was steady.
-import ./sample { Exposure }
-import ./tally { Total }
+import ./sweep { Sweep }
 import ./timeline { Judged }
 
 // Every boundary between two checks is tried, so the bar has to be high.
 const significance = 5.0
 
 pub fn has_changed(judged: [Judged]) -> Bool {
-  var checks = judged.filter(each => each.fate is :dark).map(each => each.count)
-  checks.sort_by_int(check => check.start)
-
-  var earlier = Total {}, later = Total {}
-  for check in checks { later.add(check) }
-  for check in checks {
-    (before, after) = (Exposure.of(earlier), Exposure.of(later))
-    if earlier.counts > 0
-        and (do_rates_differ(before.a, before.seconds, after.a, after.seconds)
-          or do_rates_differ(before.b, before.seconds, after.b, after.seconds)) {
-      return true
-    }
-
-    earlier.add(check)
-    later.remove(check)
-  }
-
-  false
+  checks = judged.filter_map(each => if each.fate is :dark { each.count } else { none })
+  Sweep.of(checks).any(split => {
+    (earlier, later) = (split.earlier, split.later)
+    do_rates_differ(earlier.a, earlier.seconds, later.a, later.seconds)
+      or do_rates_differ(earlier.b, earlier.seconds, later.b, later.seconds)
+  })
 }
 
 // The variance can be worked out from each side's own clicks, or from the rate that both would

@@ -5,7 +5,7 @@ import ./optics { Axis, Setting }
 import ./pair { Pair }
 import ./records { BenchTime }
 import ./sample { Exposure, Net, Noisy, Sample }
-import ./tally { Total }
+import ./sweep { Split, Sweep }
 import ./timeline { Judged }
 
 // Every boundary between two counts is tried, so the bar has to be high.
@@ -21,7 +21,7 @@ pub type Drift =
 
 // A setting's counts on each side of a time. Here `change` has just the error that it would have
 // with no drift, which is what says whether there was any.
-data Boundary { setting: Setting, at: BenchTime, earlier: Exposure, later: Exposure, change: Noisy }
+data Boundary { setting: Setting, split: Split, change: Noisy }
 
 // `ratio` is B's efficiency over A's, and `imbalance_error` is the error of its logarithm.
 pub fn along(
@@ -69,12 +69,12 @@ fn Boundary.shift(self, sample: Sample, ratio: F64, imbalance_error: F64) -> Shi
   var variance = @change.variance
   variance += (@squared_miss(sample, ratio * factor) + @squared_miss(sample, ratio / factor)) / 2.0
   variance += sample.dark.nudges().sum(dark => @squared_miss(Sample { ..sample, dark }, ratio))
-  Shift { at: @at, change: Noisy { value: @change.value * @setting.sign, variance } }
+  Shift { at: @split.at, change: Noisy { value: @change.value * @setting.sign, variance } }
 }
 
 // How far other corrections would move the change. If they'd leave no light, it's all in doubt.
 fn Boundary.squared_miss(self, sample: Sample, ratio: F64) -> F64 {
-  other = compare(@earlier, @later, sample, ratio)?.value else 0.0
+  other = compare(@split, sample, ratio)?.value else 0.0
   (other - @change.value).powi(2)
 }
 
@@ -83,30 +83,29 @@ fn clearest_boundary(setting: Setting, judged: [Judged], sample: Sample, ratio: 
     judged.any(each => each.fate == :light(setting, sample.prep))
   }
 
-  var counts =
-    judged.filter(each => each.fate == :light(setting, sample.prep)).map(each => each.count)
-  counts.sort_by_int(count => count.start)
+  counts = judged.filter_map(each => if each.fate == :light(setting, sample.prep) {
+    each.count
+  } else {
+    none
+  })
 
-  var earlier = Total {}, later = Total {}, clearest: Boundary? = none
-  for count in counts { later.add(count) }
-  for count in counts {
-    (before, after) = (Exposure.of(earlier), Exposure.of(later))
-    if compare(before, after, sample, ratio) is some(change)
+  if counts.is_empty() { return none }
+
+  var clearest: Boundary? = none
+  for split in Sweep.of(counts) {
+    if compare(split, sample, ratio) is some(change)
         and (clearest is not some(best) or change.deviations() > best.change.deviations()) {
-      clearest = Boundary { setting, at: count.start, earlier: before, later: after, change }
+      clearest = Boundary { setting, split, change }
     }
-
-    earlier.add(count)
-    later.remove(count)
   }
 
   clearest
 }
 
 // The change in (A − B) / (A + B), after the corrections. It's none unless both sides have light.
-fn compare(earlier: Exposure, later: Exposure, sample: Sample, ratio: F64) -> Noisy? {
-  before = try Side.of(sample.net(earlier), ratio)
-  after = try Side.of(sample.net(later), ratio)
+fn compare(split: Split, sample: Sample, ratio: F64) -> Noisy? {
+  before = try Side.of(sample.net(split.earlier), ratio)
+  after = try Side.of(sample.net(split.later), ratio)
 
   // The noise is worked out as if there were no drift, so that both sides have this share in A.
   share = ((before.a + after.a) / (before.light + after.light)).clamp(0.0, 1.0)
