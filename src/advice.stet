@@ -1,5 +1,5 @@
 // Chooses the most useful thing to do next.
-import ./calibration
+import ./calibration { Method }
 import ./estimate { Estimate }
 import ./fit
 import ./optics { Axis, Setting }
@@ -93,7 +93,7 @@ fn foresee(sample: Sample, estimate: Estimate, measurement: Measurement) -> Samp
 // Resampling would give about the same, but its own noise could decide between close choices.
 fn total_variance(sample: Sample, others: [Sample]) -> F64 {
   // A ratio that other preparations have shown needn't be measured again in this one.
-  known = calibration.imbalance_from(others.map(other => Sample { ..other, dark: sample.dark }))
+  known = Method.of(others.map(other => Sample { ..other, dark: sample.dark })).imbalance()
   center = fit.fit(sample, known).stokes
   var variance = squared_distance(fit.fit(sample, known.moved_by(1.0)).stokes, center)
   for i, exposure in sample.light {

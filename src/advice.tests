@@ -1,3 +1,4 @@
+import ./estimate { estimate_alone }
 import ./lab { Doublings, Glare, Lab, Tenths, everything, state_of }
 import ./records { CountingTime }
 import ./steps { Step, counted, report_on, step_of, steps_in }
@@ -7,7 +8,7 @@ const bench = Lab { stokes: [0.3, -0.5, 0.4], brightness: 20_000.0, background: 
 
 fn advise(counts: [Judged]) -> Advice {
   tally = Tally.of(counts, prep: 1)
-  estimate = Estimate.of(tally)
+  estimate = estimate_alone(tally)
   next(
     tally,
     estimate,
@@ -46,7 +47,7 @@ test "a longer background check is asked for when it's the main source of error"
 // The advice on a working bench's counts, as if they had these warnings.
 fn advise_if(warned: [Warning], settings: [Setting?]) -> Advice {
   tally = bench.tally(settings)
-  next(tally, Estimate.of(tally), warned)
+  next(tally, estimate_alone(tally), warned)
 }
 
 test "a weak detector comes before everything else" {
@@ -68,7 +69,7 @@ test "counts that contradict each other call for each setting in turn, after the
 }
 
 fn resampled_variance(counts: [Judged]) -> F64 {
-  found = Estimate.of(Tally.of(counts, prep: 1))
+  found = estimate_alone(Tally.of(counts, prep: 1))
   Axis.all.sum(axis => found.error_along(axis).powi(2))
 }
 

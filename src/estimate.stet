@@ -1,6 +1,5 @@
 // The state that a preparation's counts point to, and its uncertainty.
 import ./calibration { Calibration }
-import ./fit
 import ./optics { Axis, Setting }
 import ./resample { spread }
 import ./sample { Sample }
@@ -16,13 +15,12 @@ pub data Estimate {
   fitted: [F64; 3],           // the fit, which may be outside the sphere
   offsets: List<[F64; 3]>,    // how far each resampling moved it
   overshoot: F64,             // how many standard errors the fit was outside the sphere
-  ratio: F64,                 // B's efficiency over A's
+  ratio: F64,                 // the calibration's, which is B's efficiency over A's
   imbalance_error: F64,       // the error of the ratio's logarithm
   ratio_error: F64?,          // This is none until the counts say more than the assumption does.
 }
 
-// With no calibration to share, the imbalance comes from this preparation's own pairs.
-pub fn Estimate.of(tally: Tally, calibration: Calibration? = none) -> Estimate {
+pub fn Estimate.of(tally: Tally, calibration: Calibration) -> Estimate {
   // **Unknown.** A direction is unknown if neither of its settings has a count that was used.
   claim every axis: Axis {
     if (every setting: Setting {
@@ -39,11 +37,7 @@ pub fn Estimate.of(tally: Tally, calibration: Calibration? = none) -> Estimate {
 
   sample = Sample.of(tally)
   is_known = per_axis(i => has_light(tally, Axis.all[i]))
-  (best, refits) = match calibration {
-    some(session) => (session.fit(sample), session.refits(sample))
-    none => (fit.fit(sample), resample.refits(sample))
-  }
-
+  (best, refits) = (calibration.fit(sample), calibration.refits(sample))
   errors =
     per_axis(i => max(spread(refits.map(refit => refit.stokes[i]), best.stokes[i]), least_error))
   fitted = known_part(best.stokes, is_known)
@@ -54,7 +48,7 @@ pub fn Estimate.of(tally: Tally, calibration: Calibration? = none) -> Estimate {
   offsets = refits.map(refit => known_part(per_axis(i => refit.stokes[i] - fitted[i]), is_known))
   resampled = offsets.map(offset => nearest_state(per_axis(i => offset[i] + stokes[i]), errors))
 
-  ratio = best.imbalance.value.exp()
+  ratio = calibration.ratio()
   imbalance_error = spread(refits.map(refit => refit.imbalance.value), best.imbalance.value)
   Estimate {
     point: Point.of(stokes, is_known),
@@ -65,14 +59,14 @@ pub fn Estimate.of(tally: Tally, calibration: Calibration? = none) -> Estimate {
     overshoot: sphere.length(per_axis(i => (fitted[i] - stokes[i]) / errors[i])),
     ratio,
     imbalance_error,
-    ratio_error: if best.knows_imbalance() { ratio * imbalance_error } else { none },
+    ratio_error: if calibration.knows_ratio() { ratio * imbalance_error } else { none },
   }
 }
 
 // **Moving.** Counts that were left out make no difference to the state or its errors. Nor
 // do other preparations' counts, except through the calibration. That's made from samples, which
 // are the same too.
-pub proof fn left_out_counts_are_ignored(one: Tally, other: Tally, calibration: Calibration?) {
+pub proof fn left_out_counts_are_ignored(one: Tally, other: Tally, calibration: Calibration) {
   require one.prep == other.prep, one.light == other.light, one.dark == other.dark
 
   claim identical(Estimate.of(one, calibration), Estimate.of(other, calibration))

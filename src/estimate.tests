@@ -6,11 +6,16 @@ import ./report { lines, progress }
 import ./steps { Step, after_dark, rows_of, steps_in }
 import ./target
 
+// The estimate in a session that has no other preparation.
+pub fn estimate_alone(tally: Tally) -> Estimate {
+  Estimate.of(tally, Calibration.of([Sample.of(tally)]))
+}
+
 test "only the directions that were measured are known" {
   bench = Lab { stokes: [0.3, -0.5, 0.7], efficiency: (0.5, 0.5) }
-  expect Estimate.of(bench.tally([none])).point.coordinates == [none, none, none]
-  expect Estimate.of(bench.tally([:antidiagonal])).point.coordinates == [none, -5000, none]
-  expect Estimate.of(bench.tally(everything)).point.coordinates == [3000, -5000, 7000]
+  expect estimate_alone(bench.tally([none])).point.coordinates == [none, none, none]
+  expect estimate_alone(bench.tally([:antidiagonal])).point.coordinates == [none, -5000, none]
+  expect estimate_alone(bench.tally(everything)).point.coordinates == [3000, -5000, 7000]
 }
 
 test "a direction stays unknown if the source was off" {
@@ -20,30 +25,30 @@ test "a direction stays unknown if the source was off" {
     background: each((0.0, 0.0), (90.0, 50.0)),
   }
 
-  expect Estimate.of(bench.tally(everything)).point.coordinates == [none, none, none]
+  expect estimate_alone(bench.tally(everything)).point.coordinates == [none, none, none]
 }
 
 test "an axis is known from ten clicks, and not from nine" {
-  expect Estimate.of(Tally.of([judged(:right, 0, 1, 5, 4)], prep: 1)).point.along(:s3) is none
-  expect Estimate.of(Tally.of([judged(:right, 0, 1, 5, 5)], prep: 1)).point.along(:s3) == 0
+  expect estimate_alone(Tally.of([judged(:right, 0, 1, 5, 4)], prep: 1)).point.along(:s3) is none
+  expect estimate_alone(Tally.of([judged(:right, 0, 1, 5, 5)], prep: 1)).point.along(:s3) == 0
 }
 
 test "a background that was checked only briefly isn't taken for light" {
   // The check saw 100 clicks a second, give or take 10, so 110 a second may be all background.
   tally = Tally.of([judged(none, 0, 1, 50, 50), judged(:right, 1, 100, 6000, 5000)], prep: 1)
-  expect Estimate.of(tally).point.along(:s3) is none
+  expect estimate_alone(tally).point.along(:s3) is none
 }
 
 test "the noise along an unknown axis doesn't shrink a known one" {
   tally = Tally.of([judged(:horizontal, 0, 1, 100, 0), judged(:diagonal, 1, 1, 8, 0)], prep: 1)
-  estimate = Estimate.of(tally)
+  estimate = estimate_alone(tally)
   expect estimate.point.coordinates == [10_000, none, none] and estimate.stokes == [1.0, 0.0, 0.0]
 }
 
 test "a poorly measured axis gives way to a well measured one at the sphere" {
   bench = Lab { stokes: [0.8, 0.0, 0.0] }
   counts = [bench.exact(:horizontal), bench.exact(:vertical), judged(:diagonal, 0, 1, 20, 0)]
-  expect is_near(Estimate.of(Tally.of(counts, prep: 1)).stokes, [0.8, 0.6, 0.0], 0.001)
+  expect is_near(estimate_alone(Tally.of(counts, prep: 1)).stokes, [0.8, 0.6, 0.0], 0.001)
 }
 
 test "the error includes the doubt in a background that was checked only briefly" {
@@ -57,24 +62,24 @@ test "the error includes the doubt in a background that was checked only briefly
   counts = [bench.exact(:horizontal, 1000), bench.exact(:vertical, 1000), bench.exact(none)]
 
   // The background is known to 100 clicks a second, which is 1% of the light, and so of 0.6.
-  error = Estimate.of(Tally.of(counts, prep: 1)).error_along(:s1)
+  error = estimate_alone(Tally.of(counts, prep: 1)).error_along(:s1)
   expect (error / 0.006 - 1.0).abs() < 0.1
 }
 
 test "the standard error is the binomial one, when that's all the noise" {
   bench = Lab { stokes: [0.6, 0.0, 0.0], brightness: 10_000.0, efficiency: (0.5, 0.5) }
-  error = Estimate.of(bench.tally([:horizontal, :vertical])).error_along(:s1)
+  error = estimate_alone(bench.tally([:horizontal, :vertical])).error_along(:s1)
   expect (error / 0.008 - 1.0).abs() < 0.05  // √((1 − 0.6²) / 10,000)
 }
 
 test "any number of clicks at one setting leaves the detectors' doubt in the error" {
-  estimate = Estimate.of(Lab { stokes: [0.0, 0.0, 0.0] }.tally([:horizontal]))
+  estimate = estimate_alone(Lab { stokes: [0.0, 0.0, 0.0] }.tally([:horizontal]))
   expect estimate.ratio_error is none
   expect 0.18 < estimate.error_along(:s1) < 0.25
 }
 
 test "twenty clicks in one detector aren't certainty" {
-  estimate = Estimate.of(Tally.of([judged(:horizontal, 0, 1, 20, 0)], prep: 1))
+  estimate = estimate_alone(Tally.of([judged(:horizontal, 0, 1, 20, 0)], prep: 1))
   expect estimate.point.along(:s1) == 10_000
   expect 0.05 < estimate.error_along(:s1) < 0.2
 }
@@ -86,7 +91,7 @@ test "over many experiments, the errors cover the true state about as often as t
   bench = Lab { stokes, brightness: 2000.0, background: (60.0, 25.0) }
   var rng = random.new(7), misses = List<F64>()
   for _ in 0..60 {
-    estimate = Estimate.of(
+    estimate = estimate_alone(
       Tally.of(everything[..].map(setting => bench.noisy(setting, 0, edit rng)), prep: 1)
     )
     for i in 0..3 {
@@ -105,7 +110,7 @@ test "counts that chance put outside the sphere aren't certainty" {
     judged(:horizontal, 1, 1, 2500, 450),
     judged(:vertical, 2, 1, 450, 2500),
   ]
-  estimate = Estimate.of(Tally.of(counts, prep: 1))
+  estimate = estimate_alone(Tally.of(counts, prep: 1))
   expect estimate.point.along(:s1) == 10_000
   expect 0.01 < estimate.error_along(:s1) < 0.03
 }
@@ -115,7 +120,7 @@ type Luck = Int where 0 <= it <= 25   // how far outward chance moved the counts
 
 fn estimate_toward(direction: [F64; 3], size: F64) -> Estimate {
   stokes = per_axis(i => size * direction[i])
-  Estimate.of(Lab { stokes, brightness: 4000.0, background: (900.0, 700.0) }.tally(everything))
+  estimate_alone(Lab { stokes, brightness: 4000.0, background: (900.0, 700.0) }.tally(everything))
 }
 
 // Chance moves counts this far in one experiment of a hundred or so. It may then put the estimate a

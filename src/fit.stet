@@ -13,9 +13,6 @@ pub const assumption: Noisy = Noisy { value: 0.0, variance: imbalance_doubt * im
 
 pub data Fit { imbalance: Noisy, stokes: [F64; 3] }
 
-// Whether the counts have more weight than the assumption.
-pub fn Fit.knows_imbalance(self) -> Bool { @imbalance.variance < assumption.variance / 2.0 }
-
 pub fn fit(sample: Sample, assumed: Noisy = assumption) -> Fit {
   Fit.of(sample, imbalance(sample, assumed))
 }

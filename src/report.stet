@@ -71,8 +71,8 @@ pub fn lines(rows: [Row], prep: Prep, goal: Target? = none) -> List<Text> {
   if goal is some(given) { report.push(fidelity_line(estimate, given)) }
   used = used_for(judged, prep)
   prove if preps.named(rows).find(prep) is some(at) { session.tallies[at] == tally }
-  spec is_clear = drift.is_found(used, sample, session.ratio) returns _
-    and not drift.is_found(used, sample, session.ratio)
+  spec is_clear = drift.is_found(used, sample, session.calibration.ratio()) returns _
+    and not drift.is_found(used, sample, session.calibration.ratio())
   prove if preps.is_named(rows, prep) { is_clear or session.drifted.any(each => each.prep == prep) }
   spec var is_shown = false
   for done, axis in Axis.all {
@@ -84,7 +84,7 @@ pub fn lines(rows: [Row], prep: Prep, goal: Target? = none) -> List<Text> {
 
     invariant is_shown or every each: Axis { Int(each) >= done or shows_no_drift(report, each) }
 
-    found = drift.along(axis, used, sample, session.ratio, estimate.imbalance_error)
+    found = drift.along(axis, used, sample, session.calibration.ratio(), estimate.imbalance_error)
     report.push("drift {axis.name} {drift_text(found)}")
     spec is_shown = is_shown or found is :shifted(_)
     prove is_shown or shows_no_drift(report, axis)

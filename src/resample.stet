@@ -1,6 +1,6 @@
 // Repeats the experiment on paper, to see how far chance could have moved its result.
 import random
-import ./fit { Fit }
+import ./fit
 import ./sample { Exposure, Noisy, Sample }
 
 // This many give a standard error to within about 2% of itself.
@@ -28,10 +28,6 @@ pub fn redraws(sample: Sample) -> List<Redraw> {
   }
 
   draws
-}
-
-pub fn refits(sample: Sample) -> List<Fit> {
-  redraws(sample).map(draw => fit.fit(draw.sample, draw.assumed))
 }
 
 fn redraw(edit exposure: Exposure, edit rng: random.Rng) {

@@ -13,9 +13,8 @@ import ./warnings { Warning }
 pub data Session {
   judged: List<Judged>,
   tallies: List<Tally>,  // for each preparation that a SET names, in number order
-  calibration: Calibration?,
+  calibration: Calibration,
   has_background_changed: Bool,
-  ratio: F64,             // B's efficiency over A's, as in every preparation's estimate
   drifted: List<Sample>,  // the preparations whose reports show a drift
 }
 
@@ -40,8 +39,8 @@ pub fn Session.of(rows: [Row]) -> Session {
   claim every tally in result.tallies {
     (used, sample) = (used_for(result.judged, tally.prep), Sample.of(tally))
     result.drifted.any(each => each.prep == tally.prep)
-      or (drift.is_found(used, sample, result.ratio) returns _
-        and not drift.is_found(used, sample, result.ratio))
+      or (drift.is_found(used, sample, result.calibration.ratio()) returns _
+        and not drift.is_found(used, sample, result.calibration.ratio()))
   }
 
   // **Once.** No click is in two counts. That they're refused rests on an index that a proof can't
@@ -55,14 +54,15 @@ pub fn Session.of(rows: [Row]) -> Session {
   judged = timeline.judge(rows)
   tallies = preps.named(rows).map(prep => Tally.of(judged, prep))
   samples = tallies.map(tally => Sample.of(tally))
-  ratio = calibration.imbalance_from(samples).value.exp()
+  calibration = Calibration.of(samples)
   Session {
     judged,
     tallies,
-    calibration: Calibration.of(samples),
+    calibration,
     has_background_changed: background.has_changed(judged),
-    ratio,
-    drifted: samples.filter(sample => drift.is_found(used_for(judged, sample.prep), sample, ratio)),
+    drifted: samples.filter(
+      sample => drift.is_found(used_for(judged, sample.prep), sample, calibration.ratio())
+    ),
   }
 }
 

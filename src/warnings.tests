@@ -1,5 +1,6 @@
 // The warning of drift is tested with the rest of drift, in drift.tests.
 import random
+import ./estimate { estimate_alone }
 import ./lab {
   Doublings, FewPreps, Glare, Lab, Light, Tenths, efficiency_of, everything, judged, light_levels,
   state_of,
@@ -14,7 +15,7 @@ import ./steps {
 }
 
 fn warnings_for(tally: Tally) -> List<Warning> {
-  find(tally, Estimate.of(tally), [tally], has_background_changed: false, has_drift: false)
+  find(tally, estimate_alone(tally), [tally], has_background_changed: false, has_drift: false)
 }
 
 fn lab_along(axis: Axis, tenths: Int, brightness: F64, glare: Glare) -> Lab {
