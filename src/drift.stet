@@ -5,6 +5,7 @@ import ./optics { Axis, Setting }
 import ./pair { Pair }
 import ./records { BenchTime }
 import ./sample { Exposure, Net, Noisy, Sample }
+import ./sphere { per_axis }
 import ./sweep { Split, Sweep }
 import ./timeline { Judged }
 
@@ -23,34 +24,46 @@ pub type Drift =
 // with no drift, which is what says whether there was any.
 data Boundary { setting: Setting, split: Split, change: Noisy }
 
-// `ratio` is B's efficiency over A's, and `imbalance_error` is the error of its logarithm.
-pub fn along(
-  axis: Axis,
-  judged: [Judged],
+// What a search of one preparation's counts found, and the corrections that it made to them.
+pub type Search {
+  clearest: [Boundary?; 3],  // for each axis, or none if it has no counts to compare
   sample: Sample,
-  ratio: F64,
-  imbalance_error: F64,
-) -> Drift {
-  // **Unknown.** A direction that was never measured isn't called steady.
-  claim if not judged.any(
-    each => each.fate is :light(setting, prep) and setting.axis == axis and prep == sample.prep
-  ) {
-    result is :unknown
-  }
-
-  claim if result is :shifted(_) { is_found(judged, sample, ratio) }
-
-  clearest = clearest_along(axis, judged, sample, ratio) else return :unknown
-  if clearest.is_steady() { return :steady }
-  :shifted(clearest.shift(sample, ratio, imbalance_error))
+  ratio: F64,  // B's efficiency over A's
 }
 
-// Whether `along` finds a shift on any axis.
-pub fn is_found(judged: [Judged], sample: Sample, ratio: F64) -> Bool {
-  Axis.all.any(
-    axis => clearest_along(axis, judged, sample, ratio) is some(clearest)
-      and not clearest.is_steady()
-  )
+// `judged` is the whole session's counts, and `sample` says which preparation's to search.
+pub fn Search.of(judged: [Judged], sample: Sample, ratio: F64) -> Search {
+  // **Unknown.** A direction that was never measured isn't called steady.
+  claim every axis: Axis {
+    result.is_unknown(axis)
+      or judged.any(
+        each => each.fate is :light(setting, prep) and setting.axis == axis and prep == sample.prep
+      )
+  }
+
+  // Picking these out first saves going through the whole session for each setting.
+  used = judged.filter(each => each.fate is :light(_, prep) and prep == sample.prep)
+  Search {
+    clearest: per_axis(i => clearest_along(Axis.all[i], used, sample, ratio)),
+    sample,
+    ratio,
+  }
+}
+
+pub spec fn Search.is_unknown(self, axis: Axis) -> Bool { @clearest[Int(axis)] is none }
+
+pub fn Search.has_shift(self) -> Bool {
+  @clearest.any(found => found is some(clearest) and not clearest.is_steady())
+}
+
+// `imbalance_error` is the error of the ratio's logarithm. It only widens a shift's error.
+pub fn Search.along(self, axis: Axis, imbalance_error: F64) -> Drift {
+  claim (result is :unknown) == @is_unknown(axis)
+  claim if result is :shifted(_) { @has_shift() }
+
+  clearest = @clearest[Int(axis)] else return :unknown
+  if clearest.is_steady() { return :steady }
+  :shifted(clearest.shift(@sample, @ratio, imbalance_error))
 }
 
 fn clearest_along(axis: Axis, judged: [Judged], sample: Sample, ratio: F64) -> Boundary? {

@@ -10,6 +10,10 @@ import ./tally { Tally }
 
 const bench = Lab { stokes: [0.3, -0.5, 0.4], brightness: 2000.0, background: (60.0, 25.0) }
 
+fn along_s1(counts: [Judged], ratio: F64) -> Drift {
+  Search.of(counts, Sample.of(Tally.of(counts, prep: 1)), ratio).along(:s1, imbalance_error: 0.0)
+}
+
 // Makes a count each second, after ten of background, and looks for drift along s1.
 fn watch(seconds: Int, seed: Int, at: fn(Int) -> (Lab, Setting)) -> Drift {
   var rng = random.new(seed), counts = List<Judged>()
@@ -20,13 +24,7 @@ fn watch(seconds: Int, seed: Int, at: fn(Int) -> (Lab, Setting)) -> Drift {
   }
 
   // The counts needn't be in order.
-  along(
-    :s1,
-    counts.reversed(),
-    Sample.of(Tally.of(counts, prep: 1)),
-    ratio: 0.5,
-    imbalance_error: 0.0,
-  )
+  along_s1(counts.reversed(), ratio: 0.5)
 }
 
 test "a knock is found, with its size, its sign and its time" {
@@ -68,8 +66,7 @@ test "noise, a fading source and changes of setting aren't drift" {
 
 test "a few stray clicks in a dark detector aren't drift" {
   counts = [judged(:horizontal, 0, 1, 1000, 3), judged(:horizontal, 1, 9000, 9_000_000, 0)]
-  expect along(:s1, counts, Sample.of(Tally.of(counts, prep: 1)), ratio: 1.0, imbalance_error: 0.0)
-    is :steady
+  expect along_s1(counts, ratio: 1.0) is :steady
 }
 
 test "drift is unknown until a setting has been counted twice" {

@@ -9,7 +9,7 @@ import ./optics { Axis, Setting }
 import ./preps
 import ./records { Prep }
 import ./sample { Exposure, Sample }
-import ./session { Session, used_for }
+import ./session { Session }
 import ./sphere { Coordinate, Point }
 import ./tally { Tally }
 import ./target { Target }
@@ -50,8 +50,8 @@ pub fn lines(rows: [Row], prep: Prep, goal: Target? = none) -> List<Text> {
 
   session = Session.of(rows)
   judged = session.judged
-  tally = Tally.of(judged, prep)
-  sample = Sample.of(tally)
+  preparation = session.preparation(prep)
+  tally = preparation.tally
   estimate = Estimate.of(tally, session.calibration)
   proof totals_count_fates(tally, judged)
   var report: List<Text> = [
@@ -69,11 +69,6 @@ pub fn lines(rows: [Row], prep: Prep, goal: Target? = none) -> List<Text> {
   }
 
   if goal is some(given) { report.push(fidelity_line(estimate, given)) }
-  used = used_for(judged, prep)
-  prove if preps.named(rows).find(prep) is some(at) { session.tallies[at] == tally }
-  spec is_clear = drift.is_found(used, sample, session.calibration.ratio()) returns _
-    and not drift.is_found(used, sample, session.calibration.ratio())
-  prove if preps.is_named(rows, prep) { is_clear or session.drifted.any(each => each.prep == prep) }
   spec var is_shown = false
   for done, axis in Axis.all {
     invariant every each: Axis {
@@ -84,7 +79,7 @@ pub fn lines(rows: [Row], prep: Prep, goal: Target? = none) -> List<Text> {
 
     invariant is_shown or every each: Axis { Int(each) >= done or shows_no_drift(report, each) }
 
-    found = drift.along(axis, used, sample, session.calibration.ratio(), estimate.imbalance_error)
+    found = preparation.drift.along(axis, estimate.imbalance_error)
     report.push("drift {axis.name} {drift_text(found)}")
     spec is_shown = is_shown or found is :shifted(_)
     prove is_shown or shows_no_drift(report, axis)
@@ -98,7 +93,7 @@ pub fn lines(rows: [Row], prep: Prep, goal: Target? = none) -> List<Text> {
     report.push(warning_line(warning))
   }
 
-  others = session.tallies.filter(each => each.prep != prep).map(each => Sample.of(each))
+  others = session.preparations.map(each => each.sample).filter(each => each.prep != prep)
   report.push(next_line(advice.next(tally, estimate, warned, others)))
   prove shows_point(report, estimate.point)
   prove is_shown or every axis: Axis { shows_no_drift(report, axis) }
@@ -138,7 +133,9 @@ fn point_of(rows: [Row], prep: Prep) -> Point {
 }
 
 // For the claims, the preparations in which these records show a drift.
-fn drifted_in(rows: [Row]) -> List<Sample> { Session.of(rows).drifted }
+fn drifted_in(rows: [Row]) -> List<Sample> {
+  Session.of(rows).preparations.filter(each => each.drift.has_shift()).map(each => each.sample)
+}
 
 // A line for each preparation that a SET names.
 pub fn progress(rows: [Row], goal: Target? = none) -> List<Text> {
@@ -147,7 +144,7 @@ pub fn progress(rows: [Row], goal: Target? = none) -> List<Text> {
   }
 
   session = Session.of(rows)
-  session.tallies.map(tally => progress_line(session, tally, goal))
+  session.preparations.map(each => progress_line(session, each.tally, goal))
 }
 
 fn progress_line(session: Session, tally: Tally, goal: Target?) -> Text {

@@ -1,8 +1,8 @@
 // All that's worked out once for a session, whichever of its preparations is reported on.
 import ./background
 import ./calibration { Calibration }
-import ./drift
 import ./estimate { Estimate }
+import ./preparation { Preparation }
 import ./preps
 import ./records { Prep }
 import ./sample { Sample }
@@ -12,35 +12,33 @@ import ./warnings { Warning }
 
 pub data Session {
   judged: List<Judged>,
-  tallies: List<Tally>,  // for each preparation that a SET names, in number order
+  preparations: List<Preparation>,  // those that a SET names, in number order
   calibration: Calibration,
   has_background_changed: Bool,
-  drifted: List<Sample>,  // the preparations whose reports show a drift
 }
 
 pub fn Session.of(rows: [Row]) -> Session {
   claim if timeline.is_in_number_order(rows) { result.judged == timeline.by_the_rules(rows) }
-  claim result.tallies.map(tally => tally.prep) == preps.named(rows)
-  claim every tally in result.tallies { tally.adds_up(result.judged) }
+  claim result.preparations.map(each => each.tally.prep) == preps.named(rows)
+  claim every each in result.preparations { each.tally.adds_up(result.judged) }
 
   // The calibration is made from the used counts in those tallies, and from nothing else.
   claim any Calibration.of(samples) returned calibration {
     identical(result.calibration, calibration)
-      and samples.size == result.tallies.size
-      and every i in 0..samples.size { identical(samples[i], Sample.of(result.tallies[i])) }
+      and samples.size == result.preparations.size
+      and every i in 0..samples.size {
+        identical(samples[i], Sample.of(result.preparations[i].tally))
+      }
   }
 
   // Each tally is the one that a report would make.
-  claim every tally in result.tallies {
-    if Tally.of(result.judged, tally.prep) returns again { again == tally }
+  claim every each in result.preparations {
+    if Tally.of(result.judged, each.tally.prep) returns again { again == each.tally }
   }
 
   // No preparation's drift is overlooked.
-  claim every tally in result.tallies {
-    (used, sample) = (used_for(result.judged, tally.prep), Sample.of(tally))
-    result.drifted.any(each => each.prep == tally.prep)
-      or (drift.is_found(used, sample, result.calibration.ratio()) returns _
-        and not drift.is_found(used, sample, result.calibration.ratio()))
+  claim every each in result.preparations {
+    identical(each, Preparation.of(each.tally, result.judged, result.calibration.ratio()))
   }
 
   // **Once.** No click is in two counts. That they're refused rests on an index that a proof can't
@@ -53,26 +51,32 @@ pub fn Session.of(rows: [Row]) -> Session {
 
   judged = timeline.judge(rows)
   tallies = preps.named(rows).map(prep => Tally.of(judged, prep))
-  samples = tallies.map(tally => Sample.of(tally))
-  calibration = Calibration.of(samples)
+  calibration = Calibration.of(tallies.map(tally => Sample.of(tally)))
+  preparations = tallies.map(tally => Preparation.of(tally, judged, calibration.ratio()))
   Session {
     judged,
-    tallies,
+    preparations,
     calibration,
     has_background_changed: background.has_changed(judged),
-    drifted: samples.filter(
-      sample => drift.is_found(used_for(judged, sample.prep), sample, calibration.ratio())
-    ),
   }
 }
 
-// Picking these out first saves going through the whole session for each setting.
-pub fn used_for(judged: [Judged], prep: Prep) -> List<Judged> {
-  judged.filter(each => each.fate is :light(_, its_prep) and its_prep == prep)
+// A session with no SET yet is reported on too, though it names no preparation.
+pub fn Session.preparation(self, prep: Prep) -> Preparation {
+  @preparations.first_where(each => each.tally.prep == prep)
+    else Preparation.of(Tally.of(@judged, prep), @judged, @calibration.ratio())
 }
 
 pub fn Session.warnings(self, tally: Tally, estimate: Estimate) -> List<Warning> {
   // Drift in a preparation with a pair can pass for unequal detectors, and so reach all the others.
-  has_drift = @drifted.any(sample => sample.prep == tally.prep or sample.has_any_pair())
-  warnings.find(tally, estimate, @tallies, @has_background_changed, has_drift)
+  has_drift = @preparations.any(
+    each => each.drift.has_shift() and (each.tally.prep == tally.prep or each.sample.has_any_pair())
+  )
+  warnings.find(
+    tally,
+    estimate,
+    @preparations.map(each => each.tally),
+    @has_background_changed,
+    has_drift,
+  )
 }
