@@ -3,17 +3,13 @@ import ./lab { Doublings, Glare, Lab, Tenths, everything, state_of }
 import ./records { CountingTime }
 import ./steps { Step, counted, report_on, step_of, steps_in }
 import ./timeline { Judged }
+import ./warnings { warnings_for }
 
 const bench = Lab { stokes: [0.3, -0.5, 0.4], brightness: 20_000.0, background: (60.0, 25.0) }
 
 fn advise(counts: [Judged]) -> Advice {
   tally = Tally.of(counts, prep: 1)
-  estimate = estimate_alone(tally)
-  next(
-    tally,
-    estimate,
-    warnings.find(tally, estimate, [tally], has_background_changed: false, has_drift: false),
-  )
+  next(tally, estimate_alone(tally), warnings_for(tally))
 }
 
 fn counts_at(lab: Lab, settings: [Setting?], seconds: Int = 1) -> List<Judged> {

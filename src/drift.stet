@@ -1,10 +1,9 @@
 // Looks for a change in the state of one preparation. It compares earlier and later counts at the
 // same setting, so the detectors' imbalance can't pass for drift, and nor can the brightness.
-// Opposite settings are compared only for the warnings.
 import ./optics { Axis, Setting }
-import ./pair { Pair }
 import ./records { BenchTime }
-import ./sample { Exposure, Net, Noisy, Sample }
+import ./sample { Noisy, Sample }
+import ./side { Side, weigh }
 import ./sphere { per_axis }
 import ./sweep { Split, Sweep }
 import ./timeline { Judged }
@@ -129,50 +128,4 @@ fn compare(split: Split, sample: Sample, ratio: F64) -> Noisy? {
     + after.variance(share, ratio)
     + leverage.powi(2) * weigh(sample.dark.a + 1.0, sample.dark.b + 1.0, share, ratio)
   Noisy { value: 2.0 * (after.a / after.light - before.a / before.light), variance: 4.0 * variance }
-}
-
-// The same between an axis's two settings, which swap the detectors' roles. This is zero if the
-// state was steady and the ratio is right, so it can't tell which of those wasn't so.
-pub fn between_opposites(pair: Pair, ratio: F64) -> Noisy? {
-  one = try Side.of(pair.positive, ratio)
-  other = try Side.of(pair.negative, ratio)
-  share = ((one.a + other.light - other.a) / (one.light + other.light)).clamp(0.0, 1.0)
-
-  // One background is subtracted from both, and here its errors add.
-  (leverage, other_leverage) = (one.dark_share / one.light, other.dark_share / other.light)
-  dark_a = (1.0 - share) * leverage + share * other_leverage
-  dark_b = (share * leverage + (1.0 - share) * other_leverage) / ratio
-  variance = one.variance(share, ratio)
-    + other.variance(1.0 - share, ratio)
-    + dark_a.powi(2) * (pair.dark.a + 1.0)
-    + dark_b.powi(2) * (pair.dark.b + 1.0)
-  Noisy { value: 2.0 * (1.0 - other.a / other.light - one.a / one.light), variance: 4.0 * variance }
-}
-
-// The counts on one side of a comparison. `a` and `light` are corrected, and in units of A's
-// clicks.
-data Side { raw: Exposure, dark_share: F64, a: F64, light: F64 }
-
-fn Side.of(net: Net, ratio: F64) -> Side? {
-  light = net.a.value + net.b.value / ratio
-  if not net.light.stands_out() or light <= 0.0 { return none }
-  Side { raw: net.raw, dark_share: net.dark_share, a: net.a.value, light }
-}
-
-// The variance of `a / light`. Each detector is given the larger of the clicks that it saw and
-// those that it should have, so that a few stray clicks where almost none were due aren't taken for
-// drift.
-fn Side.variance(self, share: F64, ratio: F64) -> F64 {
-  excess = @a - share * @light
-  weigh(
-    max(@raw.a, @raw.a - excess) + 1.0,
-    max(@raw.b, @raw.b + excess * ratio) + 1.0,
-    share,
-    ratio,
-  ) / @light.powi(2)
-}
-
-// How much variance A's and B's clicks give to `a - share * light`.
-fn weigh(a: F64, b: F64, share: F64, ratio: F64) -> F64 {
-  (1.0 - share).powi(2) * a + (share / ratio).powi(2) * b
 }

@@ -6,6 +6,7 @@ import ./density { Entry }
 import ./drift { Drift }
 import ./estimate { Estimate }
 import ./optics { Axis, Setting }
+import ./preparation { Preparation }
 import ./preps
 import ./records { Prep }
 import ./sample { Exposure, Sample }
@@ -85,7 +86,7 @@ pub fn lines(rows: [Row], prep: Prep, goal: Target? = none) -> List<Text> {
     prove is_shown or shows_no_drift(report, axis)
   }
 
-  warned = session.warnings(tally, estimate)
+  warned = warnings.for_preparation(preparation, estimate, session.warnings)
   for done, warning in warned {
     invariant if warned[..done].has(:no_background) { report.has("warning no-background") }
     invariant if warned[..done].has(:drift) { report.has("warning drift") }
@@ -114,11 +115,12 @@ pub fn matrix(rows: [Row], prep: Prep) -> List<Text> {
   claim warns_of_drift(result, drifted_in(rows), prep)
 
   session = Session.of(rows)
-  tally = Tally.of(session.judged, prep)
+  preparation = session.preparation(prep)
+  tally = preparation.tally
   estimate = Estimate.of(tally, session.calibration)
   proof totals_count_fates(tally, session.judged)
   entries = Entry.all.map(entry => entry_line(estimate, entry))
-  warned = session.warnings(tally, estimate)
+  warned = warnings.for_preparation(preparation, estimate, session.warnings)
   report = entries + warned.map(warning => warning_line(warning))
   prove if warned.find(:no_background) is some(at) { report[4 + at] == "warning no-background" }
   prove if warned.find(:drift) is some(at) { report[4 + at] == "warning drift" }
@@ -144,14 +146,17 @@ pub fn progress(rows: [Row], goal: Target? = none) -> List<Text> {
   }
 
   session = Session.of(rows)
-  session.preparations.map(each => progress_line(session, each.tally, goal))
+  session.preparations.map(each => progress_line(session, each, goal))
 }
 
-fn progress_line(session: Session, tally: Tally, goal: Target?) -> Text {
-  claim if tally.adds_up(session.judged) { says_used(result, tally.prep, session.judged) }
+fn progress_line(session: Session, preparation: Preparation, goal: Target?) -> Text {
+  claim if preparation.tally.adds_up(session.judged) {
+    says_used(result, preparation.tally.prep, session.judged)
+  }
 
+  tally = preparation.tally
   estimate = Estimate.of(tally, session.calibration)
-  warned = session.warnings(tally, estimate)
+  warned = warnings.for_preparation(preparation, estimate, session.warnings)
   used = tally.used()
   ending = if goal is some(given) { " {fidelity_line(estimate, given)}" } else { "" }
   prove if tally.adds_up(session.judged) { used == count_used(session.judged, tally.prep) } by {

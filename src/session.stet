@@ -1,7 +1,5 @@
 // All that's worked out once for a session, whichever of its preparations is reported on.
-import ./background
 import ./calibration { Calibration }
-import ./estimate { Estimate }
 import ./preparation { Preparation }
 import ./preps
 import ./records { Prep }
@@ -14,7 +12,7 @@ pub data Session {
   judged: List<Judged>,
   preparations: List<Preparation>,  // those that a SET names, in number order
   calibration: Calibration,
-  has_background_changed: Bool,
+  warnings: List<Warning>,  // those that every preparation gets
 }
 
 pub fn Session.of(rows: [Row]) -> Session {
@@ -57,7 +55,7 @@ pub fn Session.of(rows: [Row]) -> Session {
     judged,
     preparations,
     calibration,
-    has_background_changed: background.has_changed(judged),
+    warnings: warnings.for_session(judged, preparations, calibration),
   }
 }
 
@@ -65,18 +63,4 @@ pub fn Session.of(rows: [Row]) -> Session {
 pub fn Session.preparation(self, prep: Prep) -> Preparation {
   @preparations.first_where(each => each.tally.prep == prep)
     else Preparation.of(Tally.of(@judged, prep), @judged, @calibration.ratio())
-}
-
-pub fn Session.warnings(self, tally: Tally, estimate: Estimate) -> List<Warning> {
-  // Drift in a preparation with a pair can pass for unequal detectors, and so reach all the others.
-  has_drift = @preparations.any(
-    each => each.drift.has_shift() and (each.tally.prep == tally.prep or each.sample.has_any_pair())
-  )
-  warnings.find(
-    tally,
-    estimate,
-    @preparations.map(each => each.tally),
-    @has_background_changed,
-    has_drift,
-  )
 }

@@ -1,13 +1,16 @@
 // Notices counts that no steady state and working bench could have given, and checks that haven't
 // been made. The estimate would still be a tidy point in the sphere, so a student couldn't tell
 // from that.
-import ./drift
+import ./background
+import ./calibration { Calibration }
 import ./estimate { Estimate }
 import ./fit
 import ./optics { Axis }
 import ./pair { Pair, pairs_in }
-import ./sample { Noisy, Sample }
-import ./tally { Tally }
+import ./preparation { Preparation }
+import ./sample { Noisy }
+import ./side { Side }
+import ./timeline { Judged }
 
 const significance = 5.0  // standard errors
 
@@ -33,37 +36,54 @@ pub table Warning    | word: Str {
   drift              | "drift"  // Counts that the state depends on have drifted.
 }
 
-// `session` has a tally for each preparation, and all of their pairs are judged.
-pub fn find(
-  tally: Tally,
-  estimate: Estimate,
-  session: [Tally],
-  has_background_changed: Bool,
-  has_drift: Bool,
+// The warnings that every preparation in the session gets.
+pub fn for_session(
+  judged: [Judged],
+  preparations: [Preparation],
+  calibration: Calibration,
 ) -> List<Warning> {
-  claim result.has(:no_background)
-    == (tally.dark.counts == 0 and any axis: Axis { estimate.point.along(axis) is not none })
-  claim result.has(:drift) == has_drift
+  claim result.has(:drift)
+    == preparations.any(each => each.drift.has_shift() and each.sample.has_any_pair())
 
-  known = Axis.all.filter(axis => estimate.point.along(axis) is not none)
-  pairs = session.flat_map(each => pairs_in(Sample.of(each)))
-  misfits = misfits_among(pairs, estimate.ratio).map(pair => likeliest_reason(pair))
-  Warning.all.filter(warning => {
-    is_plain = match warning {
-      :outside_sphere => estimate.overshoot > significance
-      :pairs_disagree => do_pairs_disagree(pairs)
-      :weak_a => pairs.any(pair => pair.holds_at_both(net => is_far_below(net.a, net.b)))
-      :weak_b => pairs.any(pair => pair.holds_at_both(net => is_far_below(net.b, net.a)))
-      :no_background => tally.dark.counts == 0 and not known.is_empty()
-      :one_pair =>
-        estimate.ratio_error is not none and pairs.count(pair => can_show_ratio(pair)) < 2
-      :background_changed => has_background_changed
-      :drift => has_drift
-    }
+  pairs = preparations.flat_map(each => pairs_in(each.sample))
+  blamed = misfits_among(pairs, calibration.ratio()).map(pair => likeliest_reason(pair))
+  Warning.all.filter(warning => match warning {
+    :pairs_disagree => blamed.has(warning) or do_pairs_disagree(pairs)
+    :weak_a => blamed.has(warning)
+      or pairs.any(pair => pair.holds_at_both(net => is_far_below(net.a, net.b)))
+    :weak_b => blamed.has(warning)
+      or pairs.any(pair => pair.holds_at_both(net => is_far_below(net.b, net.a)))
+    :one_pair => calibration.knows_ratio() and pairs.count(pair => can_show_ratio(pair)) < 2
+    :background_changed => background.has_changed(judged)
 
-    is_plain or misfits.has(warning)
+    // Drift in a preparation with a pair can pass for unequal detectors, and so reach all the
+    // others.
+    :drift => preparations.any(each => each.drift.has_shift() and each.sample.has_any_pair())
+    :outside_sphere | :no_background => false
   })
 }
+
+// A preparation's own warnings and the session's, in the order that they're printed.
+pub fn for_preparation(
+  preparation: Preparation,
+  estimate: Estimate,
+  of_session: [Warning],
+) -> List<Warning> {
+  claim result.has(:no_background)
+    == (preparation.tally.dark.counts == 0
+      and any axis: Axis { estimate.point.along(axis) is not none })
+  claim result.has(:drift) == (preparation.drift.has_shift() or of_session.has(:drift))
+
+  shows_a_state = Axis.all.any(axis => estimate.point.along(axis) is not none)
+  Warning.all.filter(warning => match warning {
+    :outside_sphere => estimate.overshoot > significance
+    :no_background => preparation.tally.dark.counts == 0 and shows_a_state
+    :drift => preparation.drift.has_shift() or of_session.has(warning)
+    :pairs_disagree | :weak_a | :weak_b | :one_pair | :background_changed => of_session.has(warning)
+  })
+}
+
+// ## Judging the pairs
 
 // A pair along a pure state, or with the source off at one setting, fits any ratio.
 fn can_show_ratio(pair: Pair) -> Bool {
@@ -77,18 +97,43 @@ fn misfits_among(pairs: [Pair], used: F64) -> List<Pair> {
   suspects = pairs.filter(pair => gap(pair, used) > significance)
   if suspects.is_empty() { return [] }
 
-  // These are 6% apart. Counts that can tell ratios closer than that have set the one that was
-  // used.
-  sound = List.filled_by(41, i => sound_factor.pow(F64(i - 20) / 20.0))
-  best = (sound + [used]).min_by(ratio => pairs.sum(pair => gap(pair, ratio).powi(2)))
+  best = (sound_ratios() + [used]).min_by(ratio => pairs.sum(pair => gap(pair, ratio).powi(2)))
     else panic("there are ratios to try")
   suspects.filter(pair => gap(pair, best) > tolerance)
 }
 
+// From 1 / sound_factor to sound_factor, in equal steps to each side of 1.
+fn sound_ratios() -> List<F64> {
+  // The ratios are then 6% apart. Counts that can tell closer ones apart have set the one in use.
+  steps_each_way = 20
+  var ratios = List<F64>()
+  for step in -steps_each_way..=steps_each_way {
+    ratios.push(sound_factor.pow(F64(step) / F64(steps_each_way)))
+  }
+
+  ratios
+}
+
 // How many standard errors a pair is from a steady state with this ratio. Without light at both
 // settings, it fits.
-fn gap(pair: Pair, ratio: F64) -> F64 {
-  drift.between_opposites(pair, ratio)?.deviations() else 0.0
+fn gap(pair: Pair, ratio: F64) -> F64 { between_opposites(pair, ratio)?.deviations() else 0.0 }
+
+// How far the state at one setting is from that at its opposite, after the corrections. This is
+// zero if the state was steady and the ratio is right, so it can't tell which of those wasn't so.
+fn between_opposites(pair: Pair, ratio: F64) -> Noisy? {
+  one = try Side.of(pair.positive, ratio)
+  other = try Side.of(pair.negative, ratio)
+  share = ((one.a + other.light - other.a) / (one.light + other.light)).clamp(0.0, 1.0)
+
+  // One background is subtracted from both, and here its errors add.
+  (leverage, other_leverage) = (one.dark_share / one.light, other.dark_share / other.light)
+  dark_a = (1.0 - share) * leverage + share * other_leverage
+  dark_b = (share * leverage + (1.0 - share) * other_leverage) / ratio
+  variance = one.variance(share, ratio)
+    + other.variance(1.0 - share, ratio)
+    + dark_a.powi(2) * (pair.dark.a + 1.0)
+    + dark_b.powi(2) * (pair.dark.b + 1.0)
+  Noisy { value: 2.0 * (1.0 - other.a / other.light - one.a / one.light), variance: 4.0 * variance }
 }
 
 fn likeliest_reason(pair: Pair) -> Warning {

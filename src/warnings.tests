@@ -1,6 +1,5 @@
 // The warning of drift is tested with the rest of drift, in drift.tests.
 import random
-import ./estimate { estimate_alone }
 import ./lab {
   Doublings, FewPreps, Glare, Lab, Light, Tenths, efficiency_of, everything, judged, light_levels,
   state_of,
@@ -9,13 +8,20 @@ import ./optics { Setting }
 import ./preps
 import ./printed { warnings_in }
 import ./report { lines, matrix, progress }
+import ./sample { Sample }
 import ./sphere
 import ./steps {
   Step, after_dark, all_warnings, counted, noisy_steps, report_on, rows_of, step_of, steps_in,
 }
+import ./tally { Tally }
 
-fn warnings_for(tally: Tally) -> List<Warning> {
-  find(tally, estimate_alone(tally), [tally], has_background_changed: false, has_drift: false)
+// The warnings that these totals call for, in a session that has no other preparation. With no
+// counts to go through, there's no drift or change of background.
+pub fn warnings_for(tally: Tally) -> List<Warning> {
+  calibration = Calibration.of([Sample.of(tally)])
+  preparation = Preparation.of(tally, judged: [], calibration.ratio())
+  of_session = for_session(judged: [], [preparation], calibration)
+  for_preparation(preparation, Estimate.of(tally, calibration), of_session)
 }
 
 fn lab_along(axis: Axis, tenths: Int, brightness: F64, glare: Glare) -> Lab {
