@@ -77,7 +77,7 @@ fn foresee(sample: Sample, estimate: Estimate, measurement: Measurement) -> Samp
     :light(setting) => {
       net = sample.net(whole)
       light = (max(net.a.value, 0.0) + max(net.b.value, 0.0) / estimate.ratio) / 6.0
-      passing = (1.0 + setting.sign * estimate.stokes[Int(setting.axis)]) / 2.0
+      passing = (1.0 + setting.sign * estimate.state.stokes[Int(setting.axis)]) / 2.0
       after.light[Int(setting)] = sample.at(setting).plus(Exposure {
         seconds,
         a: background.a + light * passing,

@@ -66,7 +66,7 @@ test "counts that contradict each other call for each setting in turn, after the
 
 fn resampled_variance(counts: [Judged]) -> F64 {
   found = estimate_alone(Tally.of(counts, prep: 1))
-  Axis.all.sum(axis => found.error_along(axis).powi(2))
+  Axis.all.sum(axis => found.axis_error(axis).powi(2))
 }
 
 test "following the advice beats going through the settings in turn" {

@@ -88,7 +88,7 @@ fn misses_after(lab: Lab, times: Int, dark_seconds: Int, edit rng: random.Rng) -
 
   found = estimate_of(counts, times + 1, last: times + 1)
   var misses =
-    List.filled_by(3, i => (found.stokes[i] - last.stokes[i]) / found.error_along(Axis.all[i]))
+    List.filled_by(3, i => (found.state.stokes[i] - last.stokes[i]) / found.axis_error(Axis.all[i]))
   if found.ratio_error is some(error) { misses.push((found.ratio - 0.5) / error) }
   misses
 }

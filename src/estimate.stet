@@ -3,22 +3,23 @@ import ./calibration { Calibration }
 import ./optics { Axis, Setting }
 import ./resample { spread }
 import ./sample { Sample }
-import ./scatter
+import ./scatter { Scatter }
 import ./sphere { Point, least_error, nearest_state, per_axis }
 import ./tally { Tally, Total }
 
 // In the floats, an unknown axis has 0.
 pub data Estimate {
-  point: Point,
-  stokes: [F64; 3],           // the point before it was rounded
-  resampled: List<[F64; 3]>,  // other states that the same experiment might have given
-  fitted: [F64; 3],           // the fit, which may be outside the sphere
-  offsets: List<[F64; 3]>,    // how far each resampling moved it
-  overshoot: F64,             // how many standard errors the fit was outside the sphere
-  ratio: F64,                 // the calibration's, which is B's efficiency over A's
-  imbalance_error: F64,       // the error of the ratio's logarithm
-  ratio_error: F64?,          // This is none until the counts say more than the assumption does.
+  point: Point,          // the state, rounded as it's printed
+  state: Resampled,      // the state and its resamplings, which are within the sphere
+  fit: Scatter,          // the same before they were brought within it
+  overshoot: F64,        // how many standard errors the fit was outside the sphere
+  ratio: F64,            // the calibration's, which is B's efficiency over A's
+  imbalance_error: F64,  // the error of the ratio's logarithm
+  ratio_error: F64?,     // This is none until the counts say more than the assumption does.
 }
+
+// A state, and others that the same experiment might have given.
+pub data Resampled { stokes: [F64; 3], others: List<[F64; 3]> }
 
 pub fn Estimate.of(tally: Tally, calibration: Calibration) -> Estimate {
   // **Unknown.** A direction is unknown if neither of its settings has a count that was used.
@@ -46,16 +47,14 @@ pub fn Estimate.of(tally: Tally, calibration: Calibration) -> Estimate {
   // The refits scatter about the fit, and are moved to scatter about the state. If they were left
   // outside the sphere, they'd all come back to the same point on it, which would look certain.
   offsets = refits.map(refit => known_part(per_axis(i => refit.stokes[i] - fitted[i]), is_known))
-  resampled = offsets.map(offset => nearest_state(per_axis(i => offset[i] + stokes[i]), errors))
+  others = offsets.map(offset => nearest_state(per_axis(i => offset[i] + stokes[i]), errors))
 
   ratio = calibration.ratio()
   imbalance_error = spread(refits.map(refit => refit.imbalance.value), best.imbalance.value)
   Estimate {
     point: Point.of(stokes, is_known),
-    stokes,
-    resampled,
-    fitted,
-    offsets,
+    state: Resampled { stokes, others },
+    fit: Scatter { stokes: fitted, offsets },
     overshoot: sphere.length(per_axis(i => (fitted[i] - stokes[i]) / errors[i])),
     ratio,
     imbalance_error,
@@ -92,21 +91,27 @@ fn known_part(stokes: [F64; 3], is_known: [Bool; 3]) -> [F64; 3] {
   per_axis(i => if is_known[i] { stokes[i] } else { 0.0 })
 }
 
-// The standard error of any quantity that's worked out from the state. The state was moved to the
-// sphere as if its axes' errors were independent. If they aren't, that can take every resampling
-// the same wrong way, so this also covers the states that the counts really allow.
-pub fn Estimate.error_of(self, quantity: fn([F64; 3]) -> F64) -> F64 {
-  plausible = scatter.plausible_states(@fitted, @offsets)
-  max(@spread_of(@resampled, quantity), @spread_of(plausible, quantity))
+// ## The errors
+
+// An axis's own standard error, which goes by the state's resamplings alone.
+pub fn Estimate.axis_error(self, axis: Axis) -> F64 {
+  @spread_over(@state.others, stokes => stokes[Int(axis)])
 }
 
-pub fn Estimate.error_along(self, axis: Axis) -> F64 {
-  @spread_of(@resampled, stokes => stokes[Int(axis)])
+// The standard error of a quantity that may join several axes, such as the fidelity.
+//
+// The state was moved to the sphere as if its axes' errors were independent. If they aren't, that
+// can take every resampling the same wrong way, so this also covers the states that the counts
+// really allow. So even for a quantity that's just one axis, it can be wider than `axis_error`.
+pub fn Estimate.joint_error(self, quantity: fn([F64; 3]) -> F64) -> F64 {
+  max(@spread_over(@state.others, quantity), @spread_over(@fit.plausible_states(), quantity))
 }
 
-fn Estimate.spread_of(self, states: [[F64; 3]], quantity: fn([F64; 3]) -> F64) -> F64 {
-  spread(states.map(stokes => quantity(stokes)), quantity(@stokes))
+fn Estimate.spread_over(self, states: [[F64; 3]], quantity: fn([F64; 3]) -> F64) -> F64 {
+  spread(states.map(stokes => quantity(stokes)), quantity(@state.stokes))
 }
+
+// ## Terms for the claims
 
 spec fn has_plenty(tally: Tally, axis: Axis) -> Bool {
   (positive, negative) = axis.settings()

@@ -42,13 +42,14 @@ test "a background that was checked only briefly isn't taken for light" {
 test "the noise along an unknown axis doesn't shrink a known one" {
   tally = Tally.of([judged(:horizontal, 0, 1, 100, 0), judged(:diagonal, 1, 1, 8, 0)], prep: 1)
   estimate = estimate_alone(tally)
-  expect estimate.point.coordinates == [10_000, none, none] and estimate.stokes == [1.0, 0.0, 0.0]
+  expect estimate.point.coordinates == [10_000, none, none]
+    and estimate.state.stokes == [1.0, 0.0, 0.0]
 }
 
 test "a poorly measured axis gives way to a well measured one at the sphere" {
   bench = Lab { stokes: [0.8, 0.0, 0.0] }
   counts = [bench.exact(:horizontal), bench.exact(:vertical), judged(:diagonal, 0, 1, 20, 0)]
-  expect is_near(estimate_alone(Tally.of(counts, prep: 1)).stokes, [0.8, 0.6, 0.0], 0.001)
+  expect is_near(estimate_alone(Tally.of(counts, prep: 1)).state.stokes, [0.8, 0.6, 0.0], 0.001)
 }
 
 test "the error includes the doubt in a background that was checked only briefly" {
@@ -62,26 +63,26 @@ test "the error includes the doubt in a background that was checked only briefly
   counts = [bench.exact(:horizontal, 1000), bench.exact(:vertical, 1000), bench.exact(none)]
 
   // The background is known to 100 clicks a second, which is 1% of the light, and so of 0.6.
-  error = estimate_alone(Tally.of(counts, prep: 1)).error_along(:s1)
+  error = estimate_alone(Tally.of(counts, prep: 1)).axis_error(:s1)
   expect (error / 0.006 - 1.0).abs() < 0.1
 }
 
 test "the standard error is the binomial one, when that's all the noise" {
   bench = Lab { stokes: [0.6, 0.0, 0.0], brightness: 10_000.0, efficiency: (0.5, 0.5) }
-  error = estimate_alone(bench.tally([:horizontal, :vertical])).error_along(:s1)
+  error = estimate_alone(bench.tally([:horizontal, :vertical])).axis_error(:s1)
   expect (error / 0.008 - 1.0).abs() < 0.05  // √((1 − 0.6²) / 10,000)
 }
 
 test "any number of clicks at one setting leaves the detectors' doubt in the error" {
   estimate = estimate_alone(Lab { stokes: [0.0, 0.0, 0.0] }.tally([:horizontal]))
   expect estimate.ratio_error is none
-  expect 0.18 < estimate.error_along(:s1) < 0.25
+  expect 0.18 < estimate.axis_error(:s1) < 0.25
 }
 
 test "twenty clicks in one detector aren't certainty" {
   estimate = estimate_alone(Tally.of([judged(:horizontal, 0, 1, 20, 0)], prep: 1))
   expect estimate.point.along(:s1) == 10_000
-  expect 0.05 < estimate.error_along(:s1) < 0.2
+  expect 0.05 < estimate.axis_error(:s1) < 0.2
 }
 
 // An honest error covers the truth in 68% of experiments, and twice that error in 95%.
@@ -95,7 +96,7 @@ test "over many experiments, the errors cover the true state about as often as t
       Tally.of(everything[..].map(setting => bench.noisy(setting, 0, edit rng)), prep: 1)
     )
     for i in 0..3 {
-      misses.push((estimate.stokes[i] - stokes[i]).abs() / estimate.error_along(Axis.all[i]))
+      misses.push((estimate.state.stokes[i] - stokes[i]).abs() / estimate.axis_error(Axis.all[i]))
     }
   }
 
@@ -112,7 +113,7 @@ test "counts that chance put outside the sphere aren't certainty" {
   ]
   estimate = estimate_alone(Tally.of(counts, prep: 1))
   expect estimate.point.along(:s1) == 10_000
-  expect 0.01 < estimate.error_along(:s1) < 0.03
+  expect 0.01 < estimate.axis_error(:s1) < 0.03
 }
 
 type Depth = Int where 0 <= it <= 25  // below the surface, in tenths of a standard error
@@ -133,15 +134,16 @@ test "near the surface, ordinary luck can't make a wrong state look certain" (
   set_time_limit(120s)
   raw = per_axis(i => F64(toward[i]) + 0.5)
   direction = per_axis(i => raw[i] / sphere.length(raw))
-  tenth = estimate_toward(direction, 0.8).error_of(stokes => sphere.dot(stokes, direction)) / 10.0
+  tenth =
+    estimate_toward(direction, 0.8).joint_error(stokes => sphere.dot(stokes, direction)) / 10.0
   size = 1.0 - F64(depth) * tenth
 
   found = estimate_toward(direction, size + F64(luck) * tenth)
   truth = per_axis(i => size * direction[i])
-  miss = sphere.dot(found.stokes, direction) - sphere.dot(truth, direction)
-  expect miss.abs() < 5.0 * found.error_of(stokes => sphere.dot(stokes, direction))
+  miss = sphere.dot(found.state.stokes, direction) - sphere.dot(truth, direction)
+  expect miss.abs() < 5.0 * found.joint_error(stokes => sphere.dot(stokes, direction))
   for i, axis in Axis.all {
-    expect (found.stokes[i] - truth[i]).abs() < 5.0 * found.error_along(axis)
+    expect (found.state.stokes[i] - truth[i]).abs() < 5.0 * found.axis_error(axis)
   }
 }
 

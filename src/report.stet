@@ -197,7 +197,7 @@ fn axis_line(estimate: Estimate, axis: Axis) -> Text {
   claim (result == "{axis.name} unknown") == (estimate.point.along(axis) is none)
 
   coordinate = estimate.point.along(axis) else return "{axis.name} unknown"
-  "{axis.name} {coordinate_text(coordinate)} +- {error_text(estimate.error_along(axis))}"
+  "{axis.name} {coordinate_text(coordinate)} +- {error_text(estimate.axis_error(axis))}"
 }
 
 // Halving the error and rounding it up gives just what halving the axis's printed error would.
@@ -206,7 +206,7 @@ fn entry_line(estimate: Estimate, entry: Entry) -> Text {
   claim (result == "{entry.label} unknown") == (estimate.point.along(entry.axis) is none)
 
   value = entry.of_point(estimate.point) else return "{entry.label} unknown"
-  error = estimate.error_along(entry.axis) / 2.0
+  error = estimate.axis_error(entry.axis) / 2.0
   "{entry.label} {coordinate_text(value)} +- {error_text(error)}"
 }
 
@@ -215,8 +215,8 @@ fn fidelity_line(estimate: Estimate, goal: Target) -> Text {
     == any axis: Axis { goal.depends_on(axis) and estimate.point.along(axis) is none }
 
   if not goal.can_judge(estimate.point) { return "fidelity unknown" }
-  error = estimate.error_of(stokes => goal.fidelity(stokes))
-  "fidelity {value_text(goal.fidelity(estimate.stokes))} +- {error_text(error)}"
+  error = estimate.joint_error(stokes => goal.fidelity(stokes))
+  "fidelity {value_text(goal.fidelity(estimate.state.stokes))} +- {error_text(error)}"
 }
 
 fn drift_text(found: Drift) -> Text {

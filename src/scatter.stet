@@ -5,20 +5,30 @@
 import ./resample { spread }
 import ./sphere { dot, least_error, length, nearest_state, per_axis }
 
-// `fitted` may lie outside the sphere, and `offsets` are how far each refit is from it.
-pub fn plausible_states(fitted: [F64; 3], offsets: [[F64; 3]]) -> List<[F64; 3]> {
-  // The sphere looks the same from any side, so it's turned until the errors are independent.
-  ways = independent_ways(offsets)
-  errors = per_axis(i => max(spread(offsets.map(offset => dot(offset, ways[i])), 0.0), least_error))
-  center = nearest_state(per_axis(i => dot(fitted, ways[i])), errors)
-  List.filled_by(offsets.size, turn => {
-    moved = per_axis(i => center[i] + dot(offsets[turn], ways[i]))
+// The fit, which may lie outside the sphere, and how far each resampling moved it.
+pub data Scatter { stokes: [F64; 3], offsets: List<[F64; 3]> }
+
+const widest = 0  // its position among the independent ways
+
+// A possible state for each resampling.
+pub fn Scatter.plausible_states(self) -> List<[F64; 3]> {
+  // The sphere looks the same from any side, so it's turned until the errors are independent. From
+  // here until it's turned back, coordinates are along these ways.
+  ways = independent_ways(@offsets)
+  errors =
+    per_axis(i => max(spread(@offsets.map(offset => dot(offset, ways[i])), 0.0), least_error))
+  center = nearest_state(per_axis(i => dot(@stokes, ways[i])), errors)
+  List.filled_by(@offsets.size, turn => {
+    moved = per_axis(i => center[i] + dot(@offsets[turn], ways[i]))
     var state = nearest_state(moved, errors)
 
-    // If the widest error reaches across the sphere here, the counts don't favor the surface over
-    // any depth beneath it.
-    if length(moved) > 1.0 and state[0].abs() < errors[0] {
-      state[0] *= F64(turn) / F64(offsets.size)
+    // A resampling from outside is now on the surface, at the end of a chord that runs the widest
+    // way. The chord's middle is its deepest point, where that coordinate is 0. If that's within
+    // one error, the counts don't favor the surface over any depth, so the states are spread evenly
+    // from the middle to the end. A resampling's number has nothing to do with its luck, so it
+    // picks the place as well as a random fraction would.
+    if length(moved) > 1.0 and state[widest].abs() < errors[widest] {
+      state[widest] *= F64(turn) / F64(@offsets.size)
     }
 
     per_axis(i => dot(state, per_axis(j => ways[j][i])))

@@ -33,8 +33,9 @@ test "the ways are at right angles, uncorrelated and widest first, however unequ
 
 test "well inside the sphere, the states are just the refits, and an unknown axis stays at zero" {
   fitted = [0.3, 0.0, -0.4]
-  offsets = [[0.1, 0.0, 0.08], [-0.1, 0.0, -0.11], [0.02, 0.0, 0.0]]
-  for i, state in plausible_states(fitted, offsets) {
+  offsets: List<[F64; 3]> = [[0.1, 0.0, 0.08], [-0.1, 0.0, -0.11], [0.02, 0.0, 0.0]]
+  scatter = Scatter { stokes: fitted, offsets }
+  for i, state in scatter.plausible_states() {
     expect length(per_axis(axis => state[axis] - fitted[axis] - offsets[i][axis])) < 1e-12
   }
 }
