@@ -136,3 +136,14 @@ spec fn in_decimals(units: Int) -> [u8] {
 }
 
 spec fn digit(number: Int) -> u8 { u8(48 + number.floor_mod(10)) }
+
+// The state that these records give for this preparation.
+fn point_of(rows: [Row], prep: Prep) -> Point {
+  session = Session.of(rows)
+  Estimate.of(Tally.of(session.judged, prep), session.calibration).point
+}
+
+// The preparations in which these records show a drift.
+fn drifted_in(rows: [Row]) -> List<Sample> {
+  Session.of(rows).preparations.filter(each => each.drift.has_shift()).map(each => each.sample)
+}

@@ -5,8 +5,8 @@ import ./advice { Advice }
 import ./density { Entry }
 import ./drift { Drift }
 import ./estimate { Estimate }
+import ./findings { Findings }
 import ./optics { Axis, Setting }
-import ./preparation { Preparation }
 import ./preps
 import ./records { Prep }
 import ./sample { Exposure, Sample }
@@ -50,11 +50,13 @@ pub fn lines(rows: [Row], prep: Prep, goal: Target? = none) -> List<Text> {
   claim records.are_apart(rows.filter_map(row => row.clicks()))
 
   session = Session.of(rows)
-  judged = session.judged
-  preparation = session.preparation(prep)
-  tally = preparation.tally
-  estimate = Estimate.of(tally, session.calibration)
-  proof totals_count_fates(tally, judged)
+  findings = Findings.of(session, session.preparation(prep))
+  proof totals_count_fates(findings.tally, session.judged)
+  report_lines(rows, findings, goal, findings.advice(session))
+}
+
+fn report_lines(rows: [Row], findings: Findings, goal: Target?, next: Advice) -> List<Text> {
+  (tally, estimate) = (findings.tally, findings.estimate)
   var report: List<Text> = [
     records_line(rows),
     counts_line(tally),
@@ -64,41 +66,11 @@ pub fn lines(rows: [Row], prep: Prep, goal: Target? = none) -> List<Text> {
     axis_line(estimate, :s2),
     axis_line(estimate, :s3),
   ]
-  prove says_counts(report[1], judged, prep)
-  prove every axis: Axis {
-    if not is_measured(axis, judged, prep) { estimate.point.along(axis) is none }
-  }
-
   if goal is some(given) { report.push(fidelity_line(estimate, given)) }
-  spec var is_shown = false
-  for done, axis in Axis.all {
-    invariant every each: Axis {
-      Int(each) >= done
-        or is_measured(each, judged, prep)
-        or report.has("drift {each.name} unknown")
-    }
-
-    invariant is_shown or every each: Axis { Int(each) >= done or shows_no_drift(report, each) }
-
-    found = preparation.drift.along(axis, estimate.imbalance_error)
-    report.push("drift {axis.name} {drift_text(found)}")
-    spec is_shown = is_shown or found is :shifted(_)
-    prove is_shown or shows_no_drift(report, axis)
-  }
-
-  warned = warnings.for_preparation(preparation, estimate, session.warnings)
-  for done, warning in warned {
-    invariant if warned[..done].has(:no_background) { report.has("warning no-background") }
-    invariant if warned[..done].has(:drift) { report.has("warning drift") }
-
-    report.push(warning_line(warning))
-  }
-
-  others = session.preparations.map(each => each.sample).filter(each => each.prep != prep)
-  report.push(next_line(advice.next(tally, estimate, warned, others)))
-  prove shows_point(report, estimate.point)
-  prove is_shown or every axis: Axis { shows_no_drift(report, axis) }
   report
+    + Axis.all.map(axis => drift_line(findings.drifts[Int(axis)], axis))
+    + warning_lines(findings.warnings)
+    + [next_line(next)]
 }
 
 // The state that `lines` reports, as a density matrix. A student may copy this and never read the
@@ -115,28 +87,13 @@ pub fn matrix(rows: [Row], prep: Prep) -> List<Text> {
   claim warns_of_drift(result, drifted_in(rows), prep)
 
   session = Session.of(rows)
-  preparation = session.preparation(prep)
-  tally = preparation.tally
-  estimate = Estimate.of(tally, session.calibration)
-  proof totals_count_fates(tally, session.judged)
-  entries = Entry.all.map(entry => entry_line(estimate, entry))
-  warned = warnings.for_preparation(preparation, estimate, session.warnings)
-  report = entries + warned.map(warning => warning_line(warning))
-  prove if warned.find(:no_background) is some(at) { report[4 + at] == "warning no-background" }
-  prove if warned.find(:drift) is some(at) { report[4 + at] == "warning drift" }
-  prove shows_matrix(report, estimate.point)
-  report
+  findings = Findings.of(session, session.preparation(prep))
+  proof totals_count_fates(findings.tally, session.judged)
+  matrix_lines(findings)
 }
 
-// For the claims, the state that these records give for this preparation.
-fn point_of(rows: [Row], prep: Prep) -> Point {
-  session = Session.of(rows)
-  Estimate.of(Tally.of(session.judged, prep), session.calibration).point
-}
-
-// For the claims, the preparations in which these records show a drift.
-fn drifted_in(rows: [Row]) -> List<Sample> {
-  Session.of(rows).preparations.filter(each => each.drift.has_shift()).map(each => each.sample)
+fn matrix_lines(findings: Findings) -> List<Text> {
+  Entry.all.map(entry => entry_line(findings.estimate, entry)) + warning_lines(findings.warnings)
 }
 
 // A line for each preparation that a SET names.
@@ -146,24 +103,13 @@ pub fn progress(rows: [Row], goal: Target? = none) -> List<Text> {
   }
 
   session = Session.of(rows)
-  session.preparations.map(each => progress_line(session, each, goal))
+  session.preparations.map(each => progress_line(Findings.of(session, each), goal))
 }
 
-fn progress_line(session: Session, preparation: Preparation, goal: Target?) -> Text {
-  claim if preparation.tally.adds_up(session.judged) {
-    says_used(result, preparation.tally.prep, session.judged)
-  }
-
-  tally = preparation.tally
-  estimate = Estimate.of(tally, session.calibration)
-  warned = warnings.for_preparation(preparation, estimate, session.warnings)
-  used = tally.used()
-  ending = if goal is some(given) { " {fidelity_line(estimate, given)}" } else { "" }
-  prove if tally.adds_up(session.judged) { used == count_used(session.judged, tally.prep) } by {
-    totals_count_fates(tally, session.judged)
-  }
-
-  "prep {tally.prep} used {used} warnings {warned.size}{ending}"
+fn progress_line(findings: Findings, goal: Target?) -> Text {
+  tally = findings.tally
+  ending = if goal is some(given) { " {fidelity_line(findings.estimate, given)}" } else { "" }
+  "prep {tally.prep} used {tally.used()} warnings {findings.warnings.size}{ending}"
 }
 
 // A record that's lost from the very end can't be noticed until a later one arrives.
@@ -219,16 +165,20 @@ fn fidelity_line(estimate: Estimate, goal: Target) -> Text {
   "fidelity {value_text(goal.fidelity(estimate.state.stokes))} +- {error_text(error)}"
 }
 
-fn drift_text(found: Drift) -> Text {
+fn drift_line(found: Drift, axis: Axis) -> Text {
   match found {
-    :unknown => "unknown"
-    :steady => "none"
-    :shifted(shift) =>
-      "{value_text(shift.change.value)} +- {error_text(shift.change.error())} at {shift.at}"
+    :unknown => "drift {axis.name} unknown"
+    :steady => "drift {axis.name} none"
+    :shifted(shift) => {
+      size = "{value_text(shift.change.value)} +- {error_text(shift.change.error())}"
+      "drift {axis.name} {size} at {shift.at}"
+    }
   }
 }
 
-fn warning_line(warning: Warning) -> Text { "warning {warning.word}" }
+fn warning_lines(warned: [Warning]) -> List<Text> {
+  warned.map(warning => "warning {warning.word}")
+}
 
 fn next_line(next: Advice) -> Text {
   match next {
