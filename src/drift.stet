@@ -1,7 +1,7 @@
 // Looks for a change in the state of one preparation. It compares earlier and later counts at the
 // same setting, so the detectors' imbalance can't pass for drift, and nor can the brightness.
 import ./optics { Axis, Setting }
-import ./records { BenchTime }
+import ./records { BenchTime, Count, Prep }
 import ./sample { Noisy, Sample }
 import ./side { Side, weigh }
 import ./sphere { per_axis }
@@ -40,13 +40,12 @@ pub fn Search.of(judged: [Judged], sample: Sample, ratio: F64) -> Search {
       )
   }
 
-  // Picking these out first saves going through the whole session for each setting.
-  used = judged.filter(each => each.fate is :light(_, prep) and prep == sample.prep)
-  Search {
-    clearest: per_axis(i => clearest_along(Axis.all[i], used, sample, ratio)),
-    sample,
-    ratio,
+  var at_settings: [Boundary?; 6] = [none; 6]
+  for i, counts in take counts_by_setting(judged, sample.prep) {
+    at_settings[i] = clearest_boundary(Setting.all[i], counts, sample, ratio)
   }
+
+  Search { clearest: per_axis(i => clearest_along(Axis.all[i], at_settings)), sample, ratio }
 }
 
 pub spec fn Search.is_unknown(self, axis: Axis) -> Bool { @clearest[Int(axis)] is none }
@@ -65,10 +64,21 @@ pub fn Search.along(self, axis: Axis, imbalance_error: F64) -> Drift {
   :shifted(clearest.shift(@sample, @ratio, imbalance_error))
 }
 
-fn clearest_along(axis: Axis, judged: [Judged], sample: Sample, ratio: F64) -> Boundary? {
+// The counts that were used for this preparation, in the order of Setting.all.
+fn counts_by_setting(judged: [Judged], prep: Prep) -> List<List<Count>> {
+  var at_settings = List.filled(6, List<Count>())
+  for each in judged {
+    if each.fate is :light(setting, used_for) and used_for == prep {
+      at_settings[Int(setting)].push(each.count)
+    }
+  }
+
+  at_settings
+}
+
+fn clearest_along(axis: Axis, at_settings: [Boundary?; 6]) -> Boundary? {
   (positive, negative) = axis.settings()
-  boundaries =
-    [positive, negative].filter_map(setting => clearest_boundary(setting, judged, sample, ratio))
+  boundaries = [positive, negative].filter_map(setting => at_settings[Int(setting)])
   boundaries.max_by(boundary => boundary.change.deviations())
 }
 
@@ -90,24 +100,21 @@ fn Boundary.squared_miss(self, sample: Sample, ratio: F64) -> F64 {
   (other - @change.value).powi(2)
 }
 
-fn clearest_boundary(setting: Setting, judged: [Judged], sample: Sample, ratio: F64) -> Boundary? {
-  claim if result is not none {
-    judged.any(each => each.fate == :light(setting, sample.prep))
-  }
-
-  counts = judged.filter_map(each => if each.fate == :light(setting, sample.prep) {
-    each.count
-  } else {
-    none
-  })
-
+fn clearest_boundary(
+  setting: Setting,
+  take counts: List<Count>,
+  sample: Sample,
+  ratio: F64,
+) -> Boundary? {
   if counts.is_empty() { return none }
 
-  var clearest: Boundary? = none
+  var clearest: Boundary? = none, most = 0.0
   for split in Sweep.of(counts) {
-    if compare(split, sample, ratio) is some(change)
-        and (clearest is not some(best) or change.deviations() > best.change.deviations()) {
+    change = compare(split, sample, ratio) else continue
+    deviations = change.deviations()
+    if clearest is none or deviations > most {
       clearest = Boundary { setting, split, change }
+      most = deviations
     }
   }
 
