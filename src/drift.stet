@@ -42,6 +42,11 @@ pub fn Search.of(judged: [Judged], sample: Sample, ratio: F64) -> Search {
 
   var at_settings: [Boundary?; 6] = [none; 6]
   for i, counts in take counts_by_setting(judged, sample.prep) {
+    invariant every setting: Setting {
+      at_settings[Int(setting)] is none
+        or judged.any(each => each.fate == :light(setting, sample.prep))
+    }
+
     at_settings[i] = clearest_boundary(Setting.all[i], counts, sample, ratio)
   }
 
@@ -66,6 +71,11 @@ pub fn Search.along(self, axis: Axis, imbalance_error: F64) -> Drift {
 
 // The counts that were used for this preparation, in the order of Setting.all.
 fn counts_by_setting(judged: [Judged], prep: Prep) -> List<List<Count>> {
+  claim result.size == 6
+  claim every i in 0..6 {
+    result[i].is_empty() or judged.any(each => each.fate == :light(Setting.all[i], prep))
+  }
+
   var at_settings = List.filled(6, List<Count>())
   for each in judged {
     if each.fate is :light(setting, used_for) and used_for == prep {
@@ -77,6 +87,10 @@ fn counts_by_setting(judged: [Judged], prep: Prep) -> List<List<Count>> {
 }
 
 fn clearest_along(axis: Axis, at_settings: [Boundary?; 6]) -> Boundary? {
+  claim result is none or any setting: Setting {
+    setting.axis == axis and at_settings[Int(setting)] is not none
+  }
+
   (positive, negative) = axis.settings()
   boundaries = [positive, negative].filter_map(setting => at_settings[Int(setting)])
   boundaries.max_by(boundary => boundary.change.deviations())
@@ -106,6 +120,8 @@ fn clearest_boundary(
   sample: Sample,
   ratio: F64,
 ) -> Boundary? {
+  claim if (old counts).is_empty() { result is none }
+
   if counts.is_empty() { return none }
 
   var clearest: Boundary? = none, most = 0.0

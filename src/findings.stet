@@ -18,6 +18,19 @@ pub data Findings {
 }
 
 pub fn Findings.of(session: Session, preparation: Preparation) -> Findings {
+  claim result.tally == preparation.tally
+  claim every axis: Axis {
+    found = result.drifts[Int(axis)]
+    (found is :unknown) == preparation.drift.is_unknown(axis)
+      and (found is not :shifted(_) or preparation.drift.has_shift())
+  }
+
+  claim result.warnings.has(:drift)
+    == (preparation.drift.has_shift() or session.warnings.has(:drift))
+  claim result.warnings.has(:no_background)
+    == (result.tally.dark.counts == 0
+      and any axis: Axis { result.estimate.point.along(axis) is not none })
+
   estimate = Estimate.of(preparation.tally, session.calibration)
   Findings {
     tally: preparation.tally,

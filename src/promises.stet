@@ -75,6 +75,20 @@ spec fn shows_no_drift(report: [Text], axis: Axis) -> Bool {
   report.has("drift {axis.name} none") or report.has("drift {axis.name} unknown")
 }
 
+spec fn says_drift(report: [Text], axis: Axis, found: Drift) -> Bool {
+  match found {
+    :unknown => report.has("drift {axis.name} unknown")
+    :steady => report.has("drift {axis.name} none")
+    :shifted(_) => true
+  }
+}
+
+// These are the two warnings that a rule promises.
+spec fn has_warnings(answer: [Text], warned: [Warning]) -> Bool {
+  (not warned.has(:no_background) or answer.has("warning no-background"))
+    and (not warned.has(:drift) or answer.has("warning drift"))
+}
+
 spec fn says_counts(line: Text, fates: [Judged], prep: Prep) -> Bool {
   used = count_used(fates, prep)
   other = fates.count(each => each.fate is :light(_, used_for) and used_for != prep)
@@ -84,6 +98,12 @@ spec fn says_counts(line: Text, fates: [Judged], prep: Prep) -> Bool {
   waiting = count_with(fates, :waiting)
   start = "counts used {used} dark {dark} moving {moving} unset {unset} waiting {waiting}"
   line == if other == 0 { start } else { "{start} other {other}" }
+}
+
+spec fn says_totals(line: Text, tally: Tally) -> Bool {
+  used = tally.light.sum(total => total.counts)
+  start = "counts used {used} dark {tally.dark.counts} moving {tally.moving.counts} unset {tally.unset.counts} waiting {tally.waiting.counts}"
+  line == if tally.other == 0 { start } else { "{start} other {tally.other}" }
 }
 
 spec fn count_used(fates: [Judged], prep: Prep) -> Int {
@@ -145,5 +165,17 @@ fn point_of(rows: [Row], prep: Prep) -> Point {
 
 // The preparations in which these records show a drift.
 fn drifted_in(rows: [Row]) -> List<Sample> {
+  claim every sample in result {
+    any each in Session.of(rows).preparations {
+      each.drift.has_shift() and identical(each.sample, sample)
+    }
+  }
+
+  claim every each in Session.of(rows).preparations {
+    if each.drift.has_shift() {
+      any sample in result { identical(each.sample, sample) }
+    }
+  }
+
   Session.of(rows).preparations.filter(each => each.drift.has_shift()).map(each => each.sample)
 }

@@ -7,6 +7,7 @@ import ./drift { Drift }
 import ./estimate { Estimate }
 import ./findings { Findings }
 import ./optics { Axis, Setting }
+import ./preparation { Preparation }
 import ./preps
 import ./records { Prep }
 import ./sample { Exposure, Sample }
@@ -51,11 +52,24 @@ pub fn lines(rows: [Row], prep: Prep, goal: Target? = none) -> List<Text> {
 
   session = Session.of(rows)
   findings = Findings.of(session, session.preparation(prep))
+  proof agrees_with_the_terms(rows, prep, findings)
   proof totals_count_fates(findings.tally, session.judged)
   report_lines(rows, findings, goal, findings.advice(session))
 }
 
 fn report_lines(rows: [Row], findings: Findings, goal: Target?, next: Advice) -> List<Text> {
+  claim result.size >= 8
+    and shows_point(result, findings.estimate.point)
+    and says_fidelity(result, goal)
+  claim says_totals(result[1], findings.tally)
+  claim every axis: Axis {
+    (result[4 + Int(axis)] == "{axis.name} unknown")
+      == (findings.estimate.point.along(axis) is none)
+  }
+
+  claim every axis: Axis { says_drift(result, axis, findings.drifts[Int(axis)]) }
+  claim has_warnings(result, findings.warnings)
+
   (tally, estimate) = (findings.tally, findings.estimate)
   var report: List<Text> = [
     records_line(rows),
@@ -88,11 +102,20 @@ pub fn matrix(rows: [Row], prep: Prep) -> List<Text> {
 
   session = Session.of(rows)
   findings = Findings.of(session, session.preparation(prep))
+  proof agrees_with_the_terms(rows, prep, findings)
   proof totals_count_fates(findings.tally, session.judged)
   matrix_lines(findings)
 }
 
 fn matrix_lines(findings: Findings) -> List<Text> {
+  claim shows_matrix(result, findings.estimate.point)
+  claim every entry: Entry {
+    (result[Int(entry)] == "{entry.label} unknown")
+      == (findings.estimate.point.along(entry.axis) is none)
+  }
+
+  claim has_warnings(result, findings.warnings)
+
   Entry.all.map(entry => entry_line(findings.estimate, entry)) + warning_lines(findings.warnings)
 }
 
@@ -103,13 +126,23 @@ pub fn progress(rows: [Row], goal: Target? = none) -> List<Text> {
   }
 
   session = Session.of(rows)
-  session.preparations.map(each => progress_line(Findings.of(session, each), goal))
+  session.preparations.map(each => progress_line(session, each, goal))
 }
 
-fn progress_line(findings: Findings, goal: Target?) -> Text {
+fn progress_line(session: Session, preparation: Preparation, goal: Target?) -> Text {
+  claim if preparation.tally.adds_up(session.judged) {
+    says_used(result, preparation.tally.prep, session.judged)
+  }
+
+  findings = Findings.of(session, preparation)
   tally = findings.tally
+  used = tally.used()
   ending = if goal is some(given) { " {fidelity_line(findings.estimate, given)}" } else { "" }
-  "prep {tally.prep} used {tally.used()} warnings {findings.warnings.size}{ending}"
+  prove if tally.adds_up(session.judged) { used == count_used(session.judged, tally.prep) } by {
+    totals_count_fates(tally, session.judged)
+  }
+
+  "prep {tally.prep} used {used} warnings {findings.warnings.size}{ending}"
 }
 
 // A record that's lost from the very end can't be noticed until a later one arrives.
@@ -121,6 +154,8 @@ fn records_line(rows: [Row]) -> Text {
 }
 
 fn counts_line(tally: Tally) -> Text {
+  claim says_totals(result, tally)
+
   left_out = "moving {tally.moving.counts} unset {tally.unset.counts}"
   line =
     "counts used {tally.used()} dark {tally.dark.counts} {left_out} waiting {tally.waiting.counts}"
@@ -177,6 +212,8 @@ fn drift_line(found: Drift, axis: Axis) -> Text {
 }
 
 fn warning_lines(warned: [Warning]) -> List<Text> {
+  claim has_warnings(result, warned)
+
   warned.map(warning => "warning {warning.word}")
 }
 

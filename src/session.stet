@@ -18,7 +18,7 @@ pub data Session {
 pub fn Session.of(rows: [Row]) -> Session {
   claim if timeline.is_in_number_order(rows) { result.judged == timeline.by_the_rules(rows) }
   claim result.preparations.map(each => each.tally.prep) == preps.named(rows)
-  claim every each in result.preparations { each.tally.adds_up(result.judged) }
+  claim result.is_well_made()
 
   // The calibration is made from the used counts in those tallies, and from nothing else.
   claim any Calibration.of(samples) returned calibration {
@@ -38,6 +38,9 @@ pub fn Session.of(rows: [Row]) -> Session {
   claim every each in result.preparations {
     identical(each, Preparation.of(each.tally, result.judged, result.calibration.ratio()))
   }
+
+  claim result.warnings.has(:drift)
+    == result.preparations.any(each => each.drift.has_shift() and each.sample.has_any_pair())
 
   // **Once.** No click is in two counts. That they're refused rests on an index that a proof can't
   // see into, so it's checked again here.
@@ -61,6 +64,25 @@ pub fn Session.of(rows: [Row]) -> Session {
 
 // A session with no SET yet is reported on too, though it names no preparation.
 pub fn Session.preparation(self, prep: Prep) -> Preparation {
+  claim result.tally.prep == prep
+  claim if @is_well_made() { result.is_from(@judged) }
+
+  claim if @is_well_made() {
+    every each in @preparations { each.tally.prep != prep or identical(each, result) }
+  }
+
+  claim (any each in @preparations { each.tally == result.tally })
+    or if Tally.of(@judged, prep) returns again { again == result.tally }
+
   @preparations.first_where(each => each.tally.prep == prep)
     else Preparation.of(Tally.of(@judged, prep), @judged, @calibration.ratio())
+}
+
+// Each preparation comes once, and is from the session's counts.
+pub spec fn Session.is_well_made(self) -> Bool {
+  every later in 0..@preparations.size {
+    @preparations[later].is_from(@judged) and every i in 0..later {
+      @preparations[i].tally.prep < @preparations[later].tally.prep
+    }
+  }
 }

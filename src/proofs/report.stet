@@ -29,3 +29,22 @@ proof fn light_is_six_settings(judged: [Judged], prep: Prep) {
       + count_with(judged, :light(:right, prep))
       + count_with(judged, :light(:left, prep))
 }
+
+// The findings are of the state and the drift that the claims work out for themselves.
+proof fn agrees_with_the_terms(rows: [Row], prep: Prep, findings: Findings) {
+  require identical(findings, Findings.of(Session.of(rows), Session.of(rows).preparation(prep)))
+
+  claim identical(point_of(rows, prep), findings.estimate.point)
+  claim if preps.is_named(rows, prep)
+      and any axis: Axis { findings.drifts[Int(axis)] is :shifted(_) } {
+    if drifted_in(rows) returns drifted {
+      any sample in drifted { sample.prep == prep }
+    }
+  }
+
+  session = Session.of(rows)
+  prove if Tally.of(session.judged, prep) returns again { identical(again, findings.tally) }
+  prove if preps.named(rows).find(prep) is some(at) {
+    identical(session.preparations[at], session.preparation(prep))
+  }
+}
