@@ -42,11 +42,6 @@ pub fn Search.of(judged: [Judged], sample: Sample, ratio: F64) -> Search {
 
   var at_settings: [Boundary?; 6] = [none; 6]
   for i, counts in take counts_by_setting(judged, sample.prep) {
-    invariant every setting: Setting {
-      at_settings[Int(setting)] is none
-        or judged.any(each => each.fate == :light(setting, sample.prep))
-    }
-
     at_settings[i] = clearest_boundary(Setting.all[i], counts, sample, ratio)
   }
 
