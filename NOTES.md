@@ -20,7 +20,7 @@ These are in a student's words. A state is what a report or a density matrix sho
 - The filter's events go by their times, and numbers only settle a tie. That also decides which SET is the latest.
 - A count covers its start but not its end. It may begin in the millisecond of a SET, and end in that of a MOVE.
 - A SET to a new setting or preparation with no MOVE before it is an instant move. A SET that repeats both isn't a move.
-- A background check is left out during a move, like any count, but it needs no setting.
+- A count of light is used for the setting and preparation of the SET that's in force, and is `unset` before the filter is first touched. A background check needs no setting, but is left out during a move like any count.
 - A count doesn't wait for higher numbers than its own. So if a move is numbered after the count that it spoiled, the count is used until the move arrives, and is then taken back.
 - A missing record holds up the counts after it only until the next SET or MOVE. If it never arrives, those counts wait for good, so a bench can limit the loss by repeating its SET.
 - A number under which a count got `ERR overlap` holds up nothing, but a lower one that never came is missing. If a move takes the refused number, the counts are judged again by their times, and a count that takes it changes no other's fate. A refusal from before the server saved them isn't known, so its number is missing until the bench sends that record again.
