@@ -185,7 +185,10 @@ fn fate_of(events: [Event], count: Count, is_dark: Bool, gaps: Int) -> Fate {
   proved require is_in_time_order(events)
 
   begun = events.partition_point(event => event.time <= count.start)
-  ended = events.partition_point(event => event.time < count.end())
+
+  // Most counts end before the next event, which saves a second search.
+  is_quiet = begun == events.size or events[begun].time >= count.end()
+  ended = if is_quiet { begun } else { events.partition_point(event => event.time < count.end()) }
   latest = if begun == 0 {
     Event { time: 0, position: :unset, gaps: 0, index: -1 }
   } else {
